@@ -1,0 +1,46 @@
+// A picture at a place on the screen.
+import json { Json }
+import ./cast { Kind }
+import ./console { Color, Column, Line, max_sprites, screen_height, screen_width }
+
+pub type SpriteId = Int where 0 <= it < max_sprites
+
+// x and y are its top left corner. The whole of it is always on the screen.
+pub data Sprite { key id: SpriteId, kind: Kind, x: Column, y: Line }
+  where x + kind.art().width <= screen_width and y + kind.art().rows.size <= screen_height
+
+pub Sprite is Json
+
+// Puts a sprite as near to (x, y) as it can be while it's all on the screen.
+pub fn Sprite.new(id: SpriteId, kind: Kind, x: Int, y: Int) -> Sprite {
+  claim result.id == id and result.kind == kind
+
+  art = kind.art()
+  Sprite {
+    id,
+    kind,
+    x: x.clamp(0, screen_width - art.width),
+    y: y.clamp(0, screen_height - art.rows.size),
+  }
+}
+
+pub fn Sprite.width(self) -> Int { @kind.art().width }
+
+pub fn Sprite.height(self) -> Int { @kind.art().rows.size }
+
+// Sprites go by letters, since numbers are used for their order.
+pub fn Sprite.name(self) -> Text { "{@kind.label} {Char(u8('A') + u8(@id))}" }
+
+// Whether the sprite is eligible for a slot on this line.
+pub fn Sprite.is_on(self, line: Int) -> Bool { @y <= line < @y + @height() }
+
+// Whether the pixel is inside the sprite's box, even if it's transparent.
+pub fn Sprite.contains(self, x: Int, line: Int) -> Bool { @is_on(line) and @x <= x < @x + @width() }
+
+// This is none where the sprite is transparent, and outside its box.
+pub fn Sprite.color_at(self, x: Int, line: Int) -> Color? {
+  claim if result is not none { @contains(x, line) }
+
+  if not @contains(x, line) { return none }
+  @kind.art().rows[line - @y][x - @x]
+}
