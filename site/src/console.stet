@@ -30,3 +30,7 @@ pub table Color | letter: u8 | r: u8 | g: u8 | b: u8 {
   gray          | 's'        | 141   | 147   | 184
   brown         | 'u'        | 110   | 62    | 56
 }
+
+// A color for each pixel of the screen, line by line.
+pub type Picture = List<List<Color>>
+  where it.size == screen_height and it.all(row => row.size == screen_width)

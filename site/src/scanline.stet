@@ -1,13 +1,15 @@
 // The two things that the console does for each line: it searches the sprites to fill its slots,
 // and then it chooses a winner for each pixel.
 import ./console { Color, Limit, max_slots }
-import ./sprite { Sprite }
+import ./sprite { Sprite, have_distinct_ids }
 
 // What the search decided about one sprite. Slots are numbered from 0.
 pub type Verdict = elsewhere | slot(Int) | dropped
 
 // There's a verdict for each sprite that was searched, in the same order.
 pub data Search { verdicts: List<Verdict>, slots: List<Sprite> }
+
+pub fn Search.dropped_count(self) -> Int { @verdicts.count(verdict => verdict == :dropped) }
 
 // The sprites that should have the slots.
 pub spec fn first_eligible(order: [Sprite], line: Int, limit: Limit) -> [Sprite] {
@@ -28,6 +30,11 @@ pub spec fn fair_verdict(order: [Sprite], rank: Int, line: Int, limit: Limit) ->
   }
 }
 
+// Whether the sprite has a row on this line, and yet isn't among those that the line is drawn from.
+pub spec fn is_left_out(sprite: Sprite, slots: [Sprite], line: Int) -> Bool {
+  sprite.is_on(line) and not slots.has(sprite)
+}
+
 pub fn search(order: [Sprite], line: Int, limit: Limit) -> Search {
   claim result.slots.size <= limit
   claim result.slots == first_eligible(order, line, limit)
@@ -44,10 +51,23 @@ pub fn search(order: [Sprite], line: Int, limit: Limit) -> Search {
   // Nothing is dropped while a slot stands empty.
   claim if result.verdicts.has(:dropped) { result.slots.size == limit }
 
+  // The sprites that are reported as dropped are just those that are left out.
+  claim if have_distinct_ids(order) {
+    every rank, sprite in order {
+      (result.verdicts[rank] == :dropped) == is_left_out(sprite, result.slots, line)
+    }
+  }
+
   var verdicts = List<Verdict>(), slots = List<Sprite>()
   for rank, sprite in order {
     invariant slots == first_eligible(order[..rank], line, limit) and verdicts.size == rank
     invariant every done in 0..rank { verdicts[done] == fair_verdict(order, done, line, limit) }
+    invariant every held in slots { order[..rank].has(held) }
+    invariant if have_distinct_ids(order) {
+      every done in 0..rank {
+        (verdicts[done] == :dropped) == is_left_out(order[done], slots, line)
+      }
+    }
 
     if not sprite.is_on(line) {
       verdicts.push(:elsewhere)

@@ -44,3 +44,15 @@ pub fn Sprite.color_at(self, x: Int, line: Int) -> Color? {
   if not @contains(x, line) { return none }
   @kind.art().rows[line - @y][x - @x]
 }
+
+pub fn have_distinct_ids(sprites: [Sprite]) -> Bool {
+  claim result == every later in 0..sprites.size {
+    every earlier in 0..later { sprites[earlier].id != sprites[later].id }
+  }
+
+  for later, sprite in sprites {
+    if sprites[..later].any(earlier => earlier.id == sprite.id) { return false }
+  }
+
+  true
+}

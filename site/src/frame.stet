@@ -1,0 +1,67 @@
+// One whole picture, and a record of what was left out of it.
+import ./console { Color, Limit, Picture, screen_height, screen_width }
+import ./scanline { Search, color_of, first_eligible, is_left_out, search }
+import ./sprite { Sprite, have_distinct_ids }
+
+// A sprite's rank is its position in `order`. There's a search for each line.
+pub type Frame {
+  pub readonly order: List<Sprite>,
+  pub readonly limit: Limit,
+  pub readonly searches: List<Search>,
+  pub readonly picture: Picture,
+}
+  claim @searches.size == screen_height
+  claim every found in @searches { found.slots.size <= @limit }
+  claim every line, found in @searches { found.slots == first_eligible(@order, line, @limit) }
+  claim every found in @searches { found.verdicts.size == @order.size }
+  claim every line, found in @searches {
+    every rank, sprite in @order {
+      (found.verdicts[rank] == :dropped) == is_left_out(sprite, found.slots, line)
+    }
+  }
+
+pub fn Frame.draw(order: [Sprite], limit: Limit, backdrop: Picture) -> Frame {
+  require have_distinct_ids(order)
+  claim result.order == order and result.limit == limit
+
+  // Nothing reaches the picture but the backdrop and the sprites that have slots.
+  claim every line in 0..screen_height {
+    every x in 0..screen_width {
+      result.picture[line][x] == color_of(result.searches[line].slots, x, line, backdrop[line][x])
+    }
+  }
+
+  searches = List.filled_by(screen_height, line => search(order, line, limit))
+  picture =
+    List.filled_by(screen_height, line => draw_line(searches[line].slots, line, backdrop[line]))
+  Frame { order, limit, searches, picture }
+}
+
+fn draw_line(slots: [Sprite], line: Int, backdrop: [Color]) -> List<Color> {
+  List.filled_by(backdrop.size, x => color_of(slots, x, line, backdrop[x]))
+}
+
+// The lines on which the sprite with this rank lost its row, from the top down.
+pub fn Frame.lost_lines(self, rank: Int) -> List<Int> {
+  require 0 <= rank < @order.size
+  claim result == range_list(0, screen_height)
+    .filter(line => is_left_out(@order[rank], @searches[line].slots, line))
+
+  var lost = List<Int>()
+  for line, found in @searches {
+    invariant lost == range_list(0, line)
+      .filter(above => is_left_out(@order[rank], @searches[above].slots, above))
+
+    if found.verdicts[rank] == :dropped { lost.push(line) }
+  }
+
+  lost
+}
+
+// How many rows all the sprites lost together.
+pub fn Frame.lost_rows(self) -> Int {
+  claim result == range_list(0, screen_height)
+    .sum(line => @order.count(sprite => is_left_out(sprite, @searches[line].slots, line)))
+
+  @searches.sum(found => found.dropped_count())
+}

@@ -1,0 +1,57 @@
+import ./cast { Kind }
+
+const plain: Picture = List.filled(screen_height, List.filled(screen_width, Color.navy))
+
+test "a sprite loses just the rows that it shares with too many others" {
+  order = [Sprite(0, :coin, 0, 10), Sprite(1, :coin, 20, 13), Sprite(2, :slime, 40, 12)]
+  frame = Frame.draw(order, 2, plain)
+  expect frame.lost_lines(0) == [] and frame.lost_lines(1) == []
+  expect frame.lost_lines(2) == [13, 14, 15, 16, 17] and frame.lost_rows() == 5
+  expect frame.picture[12][45] == :pine and frame.picture[13][45] == :navy
+  expect frame.picture[18][45] == :lime
+}
+
+test "a row that has a slot isn't lost, even if another sprite covers it" {
+  frame = Frame.draw([Sprite(0, :coin, 5, 5), Sprite(1, :coin, 5, 5)], 2, plain)
+  expect frame.lost_rows() == 0
+}
+
+test "with no sprites, the picture is the backdrop" {
+  frame = Frame.draw([], 1, plain)
+  expect frame.picture == plain and frame.lost_rows() == 0
+}
+
+// These keep the sprites close together, so that they overlap and compete.
+type Near = Int where 0 <= it < 24
+type Crowd = List<(Kind, Near, Near)> where it.size <= 10
+
+// The model paints whole sprites from the back to the front, as an artist would, and leaves out a
+// row if enough earlier sprites have one beside it.
+test "a frame agrees with a painter" (crowd: Crowd, limit: Limit, is_at_far_corner: Bool) {
+  (left, top) = if is_at_far_corner { (100, 56) } else { (0, 0) }
+  var order = List<Sprite>()
+  for id, (kind, x, y) in crowd { order.push(Sprite(id, kind, left + x, top + y)) }
+  frame = Frame.draw(order, limit, plain)
+
+  var canvas: List<List<Color>> = copy plain, total = 0
+  for rank, sprite in reverse order {
+    var lost = List<Int>()
+    for down, row in sprite.kind.art().rows {
+      line = sprite.y + down
+      rivals = order[..rank].count(other => 0 <= line - other.y < other.kind.art().rows.size)
+      if rivals >= limit {
+        lost.push(line)
+        continue
+      }
+
+      for across, pixel in row {
+        if pixel is some(color) { canvas[line][sprite.x + across] = color }
+      }
+    }
+
+    expect frame.lost_lines(rank) == lost
+    total += lost.size
+  }
+
+  expect frame.picture == canvas and frame.lost_rows() == total
+}
