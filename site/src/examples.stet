@@ -1,0 +1,83 @@
+// The scene that each setting starts with. Each was arranged to show one thing.
+import ./cast { Kind }
+import ./console { Line }
+import ./priority { Priority }
+import ./scene { Scene, Setting }
+import ./sprite { Sprite }
+
+// `line` and `x` are a pixel that's worth a close look, and the beam starts there.
+pub data Example { scene: Scene, line: Line, x: Int, tip: Text }
+
+pub fn example(setting: Setting) -> Example {
+  match setting {
+    :meadow => parade()
+    :cave => dragon()
+    :space => invaders()
+    :hall => haunted_hall()
+  }
+}
+
+fn parade() -> Example {
+  sprites = line_up([
+    (:knight, 10, 52), (:slime, 19, 56), (:mushroom, 44, 54), (:slime, 63, 50),
+    (:mushroom, 83, 54), (:slime, 104, 56), (:coin, 30, 24), (:coin, 42, 20), (:coin, 54, 24),
+    (:bat, 72, 20), (:bat, 104, 22),
+  ])
+  Example {
+    scene: Scene { setting: :meadow, sprites, limit: 4, priority: Priority {} },
+    line: 58,
+    x: 21,
+    tip: "Drag a sprite up out of the crowd, and see who comes back. Then try Rotate.",
+  }
+}
+
+fn dragon() -> Example {
+  sprites = line_up([
+    (:knight, 8, 52), (:dragon, 52, 33), (:coil, 65, 39), (:coil, 75, 43), (:coil, 85, 41),
+    (:coil, 95, 36), (:coil, 105, 38), (:coil, 115, 44), (:fireball, 39, 42), (:fireball, 25, 49),
+  ])
+  Example {
+    scene: Scene {
+      setting: :cave,
+      sprites,
+      limit: 4,
+      priority: Priority { method: :rotate, pinned: 1 },
+    },
+    line: 45,
+    x: 76,
+    tip: "A big boss is many small sprites. Pin the first two, and its head stays whole.",
+  }
+}
+
+fn invaders() -> Example {
+  sprites = line_up([
+    (:alien, 7, 14), (:alien, 24, 14), (:alien, 41, 14), (:alien, 58, 14), (:alien, 75, 14),
+    (:alien, 92, 14), (:alien, 109, 14), (:rocket, 58, 54),
+  ])
+  Example {
+    scene: Scene { setting: :space, sprites, limit: 3, priority: Priority { method: :flip } },
+    line: 19,
+    x: 44,
+    tip: "Flipping the list is cheap, but it never helps the middle. Can Rotate do better?",
+  }
+}
+
+fn haunted_hall() -> Example {
+  sprites = line_up([
+    (:bubble, 50, 40), (:ghost, 56, 42), (:knight, 60, 52), (:coin, 53, 44), (:bubble, 92, 30),
+    (:ghost, 20, 36), (:coin, 96, 34),
+  ])
+  Example {
+    scene: Scene { setting: :hall, sprites, limit: 4, priority: Priority {} },
+    line: 46,
+    x: 59,
+    tip: "A bubble is mostly transparent. It hides almost nothing, and still takes a whole slot.",
+  }
+}
+
+fn line_up(places: [(Kind, Int, Int)]) -> List<Sprite> {
+  var sprites = List<Sprite>()
+  for id, (kind, x, y) in places { sprites.push(Sprite(id, kind, x, y)) }
+
+  sprites
+}

@@ -1,0 +1,81 @@
+// Everything that a person can arrange: the sprites, their order, and the console's settings.
+import json { Json }
+import ./backdrops
+import ./cast { Kind }
+import ./console { Limit, Picture, max_sprites, screen_height, screen_width }
+import ./priority { Priority }
+import ./sprite { Sprite, SpriteId, have_distinct_ids }
+
+pub table Setting | label: Str {
+  meadow          | "Parade"
+  cave            | "Dragon"
+  space           | "Invaders"
+  hall            | "Haunted hall"
+}
+
+pub Setting is Json
+
+pub fn Setting.backdrop(self) -> read Picture {
+  match self {
+    :meadow => backdrops.meadow
+    :cave => backdrops.cave
+    :space => backdrops.space
+    :hall => backdrops.hall
+  }
+}
+
+pub type SpriteList = List<Sprite> where it.size <= max_sprites and have_distinct_ids(it)
+
+pub data Scene { setting: Setting, sprites: SpriteList, limit: Limit, priority: Priority }
+
+pub Scene is Json
+
+pub fn Scene.sprite(self, id: SpriteId) -> Sprite? {
+  @sprites.first_where(sprite => sprite.id == id)
+}
+
+// Moving a sprite never changes its place in the list.
+pub fn Scene.move(edit self, id: SpriteId, x: Int, y: Int) {
+  claim @sprites.size == old @sprites.size
+  claim every at, sprite in old @sprites {
+    @sprites[at].id == sprite.id and (sprite.id == id or @sprites[at] == sprite)
+  }
+
+  at = @sprites.find_where(sprite => sprite.id == id) else return
+  @sprites[at] = Sprite(id, @sprites[at].kind, x, y)
+}
+
+// Adds a sprite at the end of the list, across `line`, where there's most room. Returns none if the
+// list is full.
+pub fn Scene.add(edit self, kind: Kind, line: Int) -> SpriteId? {
+  id = try @free_id()
+  art = kind.art()
+  y = line - art.rows.size / 2
+  places = List.filled_by(screen_width - art.width + 1, x => Sprite(id, kind, x, y))
+
+  // allow(slow-guard): There are at most sixteen sprites to check.
+  @sprites.push(try places.max_by(place => @room_around(place)))
+  id
+}
+
+fn Scene.free_id(self) -> SpriteId? {
+  for id in 0..max_sprites {
+    if @sprite(id) is none { return id }
+  }
+
+  none
+}
+
+// Roughly how far it is to the nearest other sprite, or to a side of the screen.
+fn Scene.room_around(self, place: Sprite) -> Int {
+  to_side = min(place.x, screen_width - place.x - place.width()) + place.width()
+  distances = @sprites.map(other => max((other.x - place.x).abs(), (other.y - place.y).abs()))
+  min(to_side, distances.min() else screen_height)
+}
+
+pub fn Scene.remove(edit self, id: SpriteId) {
+  claim @sprites == old @sprites.filter(sprite => sprite.id != id)
+
+  // allow(slow-guard): There are at most sixteen sprites to check.
+  @sprites = @sprites.filter(sprite => sprite.id != id)
+}
