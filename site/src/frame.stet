@@ -41,16 +41,18 @@ fn draw_line(slots: [Sprite], line: Int, backdrop: [Color]) -> List<Color> {
   List.filled_by(backdrop.size, x => color_of(slots, x, line, backdrop[x]))
 }
 
-// The lines on which the sprite with this rank lost its row, from the top down.
-pub fn Frame.lost_lines(self, rank: Int) -> List<Int> {
-  require 0 <= rank < @order.size
-  claim result == range_list(0, screen_height)
-    .filter(line => is_left_out(@order[rank], @searches[line].slots, line))
+// The lines on which one of this frame's sprites lost its row, from the top down.
+pub fn Frame.lost_lines(self, sprite: Sprite) -> List<Int> {
+  claim if @order.has(sprite) {
+    result == range_list(0, screen_height)
+      .filter(line => is_left_out(sprite, @searches[line].slots, line))
+  }
 
+  rank = @order.find(sprite) else return []
   var lost = List<Int>()
   for line, found in @searches {
-    invariant lost == range_list(0, line)
-      .filter(above => is_left_out(@order[rank], @searches[above].slots, above))
+    invariant lost
+      == range_list(0, line).filter(above => is_left_out(sprite, @searches[above].slots, above))
 
     if found.verdicts[rank] == :dropped { lost.push(line) }
   }

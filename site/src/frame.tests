@@ -5,8 +5,8 @@ const plain: Picture = List.filled(screen_height, List.filled(screen_width, Colo
 test "a sprite loses just the rows that it shares with too many others" {
   order = [Sprite(0, :coin, 0, 10), Sprite(1, :coin, 20, 13), Sprite(2, :slime, 40, 12)]
   frame = Frame.draw(order, 2, plain)
-  expect frame.lost_lines(0) == [] and frame.lost_lines(1) == []
-  expect frame.lost_lines(2) == [13, 14, 15, 16, 17] and frame.lost_rows() == 5
+  expect frame.lost_lines(order[0]) == [] and frame.lost_lines(order[1]) == []
+  expect frame.lost_lines(order[2]) == [13, 14, 15, 16, 17] and frame.lost_rows() == 5
   expect frame.picture[12][45] == :pine and frame.picture[13][45] == :navy
   expect frame.picture[18][45] == :lime
 }
@@ -49,7 +49,7 @@ test "a frame agrees with a painter" (crowd: Crowd, limit: Limit, is_at_far_corn
       }
     }
 
-    expect frame.lost_lines(rank) == lost
+    expect frame.lost_lines(sprite) == lost
     total += lost.size
   }
 
