@@ -64,13 +64,13 @@ fn invaders() -> Example {
 
 fn haunted_hall() -> Example {
   sprites = line_up([
-    (:bubble, 50, 40), (:ghost, 56, 42), (:knight, 60, 52), (:coin, 53, 44), (:bubble, 92, 30),
-    (:ghost, 20, 36), (:coin, 96, 34),
+    (:bubble, 14, 42), (:coin, 18, 46), (:ghost, 53, 44), (:knight, 60, 52), (:bubble, 98, 40),
+    (:coin, 102, 44), (:ghost, 78, 36),
   ])
   Example {
     scene: Scene { setting: :hall, sprites, limit: 4, priority: Priority {} },
-    line: 46,
-    x: 59,
+    line: 49,
+    x: 21,
     tip: "A bubble is mostly transparent. It hides almost nothing, and still takes a whole slot.",
   }
 }
