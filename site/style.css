@@ -58,3 +58,6 @@ main {
 
 .segmented { background: var(--well); box-shadow: inset 0 0 0 1px var(--edge) }
 .segmented [aria-pressed="true"] { background: #3d3568; color: #fff }
+
+.console { display: grid; gap: 0.6rem; align-content: start; min-width: 0 }
+.console [role="tabpanel"] { margin: 0; padding: 0 }

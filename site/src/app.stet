@@ -1,10 +1,9 @@
-import ./views/bitmap { Bitmap }
+import widgets/tooltips
+import ./views/screen { Screen }
 import ./views/settings { Settings }
-import ./workbench
+import ./views/transport { Transport }
 
 view Page() {
-  live frame = workbench.film.frames[0]
-
   <main class="dark">
     <header class="masthead">
       <hgroup>
@@ -15,7 +14,12 @@ view Page() {
       </hgroup>
     </header>
     <Settings/>
-    <Bitmap frames={[@frame]} label="The console's picture"/>
-    <p class="lost-rows">"{@frame.lost_rows().with_noun("row", "rows")} lost in this frame"</p>
+    <div class="bench">
+      <section class="console" aria-label="The console">
+        <Screen/>
+        <Transport/>
+      </section>
+    </div>
+    <tooltips.Tooltips/>
   </main>
 }

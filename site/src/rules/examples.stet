@@ -1,12 +1,12 @@
 // The scene that each setting starts with. Each was arranged to show one thing.
 import ./cast { Kind }
-import ./console { Line }
+import ./console { Column, Line }
 import ./priority { Priority }
 import ./scene { Scene, Setting }
 import ./sprite { Sprite }
 
 // `line` and `x` are a pixel that's worth a close look, and the beam starts there.
-pub data Example { scene: Scene, line: Line, x: Int, tip: Text }
+pub data Example { scene: Scene, line: Line, x: Column, tip: Text }
 
 pub fn example(setting: Setting) -> Example {
   match setting {

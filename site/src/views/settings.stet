@@ -1,4 +1,5 @@
 // The bar of choices above the console.
+import ../playback
 import ../rules/console { Limit, max_slots }
 import ../rules/scene { Setting }
 import ../workbench
@@ -11,7 +12,7 @@ pub view Settings() {
         for setting in Setting.all {
           <button
             aria-pressed={workbench.scene.setting == setting}
-            on.click={workbench.open(setting)}
+            on.click={playback.open(setting)}
           >
             {setting.label}
           </button>

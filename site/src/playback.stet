@@ -1,0 +1,151 @@
+// Where the beam is, and how it's moved by hand or by the clock.
+import ./rules/beam { Beam, Extent, line_end, line_start }
+import ./rules/examples { example }
+import ./rules/scene { Setting }
+import ./workbench
+
+// The three sizes of move that the beam can make.
+pub type Unit = step | line | frame
+
+pub table Speed | label: Str    | frames_a_second: Int {
+  slow          | "2 a second"  | 2
+  medium        | "10 a second" | 10
+  full          | "60 a second" | 60
+}
+
+// What the screen shows.
+pub table Look | label: Str {
+  whole        | "Whole frame"
+  beam         | "Drawn so far"
+  eye          | "What the eye sees"
+}
+
+var position = opening(workbench.scene.setting)
+pub var playing: Unit? = none
+pub var speed = Speed.slow
+pub var look = Look.whole
+
+pub live extent = Extent {
+  sprites: workbench.scene.sprites.size,
+  frames: workbench.film.frames.size,
+}
+
+pub live beam = @position.within(@extent)
+pub live frame = workbench.film.frames[@beam.frame]
+
+fn opening(setting: Setting) -> Beam {
+  start = example(setting)
+  Beam { frame: 0, line: start.line, stage: :drawing(start.x) }
+}
+
+pub fn open(setting: Setting) {
+  workbench.open(setting)
+  stop_at(opening(setting))
+  @look = :whole
+}
+
+pub fn set_speed(chosen: Speed) { @speed = chosen }
+
+pub fn set_look(chosen: Look) { @look = chosen }
+
+pub fn forward(unit: Unit) {
+  stop_at(after(unit))
+  show(unit)
+}
+
+pub fn back(unit: Unit) {
+  stop_at(match unit {
+    :step => @beam.previous_step(@extent)
+    :line => @beam.previous_line(@extent)
+    :frame => @beam.previous_frame(@extent)
+  })
+
+  show(unit)
+}
+
+pub fn rewind() {
+  stop_at(Beam { ..@beam, line: 0, stage: line_start })
+  show(:line)
+}
+
+pub fn scrub(step: Int) {
+  stop_at(@beam.at_step(step.clamp(0, @extent.steps_in_line()), @extent))
+  show(:step)
+}
+
+pub fn play_or_pause(unit: Unit) {
+  if @playing == unit {
+    @playing = none
+    return
+  }
+
+  if unit == :step and @beam.stage == line_end { @position = Beam { ..@beam, stage: line_start } }
+  @playing = unit
+  show(unit)
+}
+
+pub fn watch_line() {
+  stop_at(Beam { ..@beam, stage: line_start })
+  play_or_pause(:step)
+}
+
+fn stop_at(place: Beam) {
+  @position = place
+  @playing = none
+}
+
+// Changes to the look in which a move of this size can be seen.
+fn show(unit: Unit) {
+  @look = if unit == :frame { :whole } else { :beam }
+}
+
+fn after(unit: Unit) -> Beam {
+  match unit {
+    :step => @beam.next_step(@extent)
+    :line => @beam.next_line(@extent)
+    :frame => @beam.next_frame(@extent)
+  }
+}
+
+// Steps stop at the end of their line, so that its result can be read.
+task play_steps {
+  run while @playing == :step
+
+  while @beam.stage != line_end {
+    await sleep(pause_after_step())
+    @position = after(:step)
+  }
+
+  @playing = none
+}
+
+// The beam hurries over the pixels where there's only the background to choose.
+fn pause_after_step() -> Duration {
+  :drawing(x) = @beam.stage else return 500ms
+  slots = @frame.searches[@beam.line].slots
+  if slots.any(sprite => sprite.contains(x, @beam.line)) { 120ms } else { 20ms }
+}
+
+task play_lines {
+  run while @playing == :line
+
+  loop {
+    await sleep(80ms)
+    @position = after(:line)
+  }
+}
+
+// This keeps time with the display, so that no frame is skipped, which would misrepresent the
+// flicker. The display's frames come a little early or late, hence the slack.
+task play_frames {
+  run while @playing == :frame
+
+  slack_ms = 4.0
+  var shown_at = await Window.next_frame()
+  loop {
+    now = await Window.next_frame()
+    if now - shown_at < 1000.0 / F64(@speed.frames_a_second) - slack_ms { continue }
+    shown_at = now
+    @position = after(:frame)
+  }
+}

@@ -1,0 +1,74 @@
+import test_tabs { BrowserTab, css, open_tab, wait }
+
+with test_tabs
+
+fn readings(tab: BrowserTab) -> List<Text> { tab.texts(css(".reading")) }
+
+test "the beam steps both ways, and crosses from one line to the next" {
+  tab = open_tab("/")
+  expect readings(tab) == ["Step 33 of 139", "Line 58", "Frame 1 of 1"]
+  tab.click("Next line")
+  tab.click("Next step")
+  expect readings(tab) == ["Step 34 of 139", "Line 59", "Frame 1 of 1"]
+  tab.type("Step of this line", "0")
+  tab.click("Previous step")
+  expect readings(tab) == ["Step 139 of 139", "Line 58", "Frame 1 of 1"]
+  tab.click("Previous line")
+  expect readings(tab)[1] == "Line 57"
+}
+
+test "stepping hides what isn't drawn yet, and Rewind hides it all" {
+  tab = open_tab("/")
+  expect tab.count(css(".veil")) == 0
+  tab.click("Next step")
+  expect tab.attribute(css(".veil"), "d") == "M23 58H128V80H0V59H23Z"
+  tab.click("Rewind")
+  expect tab.attribute(css(".veil"), "d") == "M0 0H128V80H0V1H0Z"
+  expect readings(tab) == ["Step 0 of 139", "Line 0", "Frame 1 of 1"]
+}
+
+test "stepping across frames keeps the line, and goes round the cycle" {
+  tab = open_tab("/")
+  tab.click("Dragon")
+  tab.click("Previous frame")
+  expect readings(tab) == ["Step 87 of 138", "Line 45", "Frame 9 of 9"]
+  tab.click("Next frame")
+  expect readings(tab)[2] == "Frame 1 of 9"
+}
+
+test "watching a line plays it from its start, and stops at its end" {
+  tab = open_tab("/")
+  tab.click("Watch this line")
+  wait(1200ms)
+  expect readings(tab)[0] == "Step 2 of 139"
+  tab.click("Watch this line")
+  expect readings(tab)[0] == "Step 0 of 139"
+  wait(20s)
+  expect readings(tab) == ["Step 139 of 139", "Line 58", "Frame 1 of 1"]
+  tab.click("Play steps")
+  expect readings(tab)[0] == "Step 0 of 139"
+}
+
+test "frames play at the chosen rate until they're paused" {
+  tab = open_tab("/")
+  tab.click("Dragon")
+  tab.click("Play frames")
+  wait(1250ms)
+  expect readings(tab)[2] == "Frame 3 of 9"
+  tab.click("Pause frames")
+  wait(1s)
+  expect readings(tab)[2] == "Frame 3 of 9"
+  tab.type("Frame rate", "10 a second")
+  tab.click("Play frames")
+  wait(470ms)
+  expect readings(tab)[2] == "Frame 7 of 9"
+}
+
+test "a step by hand stops whatever was playing" {
+  tab = open_tab("/")
+  tab.click("Play lines")
+  wait(200ms)
+  tab.click("Previous line")
+  wait(1s)
+  expect readings(tab)[1] == "Line 59" and tab.is_visible("Play lines")
+}

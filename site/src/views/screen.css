@@ -1,0 +1,17 @@
+.screen-bar { display: flex; flex-wrap: wrap; align-items: center; justify-content: space-between; gap: 0.25rem 1rem }
+.lost-rows { margin: 0; color: var(--lost); font: bold 0.85rem var(--font-pixel) }
+.lost-rows.none { color: var(--kept) }
+
+.monitor {
+  padding: 10px;
+  border-radius: 12px;
+  background: var(--well);
+  box-shadow: inset 0 0 0 1px var(--edge), 0 0 60px -20px #6b4a9c;
+}
+
+.glass { position: relative }
+.overlay { position: absolute; inset: 0; width: 100%; height: 100% }
+
+.veil { fill: var(--well); opacity: 0.8 }
+.beam-line { stroke: var(--beam); stroke-width: 0.18; opacity: 0.8 }
+.beam-pixel { fill: none; stroke: #fff; stroke-width: 0.45; filter: drop-shadow(0 0 0.6px #000) }

@@ -1,0 +1,68 @@
+// The controls that move the beam.
+import icons { Icon }
+import ../playback { Speed, Unit }
+
+pub view Transport() {
+  live beam = playback.beam
+  live step = @beam.step(playback.extent)
+  live steps = playback.extent.steps_in_line()
+
+  <div class="scrubber">
+    <button class="primary" on.click={playback.watch_line()}>
+      <Icon name={icons.scan_line}/>"Watch this line"
+    </button>
+    <input
+      type="range"
+      aria-label="Step of this line"
+      min="0"
+      max={@steps}
+      value={@step}
+      on.input={playback.scrub(value)}
+    />
+    <button data-tip="Back to the top of this frame" on.click={playback.rewind()}>
+      <Icon name={icons.rewind}/>"Rewind"
+    </button>
+  </div>
+  <div class="steppers">
+    <Stepper unit={:step} reading="Step {@step} of {@steps}"/>
+    <Stepper unit={:line} reading="Line {@beam.line}"/>
+    <Stepper unit={:frame} reading="Frame {@beam.frame + 1} of {playback.extent.frames}"/>
+    <label class="speed">
+      <span class="caption">"Frame rate"</span>
+      <select value={playback.speed} on.change={playback.set_speed(value)}>
+        for speed in Speed.all { <option value={speed.name}>{speed.label}</option> }
+      </select>
+    </label>
+  </div>
+}
+
+view Stepper(unit: Unit, reading: Str) {
+  live is_playing = playback.playing == unit
+  live play_label = "{if @is_playing { "Pause" } else { "Play" }} {unit.name}s"
+
+  <div class="stepper" role="group" aria-label={reading}>
+    <span class="caption reading">{reading}</span>
+    <button
+      aria-label="Previous {unit.name}"
+      data-tip="Previous {unit.name}"
+      on.click={playback.back(unit)}
+    >
+      <Icon name={icons.chevron_left}/>
+    </button>
+    <button
+      class.playing={@is_playing}
+      aria-label={@play_label}
+      data-tip={@play_label}
+      on.click={playback.play_or_pause(unit)}
+    >
+      <Icon name={if @is_playing { icons.pause } else { icons.play }}/>
+    </button>
+    <button
+      aria-label="Next {unit.name}"
+      data-tip="Next {unit.name}"
+      on.click={playback.forward(unit)}
+    >
+      <Icon name={icons.chevron_right}/>
+    </button>
+  </div>
+}
