@@ -3,13 +3,32 @@
 .lost-rows.none { color: var(--kept) }
 
 .monitor {
-  padding: 10px;
+  display: grid;
+  grid-template-columns: 1fr clamp(28px, 7%, 54px);
+  gap: 6px 8px;
+  padding: 10px 10px 6px;
   border-radius: 12px;
   background: var(--well);
   box-shadow: inset 0 0 0 1px var(--edge), 0 0 60px -20px #6b4a9c;
 }
 
-.glass { position: relative }
+.legend {
+  grid-column: 1 / -1;
+  display: flex;
+  flex-wrap: wrap;
+  align-items: center;
+  justify-content: space-between;
+  gap: 0 1rem;
+  min-height: 1.6rem;
+  color: var(--muted-foreground);
+  font-size: 0.85rem;
+}
+
+.legend label { color: inherit; font: inherit }
+.legend .kept { color: var(--kept) }
+.legend .lost { color: var(--lost) }
+
+.glass, .gutter { position: relative }
 .overlay { position: absolute; inset: 0; width: 100%; height: 100% }
 
 .veil { fill: var(--well); opacity: 0.8 }

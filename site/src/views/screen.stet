@@ -5,8 +5,11 @@ import ../rules/beam { Beam }
 import ../rules/console { screen_height, screen_width }
 import ../workbench
 import ./bitmap { Bitmap }
+import ./demand { Demand }
+import ./ghosts { Ghosts }
 
 pub view Screen() {
+  var shows_ghosts = true
   live lost = playback.frame.lost_rows()
 
   <div class="screen-bar">
@@ -31,9 +34,27 @@ pub view Screen() {
           label="The console's picture"
         />
         <svg class="overlay" viewBox="0 0 {screen_width} {screen_height}">
+          if @shows_ghosts and playback.look != :eye { <Ghosts frame={playback.frame}/> }
           if playback.look == :beam { <Veil beam={playback.beam}/> }
           <BeamMark beam={playback.beam}/>
         </svg>
+      </div>
+      <div class="gutter"><Demand frame={playback.frame} beam_line={playback.beam.line}/></div>
+      <div class="legend">
+        if playback.look == :eye {
+          <span>"Every frame of the cycle, blended together."</span>
+        } else {
+          <label>
+            <input type="checkbox" role="switch" checked={edit @shows_ghosts}/>
+            "Outline the lost rows"
+          </label>
+        }
+        <span>
+          "Sprites per line: "
+          <b class="kept">"in a slot"</b> ", "
+          <b class="lost">"dropped"</b>
+          " ↑"
+        </span>
       </div>
     </div>
   </tabs.Panel>

@@ -1,0 +1,58 @@
+import test_tabs { BrowserTab, css, open_tab, role }
+
+with test_tabs
+
+// The red, green and blue of one of the console's pixels.
+fn pixel(tab: BrowserTab, x: Int, line: Int) -> (Int, Int, Int) {
+  canvas = css(".glass canvas")
+  scale = tab.bounding_box(canvas).width / 128.0
+  color = tab.color_at(canvas, (F64(x) + 0.5) * scale, (F64(line) + 0.5) * scale)
+  (color.r, color.g, color.b)
+}
+
+const lime = (155, 224, 90)
+const indigo = (59, 50, 112)
+const black = (20, 12, 36)
+
+test "the picture has the rows that got slots, and the backdrop in place of the rest" {
+  tab = open_tab("/")
+
+  // The same pixel of Slime B, which is second on its line, and of Slime F, which is fifth.
+  expect pixel(tab, 19 + 6, 62) == lime
+  expect pixel(tab, 104 + 6, 62) == indigo
+  tab.click("5 slots")
+  expect pixel(tab, 104 + 6, 62) == lime
+}
+
+test "the eye sees a sprite that's drawn every other frame at half strength" {
+  tab = open_tab("/")
+  tab.click("Invaders")
+  expect pixel(tab, 12, 17) == lime
+  tab.click("Next frame")
+  expect pixel(tab, 12, 17) == black
+  tab.click("What the eye sees")
+  expect pixel(tab, 12, 17) == (87, 118, 63)
+  expect pixel(tab, 63, 17) == black
+}
+
+test "the outlines cover the lost rows, and can be turned off" {
+  tab = open_tab("/")
+  expect tab.count(css(".ghost-rows")) == 3
+
+  // Mushroom E loses lines 56 to 59. Its row on line 56 is 10 pixels wide, and the others are 12.
+  path = tab.attribute(css(`.ghost-rows[data-sprite="4"] .inside`), "d") else ""
+  expect path.starts_with("M84 56h") and path.ends_with("M94 59h1v1h-1z")
+  expect path.bytes.count(byte => byte == 'M') == 46
+  tab.click("Outline the lost rows")
+  expect tab.count(css(".ghost-rows")) == 0
+}
+
+test "the bars beside the picture count each line's sprites" {
+  tab = open_tab("/")
+  expect tab.is_visible(role(:img, "Too many sprites on 14 lines"))
+  expect tab.attribute(css(`.demand .kept[y="58"]`), "width") == "4"
+  expect tab.attribute(css(`.demand .lost[y="58"]`), "width") == "2"
+  expect tab.attribute(css(`.demand .lost[y="60"]`), "width") == "1"
+  expect tab.attribute(css(`.demand .kept[y="52"]`), "width") == "2"
+  expect tab.count(css(`.demand .lost[y="55"]`)) == 0
+}
