@@ -1,7 +1,9 @@
+import icons { Icon }
 import widgets/tooltips
 import ./views/screen { Screen }
 import ./views/settings { Settings }
 import ./views/transport { Transport }
+import ./workbench
 
 view Page() {
   <main class="dark">
@@ -12,6 +14,14 @@ view Page() {
           "The Firefly is an imaginary console. It draws one line at a time, and each line has only a few slots for sprites."
         </p>
       </hgroup>
+      <div class="row">
+        <button class="ghost" disabled={not workbench.can_undo} on.click={workbench.undo_change()}>
+          <Icon name={icons.undo_2}/>"Undo"
+        </button>
+        <button class="ghost" disabled={not workbench.can_redo} on.click={workbench.redo_change()}>
+          <Icon name={icons.redo_2}/>"Redo"
+        </button>
+      </div>
     </header>
     <Settings/>
     <div class="bench">

@@ -1,5 +1,6 @@
 // Where the beam is, and how it's moved by hand or by the clock.
-import ./rules/beam { Beam, Extent, line_end, line_start }
+import ./rules/beam { Beam, Extent, Stage, line_end, line_start }
+import ./rules/console { screen_height, screen_width }
 import ./rules/examples { example }
 import ./rules/scene { Setting }
 import ./workbench
@@ -71,6 +72,14 @@ pub fn rewind() {
 pub fn scrub(step: Int) {
   stop_at(@beam.at_step(step.clamp(0, @extent.steps_in_line()), @extent))
   show(:step)
+}
+
+// Points the beam at the nearest pixel. Frames go on playing, so that a sprite can be moved while
+// it flickers.
+pub fn aim(x: Int, line: Int) {
+  stage = Stage.drawing(x.clamp(0, screen_width - 1))
+  @position = Beam { ..@beam, line: line.clamp(0, screen_height - 1), stage }
+  if @playing != :frame { @playing = none }
 }
 
 pub fn play_or_pause(unit: Unit) {

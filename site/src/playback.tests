@@ -1,8 +1,7 @@
-import test_tabs { BrowserTab, css, open_tab, wait }
+import test_tabs { css, open_tab, wait }
+import ./helpers { readings }
 
 with test_tabs
-
-fn readings(tab: BrowserTab) -> List<Text> { tab.texts(css(".reading")) }
 
 test "the beam steps both ways, and crosses from one line to the next" {
   tab = open_tab("/")

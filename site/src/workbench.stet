@@ -1,12 +1,72 @@
 // The scene that's being worked on, and every way of changing it.
+import storage
+import extra/undo
 import ./rules/console { Limit }
 import ./rules/examples { example }
 import ./rules/film { Film }
 import ./rules/scene { Scene, Setting }
+import ./rules/sprite { SpriteId }
 
-pub var scene = example(:meadow).scene
+data Carried { id: SpriteId, x: Int, y: Int }
+
+// Another tab's change clears the history, so that Undo can't erase that tab's work.
+live saved = storage.slot("scene", example(:meadow).scene, on.outside_change: @history.clear())
+var history = undo.History<Scene>.new()
+
+// A sprite that's being dragged is shown in its new place, but nothing is saved until it's put
+// down. So a drag is one step to undo, and one that's interrupted leaves no trace.
+var carried: Carried? = none
+
+pub var selected: SpriteId? = none
+
+pub live scene = with_carried(@saved.value)
 pub live film = Film(@scene)
+pub live can_undo = @history.can_undo()
+pub live can_redo = @history.can_redo()
+pub live is_carrying = @carried is not none
 
-pub fn open(setting: Setting) { @scene = example(setting).scene }
+fn with_carried(take base: Scene) -> Scene {
+  if @carried is some(held) { base.move(held.id, held.x, held.y) }
+  base
+}
 
-pub fn set_limit(limit: Limit) { @scene.limit = limit }
+fn change(make_change: fn(edit Scene)) {
+  var next = copy @saved.value
+  @history.change(edit next, make_change)
+  save(next)
+}
+
+fn save(next: Scene) {
+  @carried = none
+  @saved.set(next)
+}
+
+pub fn undo_change() {
+  var next = copy @saved.value
+  if @history.undo(edit next) { save(next) }
+}
+
+pub fn redo_change() {
+  var next = copy @saved.value
+  if @history.redo(edit next) { save(next) }
+}
+
+pub fn open(setting: Setting) {
+  change(it => it = example(setting).scene)
+  @selected = none
+}
+
+pub fn set_limit(limit: Limit) { change(it => it.limit = limit) }
+
+pub fn select(id: SpriteId?) { @selected = id }
+
+pub fn move(id: SpriteId, x: Int, y: Int) { change(it => it.move(id, x, y)) }
+
+pub fn carry(id: SpriteId, x: Int, y: Int) { @carried = Carried { id, x, y } }
+
+pub fn put_down() {
+  Carried { id, x, y } = @carried else return
+  move(id, x, y)
+}
+
+pub fn put_back() { @carried = none }

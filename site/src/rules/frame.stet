@@ -1,7 +1,7 @@
 // One whole picture, and a record of what was left out of it.
 import ./console { Color, Limit, Picture, screen_height, screen_width }
 import ./scanline { Search, color_of, first_eligible, is_left_out, search }
-import ./sprite { Sprite, have_distinct_ids }
+import ./sprite { Sprite, SpriteId, have_distinct_ids }
 
 // A sprite's rank is its position in `order`. There's a search for each line.
 pub type Frame {
@@ -66,4 +66,11 @@ pub fn Frame.lost_rows(self) -> Int {
     .sum(line => @order.count(sprite => is_left_out(sprite, @searches[line].slots, line)))
 
   @searches.sum(found => found.dropped_count())
+}
+
+// The sprite that someone means by pointing at a pixel, whether or not it's drawn. A sprite with a
+// color there comes before one that's transparent, and after that `preferred` comes first.
+pub fn Frame.sprite_at(self, x: Int, line: Int, preferred: SpriteId?) -> Sprite? {
+  under = @order.filter(sprite => sprite.contains(x, line))
+  under.min_by(sprite => (sprite.color_at(x, line) is none, sprite.id != preferred))
 }

@@ -21,6 +21,14 @@ test "with no sprites, the picture is the backdrop" {
   expect frame.picture == plain and frame.lost_rows() == 0
 }
 
+test "pointing picks what can be seen, and a hidden sprite if it's preferred" {
+  order = [Sprite(0, :bubble, 0, 0), Sprite(1, :coin, 4, 4), Sprite(2, :coin, 4, 4)]
+  frame = Frame.draw(order, 3, plain)
+  expect frame.sprite_at(7, 7, none)?.id == 1 and frame.sprite_at(7, 7, 0)?.id == 1
+  expect frame.sprite_at(7, 7, 2)?.id == 2
+  expect frame.sprite_at(2, 8, none)?.id == 0 and frame.sprite_at(16, 8, 0) is none
+}
+
 // These keep the sprites close together, so that they overlap and compete.
 type Near = Int where 0 <= it < 24
 type Crowd = List<(Kind, Near, Near)> where it.size <= 10

@@ -23,7 +23,13 @@ pub view Demand(frame: Frame, beam_line: Int) {
         <rect class="kept" y={line} width={found.slots.size} height="0.8"/>
       }
       if found.dropped_count() > 0 {
-        <rect class="lost" x={found.slots.size} y={line} width={found.dropped_count()} height="0.8"/>
+        <rect
+          class="lost"
+          x={found.slots.size}
+          y={line}
+          width={found.dropped_count()}
+          height="0.8"
+        />
       }
     }
     <path class="limit" d="M{frame.limit} 0V{screen_height}"/>

@@ -7,6 +7,7 @@ import ../workbench
 import ./bitmap { Bitmap }
 import ./demand { Demand }
 import ./ghosts { Ghosts }
+import ./handles { Handles }
 
 pub view Screen() {
   var shows_ghosts = true
@@ -38,6 +39,7 @@ pub view Screen() {
           if playback.look == :beam { <Veil beam={playback.beam}/> }
           <BeamMark beam={playback.beam}/>
         </svg>
+        <Handles/>
       </div>
       <div class="gutter"><Demand frame={playback.frame} beam_line={playback.beam.line}/></div>
       <div class="legend">

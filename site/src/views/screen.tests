@@ -1,14 +1,7 @@
-import test_tabs { BrowserTab, css, open_tab, role }
+import test_tabs { css, open_tab, role }
+import ../helpers { pixel }
 
 with test_tabs
-
-// The red, green and blue of one of the console's pixels.
-fn pixel(tab: BrowserTab, x: Int, line: Int) -> (Int, Int, Int) {
-  canvas = css(".glass canvas")
-  scale = tab.bounding_box(canvas).width / 128.0
-  color = tab.color_at(canvas, (F64(x) + 0.5) * scale, (F64(line) + 0.5) * scale)
-  (color.r, color.g, color.b)
-}
 
 const lime = (155, 224, 90)
 const indigo = (59, 50, 112)

@@ -1,0 +1,37 @@
+.handles { position: absolute; inset: 0; outline: none; cursor: crosshair; user-select: none }
+
+/* A finger drags a sprite, and scrolls the page from anywhere else. */
+.handle {
+  position: absolute;
+  min-width: 0;
+  min-height: 0;
+  padding: 0;
+  border-radius: 0;
+  background: none;
+  cursor: grab;
+  touch-action: none;
+  transition: none;
+}
+
+.carrying, .carrying .handle { cursor: grabbing }
+.handle:hover { outline: 1px dashed #fff9; outline-offset: 2px }
+.handle.selected { outline: 2px solid #fff; outline-offset: 2px }
+
+.tag {
+  display: none;
+  position: absolute;
+  z-index: 1;
+  bottom: calc(100% + 7px);
+  left: 50%;
+  translate: -50%;
+  padding: 1px 5px;
+  border-radius: 3px;
+  background: #fff;
+  color: var(--night);
+  font: bold 0.7rem var(--font-pixel);
+  white-space: nowrap;
+  pointer-events: none;
+}
+
+.at-top .tag { top: calc(100% + 7px); bottom: auto }
+.handle:hover .tag, .selected .tag { display: block }

@@ -1,0 +1,110 @@
+// The layer over the picture that takes the pointer and the keys. A press aims the beam, and also
+// picks up any sprite that's there.
+import ../playback
+import ../rules/console { screen_height, screen_width }
+import ../rules/sprite { Sprite, SpriteId }
+import ../workbench
+
+// `across` and `down` say where in the sprite it was taken hold of.
+data Grip { id: SpriteId, across: Int, down: Int }
+data Press { pointer: Int, grip: Grip? }
+
+var press: Press? = none
+
+fn pixel_under(event: PointerEvent) -> (Int, Int) {
+  x = (event.x * F64(screen_width) / event.width).floor()
+  line = (event.y * F64(screen_height) / event.height).floor()
+  (x.to_int_clamped(0, screen_width - 1), line.to_int_clamped(0, screen_height - 1))
+}
+
+fn begin(event: PointerEvent) {
+  if event.button != 0 or @press is not none { return }
+  (x, line) = pixel_under(event)
+  found = playback.frame.sprite_at(x, line, workbench.selected)
+  grip = found.map(sprite => Grip { id: sprite.id, across: x - sprite.x, down: line - sprite.y })
+  @press = Press { pointer: event.id, grip }
+  workbench.select(grip?.id)
+  playback.aim(x, line)
+  Window.focus(if grip is some(held) { "sprite-{held.id}" } else { "handles" })
+}
+
+fn follow(event: PointerEvent) {
+  current = @press else return
+  if current.pointer != event.id { return }
+  (x, line) = pixel_under(event)
+  if current.grip is some(grip) { workbench.carry(grip.id, x - grip.across, line - grip.down) }
+  playback.aim(x, line)
+}
+
+fn finish(event: PointerEvent) {
+  if @press?.pointer != event.id { return }
+  @press = none
+  workbench.put_down()
+}
+
+fn cancel() {
+  @press = none
+  workbench.put_back()
+}
+
+// A button that's let go in another window may never be reported.
+task cancel_on_leaving {
+  loop {
+    await Window.wait_for(["blur"])
+    cancel()
+  }
+}
+
+fn nudge(sprite: Sprite, event: KeyEvent) {
+  if event.alt or event.ctrl or event.meta { return }
+  distance = if event.shift { 8 } else { 1 }
+  match event.key {
+    "ArrowLeft" => workbench.move(sprite.id, sprite.x - distance, sprite.y)
+    "ArrowRight" => workbench.move(sprite.id, sprite.x + distance, sprite.y)
+    "ArrowUp" => workbench.move(sprite.id, sprite.x, sprite.y - distance)
+    "ArrowDown" => workbench.move(sprite.id, sprite.x, sprite.y + distance)
+    else => return
+  }
+
+  event.prevent_default()
+}
+
+pub view Handles() {
+  <div
+    id="handles"
+    class="handles"
+    class.carrying={workbench.is_carrying}
+    tabindex="-1"
+    role="group"
+    aria-label="Sprites on the screen. The arrow keys move them."
+    on.pointerdown={begin(event)}
+    on.pointermove={follow(event)}
+    on.pointerup={finish(event)}
+    on.pointercancel={if @press?.pointer == event.id { cancel() }}
+    on.keydown.escape={cancel()}
+    // Otherwise the browser would focus the topmost box, which may not be the sprite that's held.
+    on.mousedown={event.prevent_default()}
+  >
+    for sprite in workbench.scene.sprites { <Handle sprite={sprite}/> }
+  </div>
+}
+
+view Handle(sprite: Sprite) {
+  <button
+    id="sprite-{sprite.id}"
+    class="plain handle"
+    class.selected={workbench.selected == sprite.id}
+    class.at-top={sprite.y < 6}
+    aria-label="{sprite.name()} at {sprite.x}, {sprite.y}"
+    style.left="{percent(sprite.x, screen_width)}%"
+    style.top="{percent(sprite.y, screen_height)}%"
+    style.width="{percent(sprite.width(), screen_width)}%"
+    style.height="{percent(sprite.height(), screen_height)}%"
+    on.focus={workbench.select(sprite.id)}
+    on.keydown={nudge(sprite, event)}
+  >
+    <span class="tag">{sprite.name()}</span>
+  </button>
+}
+
+fn percent(part: Int, whole: Int) -> F64 { 100.0 * F64(part) / F64(whole) }

@@ -1,0 +1,74 @@
+import test_tabs { BrowserTab, css, open_blank_tab, open_tab }
+import ../helpers { click_pixel, lost_rows, place_of, point_at_pixel, readings }
+
+with test_tabs
+
+// Takes the invisible Slime F by its middle, and lifts it clear of the crowd without letting go.
+fn lift_slime(tab: BrowserTab) {
+  point_at_pixel(tab, 110, 60)
+  tab.pointer_down()
+  point_at_pixel(tab, 100, 50)
+  point_at_pixel(tab, 90, 40)
+}
+
+test "a lost sprite comes back as it's dragged clear, and one Undo takes back the drag" {
+  tab = open_tab("/")
+  expect lost_rows(tab) == 18
+  lift_slime(tab)
+  expect lost_rows(tab) == 8 and readings(tab)[1] == "Line 40"
+  tab.pointer_up()
+  point_at_pixel(tab, 10, 10)
+  expect tab.is_visible("Slime F at 84, 36")
+  tab.click("Undo")
+  expect tab.is_visible("Slime F at 104, 56") and tab.is_disabled("Undo")
+  tab.click("Redo")
+  expect lost_rows(tab) == 8
+}
+
+test "Escape puts a dragged sprite back" {
+  tab = open_tab("/")
+  lift_slime(tab)
+  tab.press("escape")
+  point_at_pixel(tab, 80, 30)
+  tab.pointer_up()
+  expect tab.is_visible("Slime F at 104, 56") and tab.is_disabled("Undo")
+}
+
+test "a second finger is ignored, and an interrupted touch puts the sprite back" {
+  tab = open_blank_tab()
+  tab.add_touch_screen()
+  tab.visit("/")
+  (slime, sky, knight) = (place_of(tab, 110, 60), place_of(tab, 90, 40), place_of(tab, 14, 58))
+  tab.finger_down(css("#handles"), slime.0, slime.1)
+  tab.finger_move(css("#handles"), sky.0, sky.1)
+  tab.finger_down(css("#handles"), knight.0, knight.1, finger: 2)
+  tab.finger_up(finger: 2)
+  expect tab.is_visible("Slime F at 84, 36") and tab.is_visible("Knight A at 10, 52")
+  tab.cancel_touch()
+  expect tab.is_visible("Slime F at 104, 56") and tab.is_disabled("Undo")
+}
+
+test "a sprite that's dragged off the screen stops at the edge" {
+  tab = open_tab("/")
+  lift_slime(tab)
+  point_at_pixel(tab, 132, -4)
+  tab.pointer_up()
+  expect tab.is_visible("Slime F at 116, 0")
+}
+
+test "a click aims the beam, and leaves nothing to undo" {
+  tab = open_tab("/")
+  click_pixel(tab, 5, 7)
+  expect readings(tab)[..2] == ["Step 17 of 139", "Line 7"]
+  click_pixel(tab, 110, 60)
+  expect readings(tab)[..2] == ["Step 122 of 139", "Line 60"] and tab.is_disabled("Undo")
+}
+
+test "the arrow keys move the sprite that was clicked, even inside another's box" {
+  tab = open_tab("/")
+  tab.click("Haunted hall")
+  click_pixel(tab, 21, 49)
+  tab.press("right")
+  tab.press("shift+up")
+  expect tab.is_focused("Coin B at 19, 38")
+}

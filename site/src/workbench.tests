@@ -1,0 +1,43 @@
+import test_tabs { open_blank_tab, open_tab }
+import ./helpers { lost_rows }
+
+with test_tabs
+
+test "the scene is kept after a reload" {
+  tab = open_tab("/")
+  tab.click("Invaders")
+  tab.press_in("Alien A at 7, 14", "down")
+  tab.reload()
+  expect tab.is_visible("Alien A at 7, 15")
+}
+
+test "opening another scene can be undone" {
+  tab = open_tab("/")
+  tab.press_in("Knight A at 10, 52", "left")
+  tab.click("Dragon")
+  tab.click("Undo")
+  expect tab.is_visible("Knight A at 9, 52")
+}
+
+test "two tabs share the scene, and neither can undo the other's work" {
+  first = open_tab("/")
+  second = open_tab("/")
+  first.click("5 slots")
+  second.press_in("Knight A at 10, 52", "left")
+  expect first.is_visible("Knight A at 9, 52") and first.is_disabled("Undo")
+  expect lost_rows(second) == 4
+}
+
+test "a damaged save gives the first scene" {
+  tab = open_blank_tab()
+  tab.store(:local, "scene", `{"setting":"meadow","limit":99}`)
+  tab.visit("/")
+  expect lost_rows(tab) == 18
+}
+
+test "the scene can still be changed when it can't be saved" {
+  tab = open_tab("/")
+  tab.set_storage_full(true)
+  tab.click("5 slots")
+  expect lost_rows(tab) == 4
+}
