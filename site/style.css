@@ -26,6 +26,8 @@ main {
   --background: var(--night);
   --card: var(--panel);
   --muted: #272244;
+  --secondary: #2b2650;
+  --accent: #3d3568;
   --border: var(--edge);
   --muted-foreground: #a9a5c9;
 
@@ -59,5 +61,42 @@ main {
 .segmented { background: var(--well); box-shadow: inset 0 0 0 1px var(--edge) }
 .segmented [aria-pressed="true"] { background: #3d3568; color: #fff }
 
-.console { display: grid; gap: 0.6rem; align-content: start; min-width: 0 }
+.bench {
+  display: grid;
+  grid-template: "search console inspector" / 20.75rem minmax(0, 1fr) 20.75rem;
+  gap: 1rem;
+  align-items: start;
+}
+
+.search { grid-area: search }
+
+.panel {
+  display: grid;
+  grid-template-columns: minmax(0, 1fr);
+  gap: 0.4rem;
+  align-content: start;
+  padding: 0.75rem;
+  border: 1px solid var(--edge);
+  border-radius: 10px;
+  outline: none;
+  background: var(--panel);
+}
+
+.panel h2 { display: flex; align-items: center; gap: 0.5rem; margin: 0; font-size: 1rem }
+.hint { margin: 0; color: var(--muted-foreground); font-size: 0.85rem }
+
+.number-badge {
+  display: grid;
+  place-items: center;
+  width: 1.4rem;
+  height: 1.4rem;
+  border-radius: 3px;
+  background: #3d3568;
+  font-size: 0.8rem;
+}
+
+.sprite-list { gap: 0 }
+.sprite-list > li { gap: 0; padding: 0; border: 0; background: var(--panel); box-shadow: none }
+
+.console { grid-area: console; display: grid; gap: 0.6rem; align-content: start; min-width: 0 }
 .console [role="tabpanel"] { margin: 0; padding: 0 }

@@ -2,6 +2,7 @@ import icons { Icon }
 import widgets/tooltips
 import ./views/screen { Screen }
 import ./views/settings { Settings }
+import ./views/sprite_list { SpriteList }
 import ./views/transport { Transport }
 import ./workbench
 
@@ -29,6 +30,7 @@ view Page() {
         <Screen/>
         <Transport/>
       </section>
+      <SpriteList/>
     </div>
     <tooltips.Tooltips/>
   </main>

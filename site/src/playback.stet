@@ -2,6 +2,7 @@
 import ./rules/beam { Beam, Extent, Stage, line_end, line_start }
 import ./rules/console { screen_height, screen_width }
 import ./rules/examples { example }
+import ./rules/scanline { search }
 import ./rules/scene { Setting }
 import ./workbench
 
@@ -33,6 +34,9 @@ pub live extent = Extent {
 
 pub live beam = @position.within(@extent)
 pub live frame = workbench.film.frames[@beam.frame]
+
+// The console's own search, run on just the sprites that the beam has got to.
+pub live search_so_far = search(@frame.order[..@beam.checked(@extent)], @beam.line, @frame.limit)
 
 fn opening(setting: Setting) -> Beam {
   start = example(setting)

@@ -1,11 +1,13 @@
 // The scene that's being worked on, and every way of changing it.
 import storage
+import extra/sortable
 import extra/undo
+import ./rules/cast { Kind }
 import ./rules/console { Limit }
 import ./rules/examples { example }
 import ./rules/film { Film }
 import ./rules/scene { Scene, Setting }
-import ./rules/sprite { SpriteId }
+import ./rules/sprite { Sprite, SpriteId }
 
 data Carried { id: SpriteId, x: Int, y: Int }
 
@@ -57,6 +59,24 @@ pub fn open(setting: Setting) {
 }
 
 pub fn set_limit(limit: Limit) { change(it => it.limit = limit) }
+
+pub fn add(kind: Kind, line: Int) {
+  var added: SpriteId? = none
+  change(it => added = it.add(kind, line))
+  @selected = added
+}
+
+pub fn remove(id: SpriteId) {
+  change(it => it.remove(id))
+  if @selected == id { @selected = none }
+}
+
+pub fn reorder(drop: sortable.Move<SpriteId>) {
+  var sprites: List<Sprite> = copy @saved.value.sprites
+  drop.apply(edit sprites, sprite => sprite.id)
+  // allow(slow-guard): There are at most sixteen sprites to check.
+  change(it => it.sprites = sprites)
+}
 
 pub fn select(id: SpriteId?) { @selected = id }
 

@@ -1,0 +1,37 @@
+.sprite-row {
+  flex: 1;
+  display: flex;
+  align-items: center;
+  gap: 0.4rem;
+  min-width: 0;
+  padding: 2px 0 2px 4px;
+  border-radius: 5px;
+}
+
+.sprite-row.selected { box-shadow: inset 0 0 0 1px #fff8 }
+.sprite-row.checking { background: #ffd86626; box-shadow: inset 0 0 0 2px var(--beam) }
+
+.rank { width: 2ch; text-align: end; color: var(--beam); font: 0.8rem var(--font-pixel) }
+.who { flex: 1; display: flex; align-items: center; justify-content: start; gap: 0.5rem; min-width: 0 }
+.name { overflow: hidden; text-overflow: ellipsis; white-space: nowrap }
+.elsewhere .name { color: var(--muted-foreground) }
+
+.verdict {
+  flex: none;
+  width: 4.4rem;
+  padding-block: 2px;
+  border-radius: 4px;
+  color: var(--muted-foreground);
+  font: 0.75rem var(--font-pixel);
+  text-align: center;
+}
+
+.verdict.kept { background: var(--kept); color: var(--night); font-weight: bold }
+.verdict.lost { background: var(--lost); color: var(--night); font-weight: bold }
+.remove { color: var(--muted-foreground) }
+
+.cast { display: grid; grid-template-columns: repeat(6, 1fr); gap: 0.35rem; justify-items: center; margin-top: 0.4rem }
+.cast .caption { grid-column: 1 / -1; justify-self: start }
+.cast button { display: flex; width: auto; border-radius: 4px }
+.cast button:hover:enabled { outline: 2px solid var(--beam) }
+.cast button:disabled { opacity: 0.35 }
