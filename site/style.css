@@ -69,6 +69,7 @@ main {
 }
 
 .search { grid-area: search }
+.inspector { grid-area: inspector; display: grid; gap: 1rem }
 
 .panel {
   display: grid;
@@ -100,3 +101,17 @@ main {
 
 .console { grid-area: console; display: grid; gap: 0.6rem; align-content: start; min-width: 0 }
 .console [role="tabpanel"] { margin: 0; padding: 0 }
+
+@media (width < 1250px) {
+  .bench { grid-template: "search console" auto "search inspector" 1fr / 20.75rem minmax(0, 1fr) }
+  .inspector { grid-template-columns: repeat(auto-fit, minmax(20rem, 1fr)) }
+}
+
+@media (width < 920px) {
+  .bench { grid-template: "console console" "search inspector" / 1fr 1fr }
+}
+
+@media (width < 720px) {
+  .bench { grid-template: "console" "search" "inspector" / minmax(0, 1fr) }
+  .inspector { grid-template-columns: minmax(0, 1fr) }
+}

@@ -1,7 +1,9 @@
 import icons { Icon }
 import widgets/tooltips
+import ./views/close_up { CloseUp }
 import ./views/screen { Screen }
 import ./views/settings { Settings }
+import ./views/slots { Slots }
 import ./views/sprite_list { SpriteList }
 import ./views/transport { Transport }
 import ./workbench
@@ -31,6 +33,7 @@ view Page() {
         <Transport/>
       </section>
       <SpriteList/>
+      <div class="inspector"><Slots/><CloseUp/></div>
     </div>
     <tooltips.Tooltips/>
   </main>

@@ -11,6 +11,16 @@ pub data Search { verdicts: List<Verdict>, slots: List<Sprite> }
 
 pub fn Search.dropped_count(self) -> Int { @verdicts.count(verdict => verdict == :dropped) }
 
+// The sprites that were dropped, given the order that was searched.
+pub fn Search.dropped_from(self, order: [Sprite]) -> List<Sprite> {
+  var dropped = List<Sprite>()
+  for rank, verdict in @verdicts {
+    if verdict == :dropped { dropped.push(order[rank]) }
+  }
+
+  dropped
+}
+
 // The sprites that should have the slots.
 pub spec fn first_eligible(order: [Sprite], line: Int, limit: Limit) -> [Sprite] {
   order.filter(sprite => sprite.is_on(line)).first_items(limit)

@@ -45,6 +45,11 @@ pub fn Sprite.color_at(self, x: Int, line: Int) -> Color? {
   @kind.art().rows[line - @y][x - @x]
 }
 
+// What the sprite has at each of `count` pixels of a line, starting at `left`.
+pub fn Sprite.pixels_on(self, line: Int, left: Int, count: Int) -> List<Color?> {
+  List.filled_by(count, offset => @color_at(left + offset, line))
+}
+
 pub fn have_distinct_ids(sprites: [Sprite]) -> Bool {
   claim result == every later in 0..sprites.size {
     every earlier in 0..later { sprites[earlier].id != sprites[later].id }

@@ -1,12 +1,17 @@
 // The controls that move the beam.
 import icons { Icon }
 import ../playback { Speed, Unit }
+import ../rules/narration { narrate }
 
 pub view Transport() {
   live beam = playback.beam
   live step = @beam.step(playback.extent)
   live steps = playback.extent.steps_in_line()
 
+  // A screen reader couldn't keep up with the beam while it's playing.
+  <p class="narration" aria-live={if playback.playing is none { "polite" } else { "off" }}>
+    {narrate(playback.frame, @beam)}
+  </p>
   <div class="scrubber">
     <button class="primary" on.click={playback.watch_line()}>
       <Icon name={icons.scan_line}/>"Watch this line"
