@@ -2,12 +2,11 @@ import test_tabs { css, open_tab }
 
 with test_tabs
 
-test "more slots lose fewer rows" {
+test "the page fits a phone, a tablet and a laptop" {
   tab = open_tab("/")
-  tab.click("Invaders")
-  expect tab.texts(css(".lost-rows")) == ["40 rows lost in this frame"]
-  tab.click("6 slots")
-  expect tab.texts(css(".lost-rows")) == ["10 rows lost in this frame"]
-  tab.click("7 slots")
-  expect tab.texts(css(".lost-rows")) == ["0 rows lost in this frame"]
+  tab.click("Dragon")
+  for width in [360, 760, 1000, 1280] {
+    tab.resize(width, 800)
+    expect not tab.overflows_horizontally(css("html"))
+  }
 }

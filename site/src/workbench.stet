@@ -6,6 +6,7 @@ import ./rules/cast { Kind }
 import ./rules/console { Limit }
 import ./rules/examples { example }
 import ./rules/film { Film }
+import ./rules/priority { Method, Pinned, Stride }
 import ./rules/scene { Scene, Setting }
 import ./rules/sprite { Sprite, SpriteId }
 
@@ -59,6 +60,12 @@ pub fn open(setting: Setting) {
 }
 
 pub fn set_limit(limit: Limit) { change(it => it.limit = limit) }
+
+pub fn set_method(method: Method) { change(it => it.priority.method = method) }
+
+pub fn set_stride(stride: Stride) { change(it => it.priority.stride = stride) }
+
+pub fn set_pinned(pinned: Pinned) { change(it => it.priority.pinned = pinned) }
 
 pub fn add(kind: Kind, line: Int) {
   var added: SpriteId? = none

@@ -27,7 +27,7 @@ fn parade() -> Example {
     scene: Scene { setting: :meadow, sprites, limit: 4, priority: Priority {} },
     line: 58,
     x: 21,
-    tip: "Drag a sprite up out of the crowd, and see who comes back. Then try Rotate.",
+    tip: "Drag a sprite out of the crowd to see who comes back. Or choose Rotate, and play the frames.",
   }
 }
 

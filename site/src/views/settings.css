@@ -1,2 +1,6 @@
-.settings { display: flex; flex-wrap: wrap; gap: 0.75rem 1.75rem; align-items: end }
+.settings { display: flex; flex-wrap: wrap; gap: 0.75rem 1rem; align-items: end }
 .setting { display: grid; gap: 0.25rem; justify-items: start }
+.setting select { min-width: 7.5rem }
+
+.tip { flex: 1 1 16rem; display: flex; align-items: center; gap: 0.5rem; margin: 0; font-size: 0.9rem; line-height: 1.3 }
+.tip :global(svg) { flex: none; color: var(--beam) }

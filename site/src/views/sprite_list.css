@@ -12,6 +12,7 @@
 .sprite-row.checking { background: #ffd86626; box-shadow: inset 0 0 0 2px var(--beam) }
 
 .rank { width: 2ch; text-align: end; color: var(--beam); font: 0.8rem var(--font-pixel) }
+.rank.pinned { border-radius: 3px; background: var(--beam); color: var(--night) }
 .who { flex: 1; display: flex; align-items: center; justify-content: start; gap: 0.5rem; min-width: 0 }
 .name { overflow: hidden; text-overflow: ellipsis; white-space: nowrap }
 .elsewhere .name { color: var(--muted-foreground) }

@@ -32,6 +32,7 @@ pub view SpriteList() {
 
 view Row(sprite: Sprite) {
   rank = playback.frame.order.find_where(other => other.id == sprite.id) else return
+  priority = workbench.scene.priority
   verdict = playback.search_so_far.verdicts.get(rank)
 
   <div
@@ -40,7 +41,7 @@ view Row(sprite: Sprite) {
     class.selected={workbench.selected == sprite.id}
     class.elsewhere={verdict == Verdict.elsewhere}
   >
-    <span class="rank">"{rank + 1}"</span>
+    <span class="rank" class.pinned={priority.method != :fixed and rank < priority.pinned}>"{rank + 1}"</span>
     <button
       class="plain who"
       aria-label="Select {sprite.name()}"

@@ -1,0 +1,43 @@
+import test_tabs { css, open_tab }
+import ../helpers { lost_rows, readings }
+
+with test_tabs
+
+test "more slots lose fewer rows" {
+  tab = open_tab("/")
+  tab.click("Invaders")
+  expect tab.texts(css(".lost-rows")) == ["40 rows lost in this frame"]
+  tab.click("6 slots")
+  expect lost_rows(tab) == 10
+  tab.click("7 slots")
+  expect lost_rows(tab) == 0
+}
+
+test "rotating starts each frame's search further down the list, after the pinned sprites" {
+  tab = open_tab("/")
+  tab.click("Invaders")
+  expect tab.is_disabled("Rotate by")
+  tab.click("Rotate")
+  tab.click("Next frame")
+  expect tab.texts(css(".rank")) == ["8", "1", "2", "3", "4", "5", "6", "7"]
+  tab.type("Rotate by", "2 places")
+  expect readings(tab)[2] == "Frame 2 of 4"
+  tab.type("Pin to the front", "The first 1")
+  expect tab.texts(css(".rank")) == ["1", "7", "8", "2", "3", "4", "5", "6"]
+  expect readings(tab)[2] == "Frame 2 of 7" and tab.texts(css(".pinned")) == ["1"]
+}
+
+test "fixing the order in a late frame goes back to the only frame" {
+  tab = open_tab("/")
+  tab.click("Dragon")
+  tab.click("Previous frame")
+  tab.click("Fixed")
+  expect readings(tab)[2] == "Frame 1 of 1" and tab.is_disabled("Pin to the front")
+}
+
+test "choosing the present scene again starts it over" {
+  tab = open_tab("/")
+  tab.click("8 slots")
+  tab.click("Parade")
+  expect lost_rows(tab) == 18
+}
