@@ -102,7 +102,10 @@ main {
 .console { grid-area: console; display: grid; gap: 0.6rem; align-content: start; min-width: 0 }
 .console [role="tabpanel"] { margin: 0; padding: 0 }
 
+.results { display: grid; grid-template-columns: repeat(2, minmax(0, 1fr)); gap: 1rem; align-items: start }
+
 @media (width < 1250px) {
+  .results { grid-template-columns: minmax(0, 1fr) }
   .bench { grid-template: "search console" auto "search inspector" 1fr / 20.75rem minmax(0, 1fr) }
   .inspector { grid-template-columns: repeat(auto-fit, minmax(20rem, 1fr)) }
 }

@@ -1,6 +1,7 @@
 import icons { Icon }
 import widgets/tooltips
 import ./views/close_up { CloseUp }
+import ./views/filmstrip { Filmstrip }
 import ./views/screen { Screen }
 import ./views/settings { Settings }
 import ./views/slots { Slots }
@@ -35,6 +36,7 @@ view Page() {
       <SpriteList/>
       <div class="inspector"><Slots/><CloseUp/></div>
     </div>
+    <div class="results"><Filmstrip/></div>
     <tooltips.Tooltips/>
   </main>
 }

@@ -73,6 +73,11 @@ pub fn rewind() {
   show(:line)
 }
 
+pub fn go_to_frame(frame: Size) {
+  stop_at(Beam { ..@beam, frame })
+  show(:frame)
+}
+
 pub fn scrub(step: Int) {
   stop_at(@beam.at_step(step.clamp(0, @extent.steps_in_line()), @extent))
   show(:step)

@@ -74,3 +74,9 @@ pub fn Frame.sprite_at(self, x: Int, line: Int, preferred: SpriteId?) -> Sprite?
   under = @order.filter(sprite => sprite.contains(x, line))
   under.min_by(sprite => (sprite.color_at(x, line) is none, sprite.id != preferred))
 }
+
+// How many of a sprite's rows are lost in `before` and drawn in this frame.
+pub fn Frame.rows_regained(self, sprite: Sprite, before: Frame) -> Int {
+  still_lost = @lost_lines(sprite)
+  before.lost_lines(sprite).count(line => not still_lost.has(line))
+}

@@ -1,0 +1,114 @@
+// Every frame of the cycle, and two of them side by side.
+import ../playback
+import ../rules/console { screen_height, screen_width }
+import ../rules/frame { Frame }
+import ../workbench
+import ./bitmap { Bitmap }
+import ./ghosts { Ghosts }
+import ./portrait { Portrait }
+
+pub view Filmstrip() {
+  live frames = workbench.film.frames
+
+  <section class="panel" aria-label="Frame by frame">
+    <h2>"Frame by frame"</h2>
+    if @frames.size == 1 {
+      <OnlyFrame/>
+    } else {
+      <p class="hint">
+        "The order repeats every {@frames.size} frames. It changes who loses rows, but never how many are lost."
+      </p>
+      <div class="thumbnails">
+        for number, frame in @frames key number {
+          <button
+            class="plain"
+            aria-label="Go to frame {number + 1}"
+            aria-pressed={playback.beam.frame == number}
+            on.click={playback.go_to_frame(number)}
+          >
+            <Bitmap frames={[frame]} label="Frame {number + 1}"/>
+            <span>"{number + 1}"</span>
+          </button>
+        }
+      </div>
+      <Comparison/>
+    }
+  </section>
+}
+
+view OnlyFrame() {
+  <div class="only-frame">
+    <Still frame={playback.frame} label="The only frame"/>
+    <div class="stack">
+      <p>
+        "The order never changes, so every frame is this one, and nothing flickers. A row that's lost is lost for good."
+      </p>
+      if workbench.scene.priority.method == :fixed {
+        <p class="hint">
+          "Flicker is the cure: a game shuffles its list, so that the sprites take turns to vanish."
+        </p>
+        <button on.click={workbench.set_method(:rotate)}>"Rotate the order"</button>
+      } else {
+        <p class="hint">
+          "To change the order, leave at least two sprites unpinned, and rotate by fewer places than there are of those."
+        </p>
+      }
+    </div>
+  </div>
+}
+
+view Comparison() {
+  // Frames are counted from 1 here, as they're shown, and 0 stands for the previous one.
+  var chosen = 0
+  live frames = workbench.film.frames
+  live choice = if @chosen <= @frames.size { @chosen } else { 0 }
+  live other = if @choice == 0 {
+    playback.beam.previous_frame(playback.extent).frame
+  } else {
+    @choice - 1
+  }
+
+  live before = @frames[@other]
+
+  <div class="comparison">
+    <select aria-label="Compare with" value={@choice} on.change={@chosen = value}>
+      <option value="0">"The frame before"</option>
+      for number in 1..=@frames.size { <option value={number}>"Frame {number}"</option> }
+    </select>
+    <strong class="direction">"Frame {@other + 1} → frame {playback.beam.frame + 1}"</strong>
+    <Still frame={@before} label="The frame to compare with"/>
+    <Still frame={playback.frame} label="The present frame"/>
+    <Changes title="Came back" from={@before} to={playback.frame} class="came-back"/>
+    <Changes title="Vanished" from={playback.frame} to={@before} class="vanished"/>
+  </div>
+}
+
+view Still(frame: Frame, label: Str) {
+  <div class="still">
+    <Bitmap frames={[frame]} label={label}/>
+    <svg viewBox="0 0 {screen_width} {screen_height}" aria-hidden="true">
+      <Ghosts frame={frame}/>
+    </svg>
+  </div>
+}
+
+// Lists the rows that are lost in `from` and drawn in `to`.
+view Changes(title: Str, from: Frame, to: Frame, ...div) {
+  live changed = workbench.scene.sprites.filter(sprite => to.rows_regained(sprite, from) > 0)
+
+  <div ...>
+    <h3 class="caption">{title}</h3>
+    <ul class="changes">
+      for sprite in @changed {
+        <li>
+          <Portrait kind={sprite.kind}/>
+          <span>
+            "{sprite.name()} "
+            <small>{to.rows_regained(sprite, from).with_noun("row", "rows")}</small>
+          </span>
+        </li>
+      }
+      if @changed.is_empty() { <li class="hint">"Nothing"</li> }
+    </ul>
+  </div>
+}

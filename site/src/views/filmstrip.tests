@@ -1,0 +1,49 @@
+import test_tabs { BrowserTab, css, open_tab, role }
+import ../helpers { readings }
+
+with test_tabs
+
+// Whether a picture of the Invaders scene has the first alien's head.
+fn has_first_alien(tab: BrowserTab, label: Str) -> Bool {
+  canvas = role(:img, label)
+  scale = tab.bounding_box(canvas).width / 128.0
+  tab.color_at(canvas, 12.5 * scale, 17.5 * scale).g == 224
+}
+
+test "a fixed order has nothing to compare, until it's rotated" {
+  tab = open_tab("/")
+  expect tab.count(css(".thumbnails button")) == 0
+  tab.click("Rotate the order")
+  expect tab.count(css(".thumbnails button")) == 11
+  tab.click("Go to frame 2")
+  expect readings(tab)[2] == "Frame 2 of 11"
+
+  // The knight goes from first to last, and Mushroom E moves up into the slots.
+  expect tab.texts(css(".came-back li")) == ["Mushroom E 4 rows", "Slime F 6 rows"]
+  expect tab.texts(css(".vanished li")) == ["Knight A 10 rows"]
+}
+
+test "each picture shows its own frame" {
+  tab = open_tab("/")
+  tab.click("Invaders")
+  expect has_first_alien(tab, "Frame 1") and not has_first_alien(tab, "Frame 2")
+  expect has_first_alien(tab, "The present frame")
+  expect not has_first_alien(tab, "The frame to compare with")
+  tab.click("Go to frame 2")
+  expect not has_first_alien(tab, "The present frame")
+  expect has_first_alien(tab, "The frame to compare with")
+}
+
+test "a frame can be compared with any other, for as long as that exists" {
+  tab = open_tab("/")
+  tab.click("Invaders")
+  tab.click("Rotate")
+  tab.type("Compare with", "Frame 3")
+  expect tab.is_visible("Frame 3 → frame 1")
+  expect tab.texts(css(".came-back li")) == ["Alien A 10 rows", "Alien B 10 rows"]
+  expect tab.texts(css(".vanished li")) == ["Alien D 10 rows", "Alien E 10 rows"]
+  tab.click("Go to frame 3")
+  expect tab.texts(css(".changes li")) == ["Nothing", "Nothing"]
+  tab.click("Flip")
+  expect tab.is_visible("Frame 2 → frame 1")
+}
