@@ -98,6 +98,8 @@ main {
 
 .sprite-list { gap: 0 }
 .sprite-list > li { gap: 0; padding: 0; border: 0; background: var(--panel); box-shadow: none }
+.losses, .losses th, .losses td { background: var(--panel) }
+.losses td { padding-block: 3px }
 
 .console { grid-area: console; display: grid; gap: 0.6rem; align-content: start; min-width: 0 }
 .console [role="tabpanel"] { margin: 0; padding: 0 }
@@ -117,4 +119,6 @@ main {
 @media (width < 720px) {
   .bench { grid-template: "console" "search" "inspector" / minmax(0, 1fr) }
   .inspector { grid-template-columns: minmax(0, 1fr) }
+  .losses :is(th, td) { padding-inline: 4px; font-size: 0.75rem }
+  .losses th, .losses th * { white-space: normal }
 }

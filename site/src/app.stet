@@ -1,5 +1,6 @@
 import icons { Icon }
 import widgets/tooltips
+import ./views/chart { Chart }
 import ./views/close_up { CloseUp }
 import ./views/filmstrip { Filmstrip }
 import ./views/screen { Screen }
@@ -36,7 +37,7 @@ view Page() {
       <SpriteList/>
       <div class="inspector"><Slots/><CloseUp/></div>
     </div>
-    <div class="results"><Filmstrip/></div>
+    <div class="results"><Filmstrip/><Chart/></div>
     <tooltips.Tooltips/>
   </main>
 }

@@ -1,0 +1,22 @@
+.cell { display: flex; align-items: center; gap: 0.5rem; white-space: nowrap }
+.figure, .never { font: 0.8rem var(--font-pixel); text-align: end; white-space: nowrap }
+.often { width: 8ch }
+.total { width: 3ch }
+.never { color: var(--muted-foreground) }
+.never.some { color: var(--lost); font-weight: bold }
+
+.bar { display: block; background: var(--lost) }
+.track { flex: 1; min-width: 5rem; height: 14px; background: var(--well) }
+.track .bar { height: 100% }
+
+.by-frame { flex: 1; display: flex; gap: 2px; min-width: 9rem; height: 26px }
+.frame { flex: 1; display: flex; align-items: end; background: var(--well) }
+.frame .bar { width: 100% }
+.frame.present:not(:only-child) { outline: 1px solid var(--beam) }
+
+@media (width < 620px) {
+  .cell { flex-direction: column; align-items: stretch; gap: 1px; font-size: 0.75rem }
+  .figure { width: auto }
+  .track { flex: none; min-width: 0 }
+  .by-frame { flex: none; gap: 1px; min-width: 6rem }
+}

@@ -1,0 +1,112 @@
+// How often each sprite loses rows, over a whole cycle.
+import fields
+import extra/data_table
+import ../playback
+import ../rules/cast { Kind }
+import ../rules/film { Film, Summary }
+import ../rules/sprite { Sprite }
+import ../workbench
+import ./portrait { Portrait }
+
+data Losses {
+  name: Text,
+  kind: Kind,
+  height: Int,
+  by_frame: List<Int>,
+  frames: Int,
+  rows: Int,
+  never_drawn: Int,
+}
+
+Losses is fields.Fields
+
+fn losses_of(sprite: Sprite, film: Film) -> Losses {
+  by_frame = film.rows_lost_by(sprite)
+  Losses {
+    name: sprite.name(),
+    kind: sprite.kind,
+    height: sprite.height(),
+    frames: by_frame.count(rows => rows > 0),
+    rows: by_frame.sum(),
+    never_drawn: film.rows_never_drawn(sprite),
+    by_frame,
+  }
+}
+
+pub view Chart() {
+  live rows = workbench.scene.sprites.map(sprite => losses_of(sprite, workbench.film))
+  live columns = [
+    data_table.column("name", "Sprite"),
+    data_table.column("frames", "Frames with a loss"),
+    data_table.column("rows", "Rows lost, by frame"),
+    data_table.column("never_drawn", "Never drawn", numeric: true),
+  ]
+  live table = data_table.table(@rows, row => row.name, @columns)
+
+  <section class="panel" aria-label="Who loses rows">
+    <h2>"Who loses rows"</h2>
+    <p class="hint summary">{describe(workbench.film.summary())}</p>
+    <data_table.Table
+      table={@table}
+      label="Lost rows"
+      empty="There are no sprites."
+      cards={false}
+      class="losses"
+    >
+      view cell(row, field) {
+        match field {
+          "name" => <span class="cell">
+            <Portrait kind={row.kind}/><span class="sprite">{row.name}</span>
+          </span>
+          "frames" => <HowOften row={row}/>
+          "rows" => <ByFrame row={row}/>
+          else => <span class="never" class.some={row.never_drawn > 0}>
+            {row.never_drawn.with_noun("row", "rows")}
+          </span>
+        }
+      }
+    </data_table.Table>
+  </section>
+}
+
+view HowOften(row: Losses) {
+  <span class="cell">
+    <span class="track">
+      <span class="bar" style.width="{100 * row.frames / row.by_frame.size}%"></span>
+    </span>
+    <span class="figure often">"{row.frames} of {row.by_frame.size}"</span>
+  </span>
+}
+
+// Each frame has a column, which is full if the whole sprite is lost.
+view ByFrame(row: Losses) {
+  <span class="cell">
+    <span
+      class="by-frame"
+      role="img"
+      aria-label="{row.name} loses {row.by_frame.map(rows => "{rows}").join(", ")}"
+    >
+      for number, rows in row.by_frame key number {
+        <span
+          class="frame"
+          class.present={number == playback.beam.frame}
+          title="Frame {number + 1}: {rows} of {row.height} rows"
+        >
+          <span class="bar" style.height="{100 * rows / row.height}%"></span>
+        </span>
+      }
+    </span>
+    <span class="figure total">"{row.rows}"</span>
+  </span>
+}
+
+fn describe(summary: Summary) -> Text {
+  flickering = summary.flickering.with_noun("sprite flickers", "sprites flicker")
+  starved = "{summary.starved.with_noun("sprite has", "sprites have")} rows that are never drawn"
+  match (summary.flickering, summary.starved) {
+    (0, 0) => "Nothing is lost. Every sprite is whole in every frame."
+    (_, 0) => "{flickering}, but every row is drawn in some frame."
+    (0, _) => "{starved}."
+    else => "{starved}, and another {flickering}."
+  }
+}

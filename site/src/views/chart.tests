@@ -1,0 +1,52 @@
+import test_tabs { css, open_tab, role }
+
+with test_tabs
+
+test "with a fixed order, the chart has the three sprites that are cut" {
+  tab = open_tab("/")
+  expect tab.texts(css(".total")) == ["0", "0", "0", "0", "4", "10", "0", "0", "0", "0", "4"]
+  expect tab.texts(css(".never.some")) == ["4 rows", "10 rows", "4 rows"]
+  expect tab.is_visible("3 sprites have rows that are never drawn.")
+  expect tab.attribute(css("tbody tr:has(.never.some) .frame[title*='of 12'] .bar"), "style")
+    == "height: 33%;"
+  tab.click("6 slots")
+  expect tab.is_visible("Nothing is lost. Every sprite is whole in every frame.")
+}
+
+test "flipping never draws the middle alien" {
+  tab = open_tab("/")
+  tab.click("Invaders")
+  expect tab.texts(css(".often"))
+    == ["1 of 2", "1 of 2", "1 of 2", "2 of 2", "1 of 2", "1 of 2", "1 of 2", "0 of 2"]
+  expect tab.texts(css(".total")) == ["10", "10", "10", "20", "10", "10", "10", "0"]
+  expect tab.is_visible(role(:img, "Alien A loses 0, 10"))
+  expect tab.is_visible("1 sprite has rows that are never drawn, and another 6 sprites flicker.")
+  expect tab.count(css(".track .bar[style*='width: 50%']")) == 6
+}
+
+// The search starts at each of the eight sprites in turn. Starting at the rocket favors the same
+// three aliens as starting at the first, so those lose one frame fewer.
+test "rotating shares out the losses" {
+  tab = open_tab("/")
+  tab.click("Invaders")
+  tab.click("Rotate")
+  expect tab.texts(css(".often"))
+    == ["4 of 8", "4 of 8", "4 of 8", "5 of 8", "5 of 8", "5 of 8", "5 of 8", "0 of 8"]
+  expect tab.is_visible(role(:img, "Alien D loses 10, 0, 0, 0, 10, 10, 10, 10"))
+  expect tab.is_visible("7 sprites flicker, but every row is drawn in some frame.")
+}
+
+test "the chart can be sorted to find the worst" {
+  tab = open_tab("/")
+  tab.click("Never drawn")
+  tab.click("Never drawn")
+  expect tab.texts(css(".losses .sprite"))[0] == "Slime F"
+}
+
+test "the dragon's head stays whole once it's pinned, as the tip says" {
+  tab = open_tab("/")
+  tab.click("Dragon")
+  expect tab.texts(css(".total"))[1] != "0"
+  tab.type("Pin to the front", "The first 2")
+  expect tab.texts(css(".total"))[1] == "0"
+}
