@@ -23,6 +23,7 @@ pub table Look | label: Str {
 }
 
 var position = opening(workbench.scene.setting)
+var held_frame: Size = 0
 pub var playing: Unit? = none
 pub var speed = Speed.slow
 pub var look = Look.whole
@@ -32,7 +33,12 @@ pub live extent = Extent {
   frames: workbench.film.frames.size,
 }
 
-pub live beam = @position.within(@extent)
+pub live now = @position.within(@extent)
+
+// While frames are racing, only the picture follows them. Everything else stays at the frame where
+// the race began, since nobody could read it, and the whole page would strobe.
+pub live is_racing = @playing == :frame and @speed != :slow
+pub live beam = if @is_racing { Beam { ..@now, frame: @held_frame }.within(@extent) } else { @now }
 pub live frame = workbench.film.frames[@beam.frame]
 
 // The console's own search, run on just the sprites that the beam has got to.
@@ -49,7 +55,10 @@ pub fn open(setting: Setting) {
   @look = :whole
 }
 
-pub fn set_speed(chosen: Speed) { @speed = chosen }
+pub fn set_speed(chosen: Speed) {
+  @held_frame = @now.frame
+  @speed = chosen
+}
 
 pub fn set_look(chosen: Look) { @look = chosen }
 
@@ -60,26 +69,26 @@ pub fn forward(unit: Unit) {
 
 pub fn back(unit: Unit) {
   stop_at(match unit {
-    :step => @beam.previous_step(@extent)
-    :line => @beam.previous_line(@extent)
-    :frame => @beam.previous_frame(@extent)
+    :step => @now.previous_step(@extent)
+    :line => @now.previous_line(@extent)
+    :frame => @now.previous_frame(@extent)
   })
 
   show(unit)
 }
 
 pub fn rewind() {
-  stop_at(Beam { ..@beam, line: 0, stage: line_start })
+  stop_at(Beam { ..@now, line: 0, stage: line_start })
   show(:line)
 }
 
 pub fn go_to_frame(frame: Size) {
-  stop_at(Beam { ..@beam, frame })
+  stop_at(Beam { ..@now, frame })
   show(:frame)
 }
 
 pub fn scrub(step: Int) {
-  stop_at(@beam.at_step(step.clamp(0, @extent.steps_in_line()), @extent))
+  stop_at(@now.at_step(step.clamp(0, @extent.steps_in_line()), @extent))
   show(:step)
 }
 
@@ -87,7 +96,7 @@ pub fn scrub(step: Int) {
 // it flickers.
 pub fn aim(x: Int, line: Int) {
   stage = Stage.drawing(x.clamp(0, screen_width - 1))
-  @position = Beam { ..@beam, line: line.clamp(0, screen_height - 1), stage }
+  @position = Beam { ..@now, line: line.clamp(0, screen_height - 1), stage }
   if @playing != :frame { @playing = none }
 }
 
@@ -97,13 +106,14 @@ pub fn play_or_pause(unit: Unit) {
     return
   }
 
-  if unit == :step and @beam.stage == line_end { @position = Beam { ..@beam, stage: line_start } }
+  if unit == :step and @now.stage == line_end { @position = Beam { ..@now, stage: line_start } }
+  @held_frame = @now.frame
   @playing = unit
   show(unit)
 }
 
 pub fn watch_line() {
-  stop_at(Beam { ..@beam, stage: line_start })
+  stop_at(Beam { ..@now, stage: line_start })
   play_or_pause(:step)
 }
 
@@ -119,9 +129,9 @@ fn show(unit: Unit) {
 
 fn after(unit: Unit) -> Beam {
   match unit {
-    :step => @beam.next_step(@extent)
-    :line => @beam.next_line(@extent)
-    :frame => @beam.next_frame(@extent)
+    :step => @now.next_step(@extent)
+    :line => @now.next_line(@extent)
+    :frame => @now.next_frame(@extent)
   }
 }
 
@@ -129,7 +139,7 @@ fn after(unit: Unit) -> Beam {
 task play_steps {
   run while @playing == :step
 
-  while @beam.stage != line_end {
+  while @now.stage != line_end {
     await sleep(pause_after_step())
     @position = after(:step)
   }
@@ -139,9 +149,9 @@ task play_steps {
 
 // The beam hurries over the pixels where there's only the background to choose.
 fn pause_after_step() -> Duration {
-  :drawing(x) = @beam.stage else return 500ms
-  slots = @frame.searches[@beam.line].slots
-  if slots.any(sprite => sprite.contains(x, @beam.line)) { 120ms } else { 20ms }
+  :drawing(x) = @now.stage else return 500ms
+  slots = @frame.searches[@now.line].slots
+  if slots.any(sprite => sprite.contains(x, @now.line)) { 120ms } else { 20ms }
 }
 
 task play_lines {
@@ -161,9 +171,9 @@ task play_frames {
   slack_ms = 4.0
   var shown_at = await Window.next_frame()
   loop {
-    now = await Window.next_frame()
-    if now - shown_at < 1000.0 / F64(@speed.frames_a_second) - slack_ms { continue }
-    shown_at = now
+    time = await Window.next_frame()
+    if time - shown_at < 1000.0 / F64(@speed.frames_a_second) - slack_ms { continue }
+    shown_at = time
     @position = after(:frame)
   }
 }

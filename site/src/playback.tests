@@ -1,5 +1,5 @@
 import test_tabs { css, open_tab, wait }
-import ./helpers { readings }
+import ./helpers { pixel, readings }
 
 with test_tabs
 
@@ -70,4 +70,23 @@ test "a step by hand stops whatever was playing" {
   tab.click("Previous line")
   wait(1s)
   expect readings(tab)[1] == "Line 59" and tab.is_visible("Play lines")
+}
+
+test "at speed only the picture plays, and the panels catch up at the pause" {
+  tab = open_tab("/")
+  tab.click("Invaders")
+  tab.type("Frame rate", "10 a second")
+  tab.click("Play frames")
+  wait(160ms)
+  expect pixel(tab, 114, 17) == (155, 224, 90) and tab.count(css(".glass .ghost-rows")) == 0
+  expect tab.texts(css(".rank"))[0] == "1"
+  expect tab.is_visible("Only the picture is playing. The panels stay on frame 1 until you pause.")
+  tab.click("Pause frames")
+  expect tab.texts(css(".rank"))[0] == "8" and tab.count(css(".glass .ghost-rows")) == 4
+}
+
+test "playing a fixed order says why nothing happens" {
+  tab = open_tab("/")
+  tab.click("Play frames")
+  expect tab.is_visible("The order never changes, so every frame is the same and nothing flickers.")
 }

@@ -7,7 +7,7 @@ import ./frame { Frame }
 pub fn blend(frames: [Frame]) -> List<u8> {
   require frames.size > 0
 
-  var bytes = List<u8>()
+  var bytes = List.filled(4 * screen_width * screen_height, u8(255))
   for line in 0..screen_height {
     for x in 0..screen_width {
       var red = 0, green = 0, blue = 0
@@ -18,10 +18,10 @@ pub fn blend(frames: [Frame]) -> List<u8> {
         blue += color.b
       }
 
-      bytes.push(u8(red / frames.size))
-      bytes.push(u8(green / frames.size))
-      bytes.push(u8(blue / frames.size))
-      bytes.push(255)
+      at = 4 * (line * screen_width + x)
+      bytes[at] = u8(red / frames.size)
+      bytes[at + 1] = u8(green / frames.size)
+      bytes[at + 2] = u8(blue / frames.size)
     }
   }
 

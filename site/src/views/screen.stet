@@ -11,6 +11,7 @@ import ./handles { Handles }
 
 pub view Screen() {
   var shows_ghosts = true
+  live frames = workbench.film.frames
   live lost = playback.frame.lost_rows()
 
   <div class="screen-bar">
@@ -31,13 +32,15 @@ pub view Screen() {
     <div class="monitor">
       <div class="glass">
         <Bitmap
-          frames={if playback.look == :eye { workbench.film.frames } else { [playback.frame] }}
+          frames={if playback.look == :eye { @frames } else { [@frames[playback.now.frame]] }}
           label="The console's picture"
         />
         <svg class="overlay" viewBox="0 0 {screen_width} {screen_height}">
-          if @shows_ghosts and playback.look != :eye { <Ghosts frame={playback.frame}/> }
+          if @shows_ghosts and playback.look != :eye and not playback.is_racing {
+            <Ghosts frame={playback.frame}/>
+          }
           if playback.look == :beam { <Veil beam={playback.beam}/> }
-          <BeamMark beam={playback.beam}/>
+          if not playback.is_racing { <BeamMark beam={playback.beam}/> }
         </svg>
         <Handles/>
       </div>
@@ -45,6 +48,8 @@ pub view Screen() {
       <div class="legend">
         if playback.look == :eye {
           <span>"Every frame of the cycle, blended together."</span>
+        } else if playback.is_racing {
+          <span>"This is the picture as a player would see it."</span>
         } else {
           <label>
             <input type="checkbox" role="switch" checked={edit @shows_ghosts}/>

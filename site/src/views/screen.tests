@@ -30,14 +30,14 @@ test "the eye sees a sprite that's drawn every other frame at half strength" {
 
 test "the outlines cover the lost rows, and can be turned off" {
   tab = open_tab("/")
-  expect tab.count(css(".ghost-rows")) == 3
+  expect tab.count(css(".glass .ghost-rows")) == 3
 
   // Mushroom E loses lines 56 to 59. Its row on line 56 is 10 pixels wide, and the others are 12.
-  path = tab.attribute(css(`.ghost-rows[data-sprite="4"] .inside`), "d") else ""
+  path = tab.attribute(css(`.glass .ghost-rows[data-sprite="4"] .inside`), "d") else ""
   expect path.starts_with("M84 56h") and path.ends_with("M94 59h1v1h-1z")
   expect path.bytes.count(byte => byte == 'M') == 46
   tab.click("Outline the lost rows")
-  expect tab.count(css(".ghost-rows")) == 0
+  expect tab.count(css(".glass .ghost-rows")) == 0
 }
 
 test "the bars beside the picture count each line's sprites" {

@@ -10,7 +10,13 @@ pub view Transport() {
 
   // A screen reader couldn't keep up with the beam while it's playing.
   <p class="narration" aria-live={if playback.playing is none { "polite" } else { "off" }}>
-    {narrate(playback.frame, @beam)}
+    if playback.playing == :frame and playback.extent.frames == 1 {
+      "The order never changes, so every frame is the same and nothing flickers."
+    } else if playback.is_racing {
+      "Only the picture is playing. The panels stay on frame {@beam.frame + 1} until you pause."
+    } else {
+      {narrate(playback.frame, @beam)}
+    }
   </p>
   <div class="scrubber">
     <button class="primary" on.click={playback.watch_line()}>
@@ -31,7 +37,7 @@ pub view Transport() {
   <div class="steppers">
     <Stepper unit={:step} reading="Step {@step} of {@steps}"/>
     <Stepper unit={:line} reading="Line {@beam.line}"/>
-    <Stepper unit={:frame} reading="Frame {@beam.frame + 1} of {playback.extent.frames}"/>
+    <Stepper unit={:frame} reading="Frame {playback.now.frame + 1} of {playback.extent.frames}"/>
     <label class="speed">
       <span class="caption">"Frame rate"</span>
       <select value={playback.speed} on.change={playback.set_speed(value)}>
