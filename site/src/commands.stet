@@ -1,0 +1,51 @@
+// The keyboard's shortcuts.
+import widgets/shortcuts { Command }
+import ./playback { Unit }
+import ./workbench
+
+pub type Action =
+  | forward(Unit)
+  | back(Unit)
+  | watch_line
+  | play_frames
+  | rewind
+  | remove
+  | undo
+  | redo
+  | help
+
+pub const commands: List<Command<Action>> = [
+  Command { id: :forward(:step), label: "Next step", keys: "." },
+  Command { id: :back(:step), label: "Previous step", keys: "," },
+  Command { id: :forward(:line), label: "Next line", keys: "j" },
+  Command { id: :back(:line), label: "Previous line", keys: "k" },
+  Command { id: :forward(:frame), label: "Next frame", keys: "]" },
+  Command { id: :back(:frame), label: "Previous frame", keys: "[" },
+  Command { id: :watch_line, label: "Watch this line", keys: "w" },
+  Command { id: :play_frames, label: "Play or pause the frames", keys: "p" },
+  Command { id: :rewind, label: "Rewind", keys: "r" },
+  Command { id: :remove, label: "Remove the selected sprite", keys: "delete" },
+  Command { id: :undo, label: "Undo", keys: "mod+z" },
+  Command { id: :redo, label: "Redo", keys: "mod+shift+z" },
+  Command { id: :help, label: "Show these keys", keys: "?" },
+]
+
+var listener = shortcuts.Listener()
+pub var shows_help = false
+
+pub fn press(event: KeyEvent) {
+  chosen = @listener.press(event, commands) else return
+  match chosen {
+    :forward(unit) => playback.forward(unit)
+    :back(unit) => playback.back(unit)
+    :watch_line => playback.watch_line()
+    :play_frames => playback.play_or_pause(:frame)
+    :rewind => playback.rewind()
+    :remove => workbench.remove(workbench.selected else return)
+    :undo => workbench.undo_change()
+    :redo => workbench.redo_change()
+    :help => @shows_help = true
+  }
+}
+
+pub fn show_help(is_shown: Bool) { @shows_help = is_shown }

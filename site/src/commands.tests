@@ -1,0 +1,53 @@
+import test_tabs { open_tab, role, wait }
+import ./helpers { click_pixel, point_at_pixel, readings }
+
+with test_tabs
+
+test "the keys move the beam" {
+  tab = open_tab("/")
+  tab.click("Dragon")
+  for key in [".", ".", ",", "j", "j", "k", "]", "]", "["] { tab.press(key) }
+
+  expect readings(tab) == ["Step 88 of 138", "Line 46", "Frame 2 of 9"]
+  tab.press("r")
+  expect readings(tab) == ["Step 0 of 138", "Line 0", "Frame 2 of 9"]
+  tab.press("p")
+  expect tab.is_visible("Pause frames")
+  tab.press("w")
+  wait(600ms)
+  expect readings(tab)[0] == "Step 1 of 138"
+}
+
+test "Delete removes only a selected sprite, and can be undone and redone" {
+  tab = open_tab("/")
+  tab.press("delete")
+  expect tab.is_disabled("Undo")
+  click_pixel(tab, 110, 60)
+  tab.press("delete")
+  expect not tab.is_visible("Remove Slime F")
+  tab.press("ctrl+z")
+  expect tab.is_visible("Remove Slime F")
+  tab.press("ctrl+shift+z")
+  expect not tab.is_visible("Remove Slime F")
+}
+
+test "a sprite that's deleted in the middle of a drag stays deleted" {
+  tab = open_tab("/")
+  point_at_pixel(tab, 110, 60)
+  tab.pointer_down()
+  point_at_pixel(tab, 100, 40)
+  tab.press("delete")
+  point_at_pixel(tab, 90, 30)
+  tab.pointer_up()
+  expect not tab.is_visible("Remove Slime F")
+  tab.click("Undo")
+  expect tab.is_visible("Slime F at 104, 56") and tab.is_disabled("Undo")
+}
+
+test "the help lists the keys" {
+  tab = open_tab("/")
+  tab.press("?")
+  expect tab.has_text(role(:dialog), "Next frame")
+  tab.click("Close")
+  expect not tab.is_visible(role(:dialog))
+}
