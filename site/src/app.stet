@@ -4,6 +4,7 @@ import ./views/chart { Chart }
 import ./views/close_up { CloseUp }
 import ./views/filmstrip { Filmstrip }
 import ./views/masthead { Masthead }
+import ./views/primer { Primer }
 import ./views/screen { Screen }
 import ./views/settings { Settings }
 import ./views/slots { Slots }
@@ -23,6 +24,7 @@ view Page() {
       <div class="inspector"><Slots/><CloseUp/></div>
     </div>
     <div class="results"><Filmstrip/><Chart/></div>
+    <Primer/>
     <tooltips.Tooltips/>
   </main>
 }

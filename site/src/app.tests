@@ -10,3 +10,11 @@ test "the page fits a phone, a tablet and a laptop" {
     expect not tab.overflows_horizontally(css("html"))
   }
 }
+
+test "the page survives someone who presses things at random" {
+  set_time_limit(120s)
+  tab = open_tab("/")
+  tab.click("Dragon")
+  tab.set_frame_rate(4)
+  tab.run_random_steps(80)
+}

@@ -4,6 +4,7 @@ import ./rules/console { screen_height, screen_width }
 import ./rules/examples { example }
 import ./rules/scanline { search }
 import ./rules/scene { Setting }
+import ./rules/sprite { SpriteId }
 import ./workbench
 
 // The three sizes of move that the beam can make.
@@ -43,6 +44,11 @@ pub live frame = workbench.film.frames[@beam.frame]
 
 // The console's own search, run on just the sprites that the beam has got to.
 pub live search_so_far = search(@frame.order[..@beam.checked(@extent)], @beam.line, @frame.limit)
+
+pub live being_checked: SpriteId? = match @beam.stage {
+  :searching(checked) if checked > 0 => @frame.order[checked - 1].id
+  else => none
+}
 
 fn opening(setting: Setting) -> Beam {
   start = example(setting)

@@ -16,6 +16,7 @@
 .carrying, .carrying .handle { cursor: grabbing }
 .handle:hover { outline: 1px dashed #fff9; outline-offset: 2px }
 .handle.selected { outline: 2px solid #fff; outline-offset: 2px }
+.handle.checking { outline: 2px solid var(--beam); outline-offset: 2px }
 
 .tag {
   display: none;
@@ -34,4 +35,5 @@
 }
 
 .at-top .tag { top: calc(100% + 7px); bottom: auto }
-.handle:hover .tag, .selected .tag { display: block }
+.handle:hover .tag, .selected .tag, .checking .tag { display: block }
+.checking .tag { background: var(--beam) }

@@ -18,7 +18,11 @@ fn pixel_under(event: PointerEvent) -> (Int, Int) {
 }
 
 fn begin(event: PointerEvent) {
-  if event.button != 0 or @press is not none { return }
+  if event.button != 0 { return }
+
+  // A second finger is ignored. The same pointer pressing again means that its release was missed.
+  if @press is some(current) and current.pointer != event.id { return }
+  workbench.put_back()
   (x, line) = pixel_under(event)
   found = playback.frame.sprite_at(x, line, workbench.selected)
   grip = found.map(sprite => Grip { id: sprite.id, across: x - sprite.x, down: line - sprite.y })
@@ -94,6 +98,7 @@ view Handle(sprite: Sprite) {
     id="sprite-{sprite.id}"
     class="plain handle"
     class.selected={workbench.selected == sprite.id}
+    class.checking={playback.being_checked == sprite.id}
     class.at-top={sprite.y < 6}
     aria-label="{sprite.name()} at {sprite.x}, {sprite.y}"
     style.left="{percent(sprite.x, screen_width)}%"

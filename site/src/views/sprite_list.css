@@ -11,7 +11,7 @@
 .sprite-row.selected { box-shadow: inset 0 0 0 1px #fff8 }
 .sprite-row.checking { background: #ffd86626; box-shadow: inset 0 0 0 2px var(--beam) }
 
-.rank { width: 2ch; text-align: end; color: var(--beam); font: 0.8rem var(--font-pixel) }
+.rank { flex: none; width: 2.4ch; text-align: center; color: var(--beam); font: 0.8rem var(--font-pixel) }
 .rank.pinned { border-radius: 3px; background: var(--beam); color: var(--night) }
 .who { flex: 1; display: flex; align-items: center; justify-content: start; gap: 0.5rem; min-width: 0 }
 .name { overflow: hidden; text-overflow: ellipsis; white-space: nowrap }

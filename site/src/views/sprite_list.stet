@@ -37,11 +37,13 @@ view Row(sprite: Sprite) {
 
   <div
     class="sprite-row"
-    class.checking={playback.beam.stage == :searching(rank + 1)}
+    class.checking={playback.being_checked == sprite.id}
     class.selected={workbench.selected == sprite.id}
     class.elsewhere={verdict == Verdict.elsewhere}
   >
-    <span class="rank" class.pinned={priority.method != :fixed and rank < priority.pinned}>"{rank + 1}"</span>
+    <span class="rank" class.pinned={priority.method != :fixed and rank < priority.pinned}>
+      "{rank + 1}"
+    </span>
     <button
       class="plain who"
       aria-label="Select {sprite.name()}"

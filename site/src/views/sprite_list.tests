@@ -28,6 +28,7 @@ test "in a later frame the search follows that frame's order" {
   tab.type("Step of this line", "5")
   expect verdicts(tab) == ["…", "…", "…", "dropped", "slot 3", "slot 2", "slot 1", "not here"]
   expect tab.texts(css(".checking .name")) == ["Alien D"]
+  expect tab.texts(css(".checking .tag")) == ["Alien D"]
 }
 
 test "moving a sprite up the list wins it a slot" {
