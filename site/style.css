@@ -22,9 +22,12 @@
 
 html, body { background: var(--night) }
 
+dialog { background: var(--panel) }
+
 main {
   --background: var(--night);
   --card: var(--panel);
+  --popover: var(--panel);
   --muted: #272244;
   --secondary: #2b2650;
   --accent: #3d3568;
@@ -91,11 +94,12 @@ main {
 .sprite-list > li { gap: 0; padding: 0; border: 0; background: var(--panel); box-shadow: none }
 .losses, .losses th, .losses td { background: var(--panel) }
 .losses td { padding-block: 3px }
+.losses :is(th, td) { padding-inline: 0.5rem }
 
 .console { grid-area: console; display: grid; gap: 0.6rem; align-content: start; min-width: 0 }
 .console [role="tabpanel"] { margin: 0; padding: 0 }
 
-.results { display: grid; grid-template-columns: repeat(2, minmax(0, 1fr)); gap: 1rem; align-items: start }
+.results { display: grid; grid-template-columns: minmax(0, 5fr) minmax(0, 6fr); gap: 1rem }
 
 @media (width < 1250px) {
   .results { grid-template-columns: minmax(0, 1fr) }

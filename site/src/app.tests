@@ -4,10 +4,11 @@ with test_tabs
 
 test "the page fits a phone, a tablet and a laptop" {
   tab = open_tab("/")
-  tab.click("Dragon")
+  tab.click("Rotate")
   for width in [360, 760, 1000, 1280] {
     tab.resize(width, 800)
     expect not tab.overflows_horizontally(css("html"))
+    expect not tab.overflows_horizontally(css(".losses"))
   }
 }
 

@@ -6,10 +6,10 @@
 .never.some { color: var(--lost); font-weight: bold }
 
 .bar { display: block; background: var(--lost) }
-.track { flex: 1; min-width: 5rem; height: 14px; background: var(--well) }
+.track { flex: 1; min-width: 3rem; height: 14px; background: var(--well) }
 .track .bar { height: 100% }
 
-.by-frame { flex: 1; display: flex; gap: 2px; min-width: 9rem; height: 26px }
+.by-frame { flex: 1; display: flex; gap: 2px; min-width: 7rem; height: 26px }
 .frame { flex: 1; display: flex; align-items: end; background: var(--well) }
 .frame .bar { width: 100% }
 .frame.present:not(:only-child) { outline: 1px solid var(--beam) }

@@ -10,7 +10,7 @@ import ./portrait { Portrait }
 pub view Filmstrip() {
   live frames = workbench.film.frames
 
-  <section class="panel" aria-label="Frame by frame">
+  <section class="panel" aria-label="Frame by frame" tabindex="-1">
     <h2>"Frame by frame"</h2>
     if @frames.size == 1 {
       <OnlyFrame/>

@@ -1,5 +1,7 @@
 .screen-bar { display: flex; flex-wrap: wrap; align-items: center; justify-content: space-between; gap: 0.25rem 1rem }
-.lost-rows { margin: 0; color: var(--lost); font: bold 0.85rem var(--font-pixel) }
+
+/* Its width is fixed, so that a longer count can't wrap the bar and shift the picture during a drag. */
+.lost-rows { width: 24ch; margin: 0; color: var(--lost); font: bold 0.82rem var(--font-pixel); white-space: nowrap }
 .lost-rows.none { color: var(--kept) }
 
 .monitor {

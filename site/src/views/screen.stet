@@ -25,7 +25,7 @@ pub view Screen() {
       view label(look) { {look.label} }
     </tabs.Tabs>
     <p class="lost-rows" class.none={@lost == 0}>
-      "{@lost.with_noun("row", "rows")} lost in this frame"
+      "{@lost.with_noun("row", "rows")} lost this frame"
     </p>
   </div>
   <tabs.Panel id="look">

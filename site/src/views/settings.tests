@@ -6,7 +6,7 @@ with test_tabs
 test "more slots lose fewer rows" {
   tab = open_tab("/")
   tab.click("Invaders")
-  expect tab.texts(css(".lost-rows")) == ["40 rows lost in this frame"]
+  expect tab.texts(css(".lost-rows")) == ["40 rows lost this frame"]
   tab.click("6 slots")
   expect lost_rows(tab) == 10
   tab.click("7 slots")

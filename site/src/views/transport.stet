@@ -38,7 +38,7 @@ pub view Transport() {
     <Stepper unit={:step} reading="Step {@step} of {@steps}"/>
     <Stepper unit={:line} reading="Line {@beam.line}"/>
     <Stepper unit={:frame} reading="Frame {playback.now.frame + 1} of {playback.extent.frames}"/>
-    <label class="speed">
+    <label class="speed" data-tip="The faster rates make the picture flash">
       <span class="caption">"Frame rate"</span>
       <select value={playback.speed} on.change={playback.set_speed(value)}>
         for speed in Speed.all { <option value={speed.name}>{speed.label}</option> }
