@@ -81,6 +81,7 @@ pub fn remove(id: SpriteId) {
 pub fn reorder(drop: sortable.Move<SpriteId>) {
   var sprites: List<Sprite> = copy @saved.value.sprites
   drop.apply(edit sprites, sprite => sprite.id)
+
   // allow(slow-guard): There are at most sixteen sprites to check.
   change(it => it.sprites = sprites)
 }

@@ -14,6 +14,10 @@ pub fn Film.new(scene: Scene) -> Film {
     frame.order == scene.priority.order(scene.sprites, number) and frame.limit == scene.limit
   }
 
+  claim every frame in result.frames {
+    frame.picture == Frame.draw(frame.order, frame.limit, scene.setting.backdrop()).picture
+  }
+
   frames = List.filled_by(scene.priority.cycle(scene.sprites.size), number => {
     Frame.draw(scene.priority.order(scene.sprites, number), scene.limit, scene.setting.backdrop())
   })

@@ -9,7 +9,9 @@ pub view Masthead() {
   <header class="masthead">
     <hgroup>
       <h1>"Why the Sprites " <span class="flicker">"Flicker"</span></h1>
-      <p>"The Firefly is an imaginary console. It draws one line at a time, and each line has only a few slots for sprites."</p>
+      <p>
+        "The Firefly is an imaginary console. It draws one line at a time, and each line has only a few slots for sprites."
+      </p>
     </hgroup>
     <div class="row">
       <button class="ghost" disabled={not workbench.can_undo} on.click={workbench.undo_change()}>
@@ -29,7 +31,9 @@ pub view Masthead() {
 view Help() {
   <dialog.Dialog aria-label="Keyboard shortcuts" on.close={commands.show_help(false)}>
     <h2>"Keyboard shortcuts"</h2>
-    <p>"Click a sprite, or Tab to it, and the arrow keys move it. Shift moves it by eight pixels. Escape cancels a drag."</p>
+    <p>
+      "Click a sprite, or Tab to it, and the arrow keys move it. Shift moves it by eight pixels. Escape cancels a drag."
+    </p>
     <shortcuts.Sheet commands={commands.commands}/>
     <footer><button on.click={commands.show_help(false)}>"Close"</button></footer>
   </dialog.Dialog>
