@@ -72,7 +72,6 @@ pub fn search(order: [Sprite], line: Int, limit: Limit) -> Search {
   for rank, sprite in order {
     invariant slots == first_eligible(order[..rank], line, limit) and verdicts.size == rank
     invariant every done in 0..rank { verdicts[done] == fair_verdict(order, done, line, limit) }
-    invariant every held in slots { order[..rank].has(held) }
     invariant if have_distinct_ids(order) {
       every done in 0..rank {
         (verdicts[done] == :dropped) == is_left_out(order[done], slots, line)
