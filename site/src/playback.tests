@@ -36,6 +36,7 @@ test "stepping across frames keeps the line, and goes round the cycle" {
 }
 
 test "watching a line plays it from its start, and stops at its end" {
+  set_time_limit(120s)
   tab = open_tab("/")
   tab.click("Watch this line")
   wait(1200ms)

@@ -34,6 +34,9 @@ test "rotating shares out the losses" {
     == ["4 of 8", "4 of 8", "4 of 8", "5 of 8", "5 of 8", "5 of 8", "5 of 8", "0 of 8"]
   expect tab.is_visible(role(:img, "Alien D loses 10, 0, 0, 0, 10, 10, 10, 10"))
   expect tab.is_visible("7 sprites flicker, but every row is drawn in some frame.")
+  tab.click("Next frame")
+  expect tab.attribute(css("tbody tr:has([aria-label^='Alien A']) .present"), "title")
+    == "Frame 2: 10 of 10 rows"
 }
 
 test "the chart can be sorted to find the worst" {

@@ -20,6 +20,10 @@ test "the winner changes where the front sprite turns transparent" {
   expect color_in(tab, ".result") == "rgb(247 243 232)"
   expect tab.is_visible("Pixel 20: Knight A wins from slot 1, and covers Slime B.")
   expect tab.count(css(".result rect")) == 7
+
+  // The cursor stands over the pixel that was drawn last.
+  last = tab.bounding_box(css(".result rect[x='6']"))
+  expect (tab.bounding_box(css(".cursor")).x - last.x).abs() < 1.0
 }
 
 test "the background wins where a dropped sprite would have been" {
@@ -27,6 +31,7 @@ test "the background wins where a dropped sprite would have been" {
   click_pixel(tab, 110, 60)
   expect tab.texts(css(".winner")) == ["Background"]
   expect color_in(tab, ".result") == "rgb(59 50 112)"
+  expect color_in(tab, ".winner") == "rgb(59 50 112)"
 }
 
 test "nothing wins until the search is over, and the close-up stops at the screen's edge" {

@@ -17,6 +17,7 @@ test "a fixed order has nothing to compare, until it's rotated" {
   expect tab.count(css(".thumbnails button")) == 11
   tab.click("Go to frame 2")
   expect readings(tab)[2] == "Frame 2 of 11"
+  expect tab.texts(css(".thumbnails [aria-pressed=true]")) == ["2"]
 
   // The knight goes from first to last, and Mushroom E moves up into the slots.
   expect tab.texts(css(".came-back li")) == ["Mushroom E 4 rows", "Slime F 6 rows"]

@@ -1,5 +1,5 @@
 import test_tabs { css, open_tab, role }
-import ../helpers { pixel }
+import ../helpers { click_pixel, pixel }
 
 with test_tabs
 
@@ -48,4 +48,14 @@ test "the bars beside the picture count each line's sprites" {
   expect tab.attribute(css(`.demand .lost[y="60"]`), "width") == "1"
   expect tab.attribute(css(`.demand .kept[y="52"]`), "width") == "2"
   expect tab.count(css(`.demand .lost[y="55"]`)) == 0
+  tab.click("2 slots")
+  expect tab.attribute(css(".demand .limit"), "d") == "M2 0V80"
+}
+
+test "the beam's marks surround the pixel that was clicked" {
+  tab = open_tab("/")
+  click_pixel(tab, 40, 10)
+  expect tab.attribute(css(".beam-line"), "d") == "M0 10H128M0 11H128"
+  expect tab.count(css(`.beam-pixel[x="39.75"][y="9.75"]`)) == 1
+  expect tab.attribute(css(".demand .current"), "y") == "10"
 }
