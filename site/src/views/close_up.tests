@@ -41,3 +41,14 @@ test "nothing wins until the search is over, and the close-up stops at the scree
   tab.type("Step of this line", "139")
   expect tab.count(css(".result rect")) == 13
 }
+
+test "in a later frame the layers and the picture's row are that frame's" {
+  tab = open_tab("/")
+  tab.click("Invaders")
+  tab.click("Next step")
+  expect tab.texts(css(".winner")) == ["Alien C"] and color_in(tab, ".result") == "rgb(155 224 90)"
+  tab.click("Next frame")
+  expect tab.texts(css(".layer-name"))
+    == ["Alien G", "Alien F", "Alien E", "Background", "On screen"]
+  expect tab.texts(css(".winner")) == ["Background"] and color_in(tab, ".result") == "rgb(20 12 36)"
+}

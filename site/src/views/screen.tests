@@ -1,4 +1,4 @@
-import test_tabs { css, open_tab, role }
+import test_tabs { BrowserTab, css, open_tab, role }
 import ../helpers { click_pixel, pixel }
 
 with test_tabs
@@ -28,6 +28,19 @@ test "the eye sees a sprite that's drawn every other frame at half strength" {
   expect pixel(tab, 63, 17) == black
 }
 
+// Rotating draws Alien A in frames 1, 6, 7 and 8, Alien D in frames 2 to 4, and Alien G in 5 to 7.
+test "the eye sees every frame of a long cycle, whichever one the beam is in" {
+  tab = open_tab("/")
+  tab.click("Invaders")
+  tab.click("Rotate")
+  tab.click("Go to frame 4")
+  tab.click("What the eye sees")
+  four_eighths = (87, 118, 63)
+  three_eighths = (70, 91, 56)
+  expect pixel(tab, 12, 17) == four_eighths
+  expect pixel(tab, 63, 17) == three_eighths and pixel(tab, 114, 17) == three_eighths
+}
+
 test "the outlines cover the lost rows, and can be turned off" {
   tab = open_tab("/")
   expect tab.count(css(".glass .ghost-rows")) == 3
@@ -38,6 +51,20 @@ test "the outlines cover the lost rows, and can be turned off" {
   expect path.bytes.count(byte => byte == 'M') == 46
   tab.click("Outline the lost rows")
   expect tab.count(css(".glass .ghost-rows")) == 0
+}
+
+// The ids of the sprites that have an outline on the screen.
+fn outlined(tab: BrowserTab) -> List<Int> {
+  ids = List.filled_by(8, id => id)
+  ids.filter(id => tab.count(css(".glass .ghost-rows[data-sprite='{id}']")) == 1)
+}
+
+test "in a later frame the outlines move to the sprites that its picture leaves out" {
+  tab = open_tab("/")
+  tab.click("Invaders")
+  expect outlined(tab) == [3, 4, 5, 6] and pixel(tab, 114, 17) == black
+  tab.click("Next frame")
+  expect outlined(tab) == [0, 1, 2, 3] and pixel(tab, 114, 17) == lime
 }
 
 test "the bars beside the picture count each line's sprites" {

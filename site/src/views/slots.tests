@@ -27,3 +27,12 @@ test "a slot holds the row that's on this line" {
   expect tab.count(css("{row} rect")) == 10
   expect tab.attribute(css("{row} rect[x='3']"), "fill") == "rgb(247 243 232)"
 }
+
+test "in a later frame the slots and those turned away follow that frame's order" {
+  tab = open_tab("/")
+  tab.click("Invaders")
+  tab.click("Next frame")
+  expect tab.texts(css(".holder"))
+    == ["Alien G row 6 of 10", "Alien F row 6 of 10", "Alien E row 6 of 10"]
+  expect tab.texts(css(".turned-away")) == ["No room for Alien D, Alien C, Alien B and Alien A."]
+}
