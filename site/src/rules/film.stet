@@ -1,6 +1,6 @@
 // All the frames that a scene goes through before it repeats, and what they add up to.
 import ./console { screen_height }
-import ./frame { Frame }
+import ./frame { Frame, order_never_changes_the_total, total_excess }
 import ./scanline { is_left_out }
 import ./scene { Scene }
 import ./sprite { Sprite }
@@ -18,9 +18,20 @@ pub fn Film.new(scene: Scene) -> Film {
     frame.picture == Frame.draw(frame.order, frame.limit, scene.setting.backdrop()).picture
   }
 
+  // How many rows a frame loses depends on where the sprites are, and not on the priority.
+  claim every frame in result.frames {
+    frame.lost_rows() == total_excess(scene.sprites, scene.limit)
+  }
+
   frames = List.filled_by(scene.priority.cycle(scene.sprites.size), number => {
     Frame.draw(scene.priority.order(scene.sprites, number), scene.limit, scene.setting.backdrop())
   })
+
+  prove every frame in frames {
+    frame.lost_rows() == total_excess(scene.sprites, scene.limit)
+  } by {
+    order_never_changes_the_total(frame, scene.sprites)
+  }
 
   Film { frames }
 }

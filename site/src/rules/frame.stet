@@ -1,6 +1,6 @@
 // One whole picture, and a record of what was left out of it.
 import ./console { Color, Limit, Picture, screen_height, screen_width }
-import ./scanline { Search, color_of, first_eligible, is_left_out, search }
+import ./scanline { Search, color_of, excess, first_eligible, is_left_out, search }
 import ./sprite { Sprite, SpriteId, have_distinct_ids }
 
 // A sprite's rank is its position in `order`. There's a search for each line.
@@ -14,6 +14,7 @@ pub type Frame {
   claim every found in @searches { found.slots.size <= @limit }
   claim every line, found in @searches { found.slots == first_eligible(@order, line, @limit) }
   claim every found in @searches { found.verdicts.size == @order.size }
+  claim every line, found in @searches { found.dropped_count() == excess(@order, line, @limit) }
   claim every line, found in @searches {
     every rank, sprite in @order {
       (found.verdicts[rank] == :dropped) == is_left_out(sprite, found.slots, line)
@@ -64,8 +65,20 @@ pub fn Frame.lost_lines(self, sprite: Sprite) -> List<Int> {
 pub fn Frame.lost_rows(self) -> Int {
   claim result == range_list(0, screen_height)
     .sum(line => @order.count(sprite => is_left_out(sprite, @searches[line].slots, line)))
+  claim result == total_excess(@order, @limit)
 
   @searches.sum(found => found.dropped_count())
+}
+
+// How many rows can't fit, whichever sprites they belong to.
+pub spec fn total_excess(sprites: [Sprite], limit: Limit) -> Int {
+  range_list(0, screen_height).sum(line => excess(sprites, line, limit))
+}
+
+// No order of the same sprites loses more rows than another, or fewer.
+pub proof fn order_never_changes_the_total(frame: Frame, sprites: [Sprite]) {
+  require is_permutation(frame.order, sprites)
+  claim frame.lost_rows() == total_excess(sprites, frame.limit)
 }
 
 // The sprite that someone means by pointing at a pixel, whether or not it's drawn. A sprite with a

@@ -45,6 +45,11 @@ pub spec fn is_left_out(sprite: Sprite, slots: [Sprite], line: Int) -> Bool {
   sprite.is_on(line) and not slots.has(sprite)
 }
 
+// How many more sprites are on a line than it has slots for.
+pub spec fn excess(sprites: [Sprite], line: Int, limit: Limit) -> Int {
+  max(sprites.count(sprite => sprite.is_on(line)) - limit, 0)
+}
+
 pub fn search(order: [Sprite], line: Int, limit: Limit) -> Search {
   claim result.slots.size <= limit
   claim result.slots == first_eligible(order, line, limit)
@@ -61,6 +66,9 @@ pub fn search(order: [Sprite], line: Int, limit: Limit) -> Search {
   // Nothing is dropped while a slot stands empty.
   claim if result.verdicts.has(:dropped) { result.slots.size == limit }
 
+  // Only as many are dropped as have to be.
+  claim result.dropped_count() == excess(order, line, limit)
+
   // The sprites that are reported as dropped are just those that are left out.
   claim if have_distinct_ids(order) {
     every rank, sprite in order {
@@ -72,6 +80,7 @@ pub fn search(order: [Sprite], line: Int, limit: Limit) -> Search {
   for rank, sprite in order {
     invariant slots == first_eligible(order[..rank], line, limit) and verdicts.size == rank
     invariant every done in 0..rank { verdicts[done] == fair_verdict(order, done, line, limit) }
+    invariant verdicts.count(verdict => verdict == :dropped) == excess(order[..rank], line, limit)
     invariant if have_distinct_ids(order) {
       every done in 0..rank {
         (verdicts[done] == :dropped) == is_left_out(order[done], slots, line)
