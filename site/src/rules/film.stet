@@ -7,8 +7,30 @@ import ./sprite { Sprite }
 
 pub type Film { pub readonly frames: List<Frame> }
   claim @frames.size >= 1
+  claim every frame in @frames { is_permutation(frame.order, @frames[0].order) }
+
+pub spec fn Film.sprites(self) -> [Sprite] { @frames[0].order }
+
+// Whether the sprite has a row on this line that some frame leaves out.
+pub spec fn Film.ever_loses(self, sprite: Sprite, line: Int) -> Bool {
+  sprite.is_on(line) and any frame in @frames { not frame.draws(sprite, line) }
+}
+
+// Whether the sprite has a row on this line that no frame draws.
+pub spec fn Film.never_draws(self, sprite: Sprite, line: Int) -> Bool {
+  sprite.is_on(line) and every frame in @frames { not frame.draws(sprite, line) }
+}
+
+pub spec fn Film.starves(self, sprite: Sprite) -> Bool {
+  any line in 0..screen_height { @never_draws(sprite, line) }
+}
+
+pub spec fn Film.flickers(self, sprite: Sprite) -> Bool {
+  not @starves(sprite) and any line in 0..screen_height { @ever_loses(sprite, line) }
+}
 
 pub fn Film.new(scene: Scene) -> Film {
+  claim result.sprites() == scene.sprites
   claim result.frames.size == scene.priority.cycle(scene.sprites.size)
   claim every number, frame in result.frames {
     frame.order == scene.priority.order(scene.sprites, number) and frame.limit == scene.limit
@@ -51,7 +73,19 @@ pub fn Film.rows_lost_by(self, sprite: Sprite) -> List<Int> {
 
 // How many of the sprite's rows are lost in every frame. Those don't flicker: they're just gone.
 pub fn Film.rows_never_drawn(self, sprite: Sprite) -> Int {
+  claim if @sprites().has(sprite) {
+    result == range_list(0, screen_height).count(line => @never_draws(sprite, line))
+  }
+
   lost = @frames.map(frame => frame.lost_lines(sprite))
+  prove if @sprites().has(sprite) {
+    every line in 0..screen_height {
+      lost.all(lines => lines.has(line)) == @never_draws(sprite, line)
+    }
+  } by {
+    prove every frame in @frames { frame.order.has(sprite) }
+  }
+
   lost[0].count(line => lost.all(lines => lines.has(line)))
 }
 
@@ -60,7 +94,32 @@ pub fn Film.rows_never_drawn(self, sprite: Sprite) -> Int {
 pub data Summary { flickering: Int, starved: Int }
 
 pub fn Film.summary(self) -> Summary {
-  losers = @frames[0].order.filter(sprite => @rows_lost_by(sprite).any(rows => rows > 0))
+  claim result.starved == @sprites().count(sprite => @starves(sprite))
+  claim result.flickering == @sprites().count(sprite => @flickers(sprite))
+
+  // The page never says that all is well while a row is missing from some frame.
+  claim (result.starved == 0 and result.flickering == 0) == every sprite in @sprites() {
+    every line in 0..screen_height { not @ever_loses(sprite, line) }
+  }
+
+  prove every sprite in @sprites() { (@rows_never_drawn(sprite) > 0) == @starves(sprite) }
+  prove every sprite in @sprites() {
+    @takes_rows_from(sprite) == (@starves(sprite) or @flickers(sprite))
+  }
+
+  losers = @frames[0].order.filter(sprite => @takes_rows_from(sprite))
   starved = losers.count(sprite => @rows_never_drawn(sprite) > 0)
   Summary { flickering: losers.size - starved, starved }
+}
+
+fn Film.takes_rows_from(self, sprite: Sprite) -> Bool {
+  claim if @sprites().has(sprite) {
+    result == any line in 0..screen_height { @ever_loses(sprite, line) }
+  }
+
+  prove if @sprites().has(sprite) {
+    every frame in @frames { frame.order.has(sprite) }
+  }
+
+  @frames.any(frame => not frame.lost_lines(sprite).is_empty())
 }

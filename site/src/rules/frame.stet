@@ -42,11 +42,22 @@ fn draw_line(slots: [Sprite], line: Int, backdrop: [Color]) -> List<Color> {
   List.filled_by(backdrop.size, x => color_of(slots, x, line, backdrop[x]))
 }
 
+// Whether the sprite is among those that this line of the picture is drawn from.
+pub spec fn Frame.draws(self, sprite: Sprite, line: Int) -> Bool {
+  0 <= line < screen_height and @searches[line].slots.has(sprite)
+}
+
 // The lines on which one of this frame's sprites lost its row, from the top down.
 pub fn Frame.lost_lines(self, sprite: Sprite) -> List<Int> {
   claim if @order.has(sprite) {
     result == range_list(0, screen_height)
       .filter(line => is_left_out(sprite, @searches[line].slots, line))
+  }
+
+  claim if @order.has(sprite) {
+    every line in 0..screen_height {
+      result.has(line) == (sprite.is_on(line) and not @draws(sprite, line))
+    }
   }
 
   rank = @order.find(sprite) else return []
