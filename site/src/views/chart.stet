@@ -1,40 +1,13 @@
 // How often each sprite loses rows, over a whole cycle.
-import fields
 import extra/data_table
 import ../playback
-import ../rules/cast { Kind }
-import ../rules/film { Film, Summary }
-import ../rules/sprite { Sprite }
+import ../rules/film { Summary }
+import ../rules/losses { Losses, chart }
 import ../workbench
 import ./portrait { Portrait }
 
-data Losses {
-  name: Text,
-  kind: Kind,
-  height: Int,
-  by_frame: List<Int>,
-  frames: Int,
-  rows: Int,
-  never_drawn: Int,
-}
-
-Losses is fields.Fields
-
-fn losses_of(sprite: Sprite, film: Film) -> Losses {
-  by_frame = film.rows_lost_by(sprite)
-  Losses {
-    name: sprite.name(),
-    kind: sprite.kind,
-    height: sprite.height(),
-    frames: by_frame.count(rows => rows > 0),
-    rows: by_frame.sum(),
-    never_drawn: film.rows_never_drawn(sprite),
-    by_frame,
-  }
-}
-
 pub view Chart() {
-  live rows = workbench.scene.sprites.map(sprite => losses_of(sprite, workbench.film))
+  live rows = chart(workbench.film)
   live columns = [
     data_table.column("name", "Sprite"),
     data_table.column("frames", "Frames with a loss"),

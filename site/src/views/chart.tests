@@ -53,3 +53,12 @@ test "the dragon's head stays whole once it's pinned, as the tip says" {
   tab.type("Pin to the front", "The first 2")
   expect tab.texts(css(".total"))[1] == "0"
 }
+
+fn sentence(flickering: Int, starved: Int) -> Text { describe(Summary { flickering, starved }) }
+
+test sentence {
+  0, 0 => "Nothing is lost. Every sprite is whole in every frame."
+  1, 0 => "1 sprite flickers, but every row is drawn in some frame."
+  0, 1 => "1 sprite has rows that are never drawn."
+  1, 2 => "2 sprites have rows that are never drawn, and another 1 sprite flickers."
+}
