@@ -44,6 +44,8 @@ fn draw_line(slots: [Sprite], line: Int, backdrop: [Color]) -> List<Color> {
 
 // Whether the sprite is among those that this line of the picture is drawn from.
 pub spec fn Frame.draws(self, sprite: Sprite, line: Int) -> Bool {
+  claim if result { sprite.is_on(line) }
+
   0 <= line < screen_height and @searches[line].slots.has(sprite)
 }
 
@@ -97,10 +99,4 @@ pub proof fn order_never_changes_the_total(frame: Frame, sprites: [Sprite]) {
 pub fn Frame.sprite_at(self, x: Int, line: Int, preferred: SpriteId?) -> Sprite? {
   under = @order.filter(sprite => sprite.contains(x, line))
   under.min_by(sprite => (sprite.color_at(x, line) is none, sprite.id != preferred))
-}
-
-// How many of a sprite's rows are lost in `before` and drawn in this frame.
-pub fn Frame.rows_regained(self, sprite: Sprite, before: Frame) -> Int {
-  still_lost = @lost_lines(sprite)
-  before.lost_lines(sprite).count(line => not still_lost.has(line))
 }

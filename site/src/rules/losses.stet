@@ -36,7 +36,8 @@ spec fn is_row_of(row: Losses, sprite: Sprite, film: Film) -> Bool {
     and row.by_frame == film.frames.map(frame => rows_missing(sprite, frame))
     and row.frames == film.frames.count(frame => rows_missing(sprite, frame) > 0)
     and row.rows == film.frames.sum(frame => rows_missing(sprite, frame))
-    and row.never_drawn == range_list(0, screen_height).count(line => film.never_draws(sprite, line))
+    and row.never_drawn
+      == range_list(0, screen_height).count(line => film.never_draws(sprite, line))
 }
 
 fn losses_of(sprite: Sprite, film: Film) -> Losses {

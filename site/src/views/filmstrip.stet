@@ -1,5 +1,6 @@
 // Every frame of the cycle, and two of them side by side.
 import ../playback
+import ../rules/comparison { Change, compare }
 import ../rules/console { screen_height, screen_width }
 import ../rules/frame { Frame }
 import ../workbench
@@ -69,6 +70,7 @@ view Comparison() {
   }
 
   live before = @frames[@other]
+  live changes = compare(workbench.scene.sprites, @before, playback.frame)
 
   <div class="comparison">
     <select aria-label="Compare with" value={@choice} on.change={@chosen = value}>
@@ -78,8 +80,8 @@ view Comparison() {
     <strong class="direction">"Frame {@other + 1} → frame {playback.beam.frame + 1}"</strong>
     <Still frame={@before} label="The frame to compare with"/>
     <Still frame={playback.frame} label="The present frame"/>
-    <Changes title="Came back" from={@before} to={playback.frame} class="came-back"/>
-    <Changes title="Vanished" from={playback.frame} to={@before} class="vanished"/>
+    <Changes title="Came back" changes={@changes.came_back} class="came-back"/>
+    <Changes title="Vanished" changes={@changes.vanished} class="vanished"/>
   </div>
 }
 
@@ -92,23 +94,19 @@ view Still(frame: Frame, label: Str) {
   </div>
 }
 
-// Lists the rows that are lost in `from` and drawn in `to`.
-view Changes(title: Str, from: Frame, to: Frame, ...div) {
-  live changed = workbench.scene.sprites.filter(sprite => to.rows_regained(sprite, from) > 0)
-
+view Changes(title: Str, changes: List<Change>, ...div) {
   <div ...>
     <h3 class="caption">{title}</h3>
     <ul class="changes">
-      for sprite in @changed {
+      for change in changes key change.sprite.id {
         <li>
-          <Portrait kind={sprite.kind}/>
+          <Portrait kind={change.sprite.kind}/>
           <span>
-            "{sprite.name()} "
-            <small>{to.rows_regained(sprite, from).with_noun("row", "rows")}</small>
+            "{change.sprite.name()} " <small>{change.rows.with_noun("row", "rows")}</small>
           </span>
         </li>
       }
-      if @changed.is_empty() { <li class="hint">"Nothing"</li> }
+      if changes.is_empty() { <li class="hint">"Nothing"</li> }
     </ul>
   </div>
 }
