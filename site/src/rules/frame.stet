@@ -1,6 +1,8 @@
 // One whole picture, and a record of what was left out of it.
-import ./console { Color, Limit, Picture, screen_height, screen_width }
-import ./scanline { Search, color_of, excess, first_eligible, is_left_out, search }
+import ./console { Color, Column, Limit, Line, Picture, screen_height, screen_width }
+import ./scanline {
+  Search, color_of, excess, first_eligible, is_left_out, search, slots_agree_with_the_list,
+}
 import ./sprite { Sprite, SpriteId, have_distinct_ids }
 
 // A sprite's rank is its position in `order`. There's a search for each line.
@@ -92,6 +94,26 @@ pub spec fn total_excess(sprites: [Sprite], limit: Limit) -> Int {
 pub proof fn order_never_changes_the_total(frame: Frame, sprites: [Sprite]) {
   require is_permutation(frame.order, sprites)
   claim frame.lost_rows() == total_excess(sprites, frame.limit)
+}
+
+// Nothing goes missing without being counted. A pixel is what a console with a slot for every
+// sprite would draw, unless it's in a row that's reported as lost.
+pub proof fn only_lost_rows_are_missing(
+  order: [Sprite],
+  limit: Limit,
+  backdrop: Picture,
+  x: Column,
+  line: Line,
+) {
+  require have_distinct_ids(order)
+
+  spec frame = Frame.draw(order, limit, backdrop)
+  claim frame.picture[line][x] == color_of(order, x, line, backdrop[line][x])
+    or any sprite in order {
+      frame.lost_lines(sprite).has(line) and sprite.color_at(x, line) is not none
+    }
+
+  slots_agree_with_the_list(order, limit, x, line, backdrop[line][x])
 }
 
 // The sprite that someone means by pointing at a pixel, whether or not it's drawn. A sprite with a

@@ -13,6 +13,11 @@ pub fn Search.dropped_count(self) -> Int { @verdicts.count(verdict => verdict ==
 
 // The sprites that were dropped, given the order that was searched.
 pub fn Search.dropped_from(self, order: [Sprite]) -> List<Sprite> {
+  require @verdicts.size <= order.size
+  claim result == range_list(0, @verdicts.size)
+    .filter(rank => @verdicts[rank] == :dropped)
+    .map(rank => order[rank])
+
   var dropped = List<Sprite>()
   for rank, verdict in @verdicts {
     if verdict == :dropped { dropped.push(order[rank]) }
@@ -137,4 +142,22 @@ pub proof fn transparency_hides_nothing(
   require clear.color_at(x, line) is none
   claim color_of(ahead + [clear] + behind, x, line, background)
     == color_of(ahead + behind, x, line, background)
+}
+
+// If any slot has a color at a pixel, it's the color that the whole list would have given.
+pub proof fn slots_agree_with_the_list(
+  order: [Sprite],
+  limit: Limit,
+  x: Int,
+  line: Int,
+  background: Color,
+) {
+  spec slots = first_eligible(order, line, limit)
+  claim if winner(slots, x, line) is not none {
+    color_of(slots, x, line, background) == color_of(order, x, line, background)
+  }
+
+  if order.size > 0 {
+    slots_agree_with_the_list(order[..order.size - 1], limit, x, line, background)
+  }
 }

@@ -40,6 +40,9 @@ pub fn Sprite.contains(self, x: Int, line: Int) -> Bool { @is_on(line) and @x <=
 // This is none where the sprite is transparent, and outside its box.
 pub fn Sprite.color_at(self, x: Int, line: Int) -> Color? {
   claim if result is not none { @contains(x, line) }
+  claim if result is not none {
+    0 <= x - @x < @kind.art().width and 0 <= line - @y < @kind.art().rows.size
+  }
 
   if not @contains(x, line) { return none }
   @kind.art().rows[line - @y][x - @x]
@@ -48,6 +51,24 @@ pub fn Sprite.color_at(self, x: Int, line: Int) -> Color? {
 // What the sprite has at each of `count` pixels of a line, starting at `left`.
 pub fn Sprite.pixels_on(self, line: Int, left: Int, count: Int) -> List<Color?> {
   List.filled_by(count, offset => @color_at(left + offset, line))
+}
+
+// Each pixel of the drawing is on the screen, as far from the sprite's corner as from the
+// drawing's.
+pub proof fn shows_its_drawing(sprite: Sprite, across: Size, down: Size) {
+  spec art = sprite.kind.art()
+
+  require across < art.width, down < art.rows.size
+
+  claim sprite.x + across < screen_width and sprite.y + down < screen_height
+  claim sprite.color_at(sprite.x + across, sprite.y + down) == art.rows[down][across]
+}
+
+// A sprite never takes a slot, or loses a row, on a line where it has nothing to show. And it's
+// never passed over on a line where it has.
+pub proof fn is_on_just_the_lines_it_colors(sprite: Sprite, line: Int) {
+  claim sprite.is_on(line) == any x in 0..screen_width { sprite.color_at(x, line) is not none }
+  claim if sprite.is_on(line) { 0 <= line < screen_height }
 }
 
 pub fn have_distinct_ids(sprites: [Sprite]) -> Bool {
