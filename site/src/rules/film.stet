@@ -1,6 +1,7 @@
 // All the frames that a scene goes through before it repeats, and what they add up to.
-import ./console { screen_height }
-import ./frame { Frame, order_never_changes_the_total, total_excess }
+import ./console { Line, screen_height }
+import ./frame { Frame, order_never_changes_the_total, the_front_is_whole, total_excess }
+import ./priority { Priority, everyone_gets_a_turn }
 import ./scanline { is_left_out }
 import ./scene { Scene }
 import ./sprite { Sprite }
@@ -110,6 +111,32 @@ pub fn Film.summary(self) -> Summary {
   losers = @frames[0].order.filter(sprite => @takes_rows_from(sprite))
   starved = losers.count(sprite => @rows_never_drawn(sprite) > 0)
   Summary { flickering: losers.size - starved, starved }
+}
+
+// Rotating by one place with nothing pinned draws every row in some frame, even with a single slot.
+pub proof fn rotating_starves_nobody(scene: Scene, turn: Size, line: Line) {
+  require scene.priority == Priority { method: :rotate, stride: 1, pinned: 0 }
+  require turn < scene.sprites.size
+  claim not Film(scene).never_draws(scene.sprites[turn], line)
+
+  everyone_gets_a_turn(scene.sprites, turn)
+  spec frame = Film(scene).frames[turn]
+  prove frame.order[0] == scene.sprites[turn]
+  if frame.order[0].is_on(line) { the_front_is_whole(frame, 0, line) }
+}
+
+// A pinned sprite is whole in every frame, unless it's further down the list than there are slots.
+pub proof fn pinning_keeps_a_sprite_whole(scene: Scene, at: Size, line: Line) {
+  require at < scene.priority.pinned, at < scene.limit, at < scene.sprites.size
+  claim not Film(scene).ever_loses(scene.sprites[at], line)
+
+  spec sprite = scene.sprites[at]
+  prove every frame in Film(scene).frames {
+    not sprite.is_on(line) or frame.draws(sprite, line)
+  } by {
+    prove frame.order[at] == sprite
+    if sprite.is_on(line) { the_front_is_whole(frame, at, line) }
+  }
 }
 
 fn Film.takes_rows_from(self, sprite: Sprite) -> Bool {

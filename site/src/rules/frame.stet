@@ -116,6 +116,17 @@ pub proof fn only_lost_rows_are_missing(
   slots_agree_with_the_list(order, limit, x, line, backdrop[line][x])
 }
 
+// As many sprites as there are slots, from the front of the order, are always drawn whole.
+pub proof fn the_front_is_whole(frame: Frame, rank: Size, line: Line) {
+  require rank < frame.limit, rank < frame.order.size, frame.order[rank].is_on(line)
+  claim frame.draws(frame.order[rank], line)
+
+  prove frame.order == frame.order[..rank] + [frame.order[rank]] + frame.order[rank + 1..]
+
+  spec ahead = frame.order[..rank].count(sprite => sprite.is_on(line))
+  prove frame.order.filter(sprite => sprite.is_on(line))[ahead] == frame.order[rank]
+}
+
 // The sprite that someone means by pointing at a pixel, whether or not it's drawn. A sprite with a
 // color there comes before one that's transparent, and after that `preferred` comes first.
 pub fn Frame.sprite_at(self, x: Int, line: Int, preferred: SpriteId?) -> Sprite? {

@@ -25,19 +25,41 @@ pub fn Priority.order(self, sprites: [Sprite], frame: Size) -> List<Sprite> {
   claim is_permutation(result, sprites)
   claim result.first_items(@pinned) == sprites.first_items(@pinned)
   claim if frame == 0 or @method == :fixed { result == sprites }
+  claim every rank in @pinned..sprites.size {
+    result[rank] == sprites[@pinned + @place_of(rank - @pinned, sprites.size - @pinned, frame)]
+  }
 
   if @pinned >= sprites.size { return sprites }
   others = sprites[@pinned..]
   sprites[..@pinned] + match @method {
     :fixed => others.list()
-    :rotate => rotated(others, frame * @stride % others.size)
+    :rotate => rotated(others, frame * @stride)
     :flip => if frame % 2 == 1 { others.reversed() } else { others.list() }
   }
 }
 
-fn rotated(sprites: [Sprite], start: Int) -> List<Sprite> {
-  require 0 <= start < sprites.size
+// Among the `count` sprites that aren't pinned, the place in the list of the one that has this
+// rank.
+spec fn Priority.place_of(self, rank: Int, count: Int, frame: Int) -> Int {
+  require 0 <= rank < count, frame >= 0
+
+  match @method {
+    :fixed => rank
+    :rotate => (rank + frame * @stride) % count
+    :flip => if frame % 2 == 0 { rank } else { count - 1 - rank }
+  }
+}
+
+fn rotated(sprites: [Sprite], places: Int) -> List<Sprite> {
+  require places >= 0, sprites.size > 0
   claim is_permutation(result, sprites)
+  claim every rank in 0..sprites.size { result[rank] == sprites[(rank + places) % sprites.size] }
+
+  start = places % sprites.size
+  prove every rank in 0..sprites.size {
+    (rank + places) % sprites.size
+      == if rank + start < sprites.size { rank + start } else { rank + start - sprites.size }
+  }
 
   sprites[start..] + sprites[..start]
 }
@@ -54,6 +76,12 @@ pub fn Priority.cycle(self, sprite_count: Size) -> Int {
     :flip => 2
     :rotate => moving / moving.gcd(@stride)
   }
+}
+
+// A cycle leaves no order out: however long the game runs, each frame repeats one of the cycle's.
+pub proof fn the_cycle_repeats(priority: Priority, sprites: [Sprite], frame: Size) {
+  spec cycle = priority.cycle(sprites.size)
+  claim priority.order(sprites, frame) == priority.order(sprites, frame % cycle)
 }
 
 // Rotating one place at a time starves nobody: each sprite is searched first in one of the cycle's
