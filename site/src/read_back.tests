@@ -2,8 +2,8 @@
 // part shows with the model.
 import json
 import random
-import test_tabs { BrowserTab, css, open_blank_tab }
-import ./helpers { click_pixel, readings }
+import test_tabs { BrowserTab, css, open_blank_tab, role }
+import ./helpers { click_pixel, lost_rows, readings }
 import ./model { ModelFrame, drawing_at, lines_of, model_film }
 import ./rules/beam { Beam }
 import ./rules/cast { Kind }
@@ -17,7 +17,7 @@ import ./rules/sprite { Sprite }
 with test_tabs
 
 // The sprites stand close enough to overlap and compete, and their ids aren't in the list's order.
-fn crowded_scene(edit rng: random.Rng, method: Method) -> Scene {
+fn crowded_scene(edit rng: random.Rng) -> Scene {
   var ids = List.filled_by(16, id => id)
   rng.shuffle(edit ids)
   (left, top) = (rng.below(120) - 12, rng.below(70) - 8)
@@ -25,6 +25,7 @@ fn crowded_scene(edit rng: random.Rng, method: Method) -> Scene {
     Sprite(id, Kind.all[rng.below(Kind.all.size)], left + rng.below(40), top + rng.below(20))
   })
 
+  method: Method = if rng.below(4) == 0 { :flip } else { :rotate }
   Scene {
     setting: Setting.all[rng.below(Setting.all.size)],
     sprites,
@@ -47,17 +48,21 @@ fn somewhere_in(sprites: [Sprite], edit rng: random.Rng) -> (Int, Int) {
   (sprite.x + rng.below(art.width), sprite.y + rng.below(art.rows.size))
 }
 
+fn go_to_any_frame(tab: BrowserTab, film: [ModelFrame], edit rng: random.Rng) -> Size {
+  number = rng.below(film.size)
+  if film.size > 1 { tab.click("Go to frame {number + 1}") }
+  number
+}
+
 test "the list, the slots and the close-up follow the model through any frame" {
   set_time_limit(120s)
   var rng = random.new(each(0..8))
-  scene = crowded_scene(edit rng, if rng.below(4) == 0 { :flip } else { :rotate })
+  scene = crowded_scene(edit rng)
   film = model_film(scene)
   tab = open_scene(scene)
   for _ in 0..2 {
-    number = rng.below(film.size)
+    number = go_to_any_frame(tab, film, edit rng)
     frame = film[number]
-    if film.size > 1 { tab.click("Go to frame {number + 1}") }
-
     (x, line) = somewhere_in(scene.sprites, edit rng)
     click_pixel(tab, x, line)
     expect readings(tab)[1..] == ["Line {line}", "Frame {number + 1} of {film.size}"]
@@ -139,4 +144,133 @@ fn expect_strip(tab: BrowserTab, place: Str, pixels: [Color?]) {
 fn expect_narration(tab: BrowserTab, frame: ModelFrame, beam: Beam) {
   drawn = Frame.draw(frame.order, frame.scene.limit, frame.scene.setting.backdrop())
   expect tab.texts(css(".narration")) == [narrate(drawn, beam)]
+}
+
+// The scene is changed halfway, so that a canvas or a figure that's left over from before is
+// caught.
+test "the pictures, the outlines and the chart follow the model, before and after a change" {
+  set_time_limit(120s)
+  var rng = random.new(each(10..16))
+  var scene = crowded_scene(edit rng)
+  tab = open_scene(scene)
+  expect_film(tab, model_film(scene), edit rng)
+
+  moved = scene.sprites[rng.below(scene.sprites.size)]
+  (key, down) = if moved.y < 40 { ("shift+down", 8) } else { ("shift+up", -8) }
+  tab.press_in("{moved.name()} at {moved.x}, {moved.y}", key)
+  scene.move(moved.id, moved.x, moved.y + down)
+  expect_film(tab, model_film(scene), edit rng)
+}
+
+fn expect_film(tab: BrowserTab, film: [ModelFrame], edit rng: random.Rng) {
+  number = go_to_any_frame(tab, film, edit rng)
+  frame = film[number]
+  expect lost_rows(tab) == frame.order.sum(sprite => frame.lost(sprite).size)
+  expect_picture(tab, "The console's picture", [frame], edit rng)
+  expect_outlines(tab, ".glass", frame)
+  expect_demand(tab, frame)
+  expect_chart(tab, film)
+  if film.size > 1 {
+    expect_comparison(tab, film[(number - 1).floor_mod(film.size)], frame, edit rng)
+    other = rng.below(film.size)
+    expect_picture(tab, "Frame {other + 1}", [film[other]], edit rng)
+    tab.type("Compare with", "Frame {other + 1}")
+    expect_comparison(tab, film[other], frame, edit rng)
+    tab.type("Compare with", "The frame before")
+  }
+
+  tab.click("What the eye sees")
+  expect_picture(tab, "The console's picture", film, edit rng)
+  tab.click("Whole frame")
+}
+
+// Reading a pixel is slow, so this tries one in each sprite's box.
+fn expect_picture(tab: BrowserTab, label: Str, frames: [ModelFrame], edit rng: random.Rng) {
+  canvas = role(:img, label)
+  box = tab.bounding_box(canvas)
+  for sprite in frames[0].order {
+    (x, line) = somewhere_in([sprite], edit rng)
+    colors = frames.map(frame => frame.color(x, line))
+    shown = tab.color_at(
+      canvas,
+      (F64(x) + 0.5) * box.width / 128.0,
+      (F64(line) + 0.5) * box.height / 80.0,
+    )
+    expect (shown.r, shown.g, shown.b)
+      == (
+        colors.sum(color => Int(color.r)) / colors.size,
+        colors.sum(color => Int(color.g)) / colors.size,
+        colors.sum(color => Int(color.b)) / colors.size,
+      )
+  }
+}
+
+fn expect_outlines(tab: BrowserTab, place: Str, frame: ModelFrame) {
+  losers = frame.order.filter(sprite => not frame.lost(sprite).is_empty())
+  expect tab.count(css("{place} .ghost-rows")) == losers.size
+  for sprite in losers {
+    var squares = ""
+    for line in frame.lost(sprite) {
+      for x in 0..128 {
+        if drawing_at(sprite, x, line) is not none { squares.add("M{x} {line}h1v1h-1z") }
+      }
+    }
+
+    expect tab.attribute(css("{place} [data-sprite='{sprite.id}'] .inside"), "d") == squares
+  }
+}
+
+fn expect_demand(tab: BrowserTab, frame: ModelFrame) {
+  var bars = List<Text>()
+  for line in 0..80 {
+    (kept, dropped) = (frame.kept(line).size, frame.dropped(line).size)
+    if kept > 0 { bars.push(".kept[y='{line}'][width='{kept}']") }
+    if dropped > 0 {
+      bars.push(".lost[y='{line}'][x='{kept}'][width='{dropped}']")
+    }
+  }
+
+  expect tab.count(css(".demand :is(.kept, .lost)")) == bars.size
+  expect tab.count(css(".demand :is({bars.join(", ")})")) == bars.size
+}
+
+fn expect_chart(tab: BrowserTab, film: [ModelFrame]) {
+  var rows = List<Text>(), flickering = 0, starved = 0
+  for sprite in film[0].scene.sprites {
+    lost = film.map(frame => frame.lost(sprite).size)
+    gone = lines_of(sprite).count(line => film.all(frame => frame.lost(sprite).has(line)))
+    often = "{lost.count(count => count > 0)} of {film.size}"
+    rows.push("{sprite.name()} {often} {lost.sum()} {gone.with_noun("row", "rows")}")
+    expect tab.is_visible(
+      role(:img, "{sprite.name()} loses {lost.map(count => "{count}").join(", ")}")
+    )
+    if gone > 0 { starved += 1 } else if lost.sum() > 0 { flickering += 1 }
+  }
+
+  expect tab.texts(css(".losses tbody tr")) == rows
+
+  // The sentence leaves out a count that's zero.
+  numbers = tab.texts(css(".summary"))[0].words().list().filter_map(word => word.to_int())
+  expect numbers == [starved, flickering].filter(count => count > 0)
+}
+
+fn expect_comparison(tab: BrowserTab, before: ModelFrame, after: ModelFrame, edit rng: random.Rng) {
+  expect tab.texts(css(".came-back li")) == lost_only_in(before, after)
+  expect tab.texts(css(".vanished li")) == lost_only_in(after, before)
+  for (label, frame) in [("The frame to compare with", before), ("The present frame", after)] {
+    expect_picture(tab, label, [frame], edit rng)
+    expect_outlines(tab, ".still:has([aria-label='{label}'])", frame)
+  }
+}
+
+fn lost_only_in(frame: ModelFrame, other: ModelFrame) -> List<Text> {
+  var items = List<Text>()
+  for sprite in frame.scene.sprites {
+    rows = frame.lost(sprite).count(line => not other.lost(sprite).has(line))
+    if rows > 0 {
+      items.push("{sprite.name()} {rows.with_noun("row", "rows")}")
+    }
+  }
+
+  if items.is_empty() { ["Nothing"] } else { items }
 }
