@@ -1,5 +1,5 @@
 import test_tabs { css, open_tab, wait }
-import ./helpers { pixel, readings }
+import ./helpers { click_pixel, pixel, readings }
 
 with test_tabs
 
@@ -90,4 +90,37 @@ test "playing a fixed order says why nothing happens" {
   tab = open_tab("/")
   tab.click("Play frames")
   expect tab.is_visible("The order never changes, so every frame is the same and nothing flickers.")
+}
+
+test "the panels are held at the frame where the race began, while the scene has that frame" {
+  tab = open_tab("/")
+  tab.click("Dragon")
+  tab.type("Frame rate", "10 a second")
+  tab.click("Go to frame 7")
+  tab.click("Play frames")
+  wait(160ms)
+  expect readings(tab)[2] == "Frame 8 of 9" and tab.texts(css(".rank"))[1] == "5"
+  expect tab.is_visible("Only the picture is playing. The panels stay on frame 7 until you pause.")
+  tab.click("Flip")
+  expect tab.is_visible("Only the picture is playing. The panels stay on frame 1 until you pause.")
+}
+
+test "speeding up holds the panels where they've got to, and aiming doesn't stop the frames" {
+  tab = open_tab("/")
+  tab.click("Dragon")
+  tab.click("Play frames")
+  wait(1250ms)
+  tab.type("Frame rate", "10 a second")
+  click_pixel(tab, 5, 7)
+  expect readings(tab)[1] == "Line 7"
+  expect tab.is_visible("Only the picture is playing. The panels stay on frame 3 until you pause.")
+}
+
+test "a step across frames uncovers the whole picture" {
+  tab = open_tab("/")
+  tab.click("Dragon")
+  tab.click("Next step")
+  expect tab.count(css(".veil")) == 1
+  tab.click("Next frame")
+  expect tab.count(css(".veil")) == 0
 }

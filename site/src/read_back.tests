@@ -10,27 +10,38 @@ import ./rules/cast { Kind }
 import ./rules/console { Color }
 import ./rules/frame { Frame }
 import ./rules/narration { names, narrate }
-import ./rules/priority { Method, Priority }
+import ./rules/priority { Priority }
 import ./rules/scene { Scene, Setting }
 import ./rules/sprite { Sprite }
 
 with test_tabs
 
+// How many sprites each scene has, and how their order changes. The first has the longest cycle.
+const plans: List<(Int, Priority)> = [
+  (16, Priority { method: :rotate }),
+  (13, Priority { method: :rotate, stride: 5, pinned: 2 }),
+  (12, Priority { method: :rotate, stride: 3 }),
+  (5, Priority { method: :rotate, stride: 7, pinned: 1 }),
+  (10, Priority { method: :flip, pinned: 1 }),
+  (7, Priority { method: :flip }),
+  (8, Priority { method: :fixed, pinned: 3 }),
+]
+
 // The sprites stand close enough to overlap and compete, and their ids aren't in the list's order.
-fn crowded_scene(edit rng: random.Rng) -> Scene {
+fn crowded_scene(plan: Int, edit rng: random.Rng) -> Scene {
+  (count, priority) = plans[plan]
   var ids = List.filled_by(16, id => id)
   rng.shuffle(edit ids)
   (left, top) = (rng.below(120) - 12, rng.below(70) - 8)
-  sprites = ids[..5 + rng.below(12)].map(id => {
+  sprites = ids[..count].map(id => {
     Sprite(id, Kind.all[rng.below(Kind.all.size)], left + rng.below(40), top + rng.below(20))
   })
 
-  method: Method = if rng.below(4) == 0 { :flip } else { :rotate }
   Scene {
     setting: Setting.all[rng.below(Setting.all.size)],
     sprites,
     limit: 1 + rng.below(sprites.size / 2),
-    priority: Priority { method, stride: 1 + rng.below(4), pinned: rng.below(3) },
+    priority,
   }
 }
 
@@ -56,10 +67,13 @@ fn go_to_any_frame(tab: BrowserTab, film: [ModelFrame], edit rng: random.Rng) ->
 
 test "the list, the slots and the close-up follow the model through any frame" {
   set_time_limit(120s)
-  var rng = random.new(each(0..8))
-  scene = crowded_scene(edit rng)
+  plan = each(0..plans.size)
+  var rng = random.new(plan)
+  scene = crowded_scene(plan, edit rng)
   film = model_film(scene)
   tab = open_scene(scene)
+  pinned = if scene.priority.method == :fixed { 0 } else { scene.priority.pinned }
+  expect tab.texts(css(".sprite-row:has(.pinned) .name")) == names_of(scene.sprites[..pinned])
   for _ in 0..2 {
     number = go_to_any_frame(tab, film, edit rng)
     frame = film[number]
@@ -80,6 +94,8 @@ test "the list, the slots and the close-up follow the model through any frame" {
   }
 }
 
+fn names_of(sprites: [Sprite]) -> List<Text> { sprites.map(sprite => sprite.name()) }
+
 fn expect_search(tab: BrowserTab, searched: ModelFrame, line: Int) {
   (kept, dropped) = (searched.kept(line), searched.dropped(line))
   expect tab.texts(css(".verdict")) == searched.scene.sprites.map(sprite => {
@@ -93,6 +109,10 @@ fn expect_search(tab: BrowserTab, searched: ModelFrame, line: Int) {
       "…"
     }
   })
+
+  expect tab.texts(css(".elsewhere .verdict"))
+    == List.filled(searched.order.size - kept.size - dropped.size, "not here")
+  expect tab.count(css(".slots .vacant")) == searched.scene.limit - kept.size
 
   holders = kept.map(it => "{it.name()} row {line - it.y + 1} of {lines_of(it).size}")
   expect tab.texts(css(".holder"))
@@ -115,7 +135,7 @@ fn expect_close_up(tab: BrowserTab, frame: ModelFrame, x: Int, line: Int) {
   kept = frame.kept(line)
   winner = kept.first_where(sprite => drawing_at(sprite, x, line) is not none)
   expect tab.texts(css(".winner")) == [winner?.name() else "Background"]
-  expect tab.texts(css(".layer-name"))[..kept.size] == kept.map(sprite => sprite.name())
+  expect tab.texts(css(".layer-name"))[..kept.size] == names_of(kept)
   for slot, sprite in kept {
     pixels = columns.map(column => drawing_at(sprite, column, line))
     expect_strip(tab, ".layers > .layer:nth-child({slot + 1})", pixels)
@@ -150,8 +170,9 @@ fn expect_narration(tab: BrowserTab, frame: ModelFrame, beam: Beam) {
 // caught.
 test "the pictures, the outlines and the chart follow the model, before and after a change" {
   set_time_limit(120s)
-  var rng = random.new(each(10..16))
-  var scene = crowded_scene(edit rng)
+  plan = each(0..plans.size)
+  var rng = random.new(100 + plan)
+  var scene = crowded_scene(plan, edit rng)
   tab = open_scene(scene)
   expect_film(tab, model_film(scene), edit rng)
 
@@ -230,6 +251,11 @@ fn expect_demand(tab: BrowserTab, frame: ModelFrame) {
     }
   }
 
+  lines = List.filled_by(80, line => line)
+  crowded = lines.count(line => not frame.dropped(line).is_empty())
+  expect tab.is_visible(role(:img, "Too many sprites on {crowded.with_noun("line", "lines")}"))
+  busiest = lines.map(line => frame.kept(line).size + frame.dropped(line).size).max() else 0
+  expect tab.attribute(css(".demand"), "viewBox") == "0 0 {max(busiest, 9)} 80"
   expect tab.count(css(".demand :is(.kept, .lost)")) == bars.size
   expect tab.count(css(".demand :is({bars.join(", ")})")) == bars.size
 }
@@ -244,14 +270,30 @@ fn expect_chart(tab: BrowserTab, film: [ModelFrame]) {
     expect tab.is_visible(
       role(:img, "{sprite.name()} loses {lost.map(count => "{count}").join(", ")}")
     )
+    expect_bars(tab, sprite, lost)
     if gone > 0 { starved += 1 } else if lost.sum() > 0 { flickering += 1 }
   }
 
   expect tab.texts(css(".losses tbody tr")) == rows
+  expect tab.count(css(".never.some")) == starved
 
   // The sentence leaves out a count that's zero.
   numbers = tab.texts(css(".summary"))[0].words().list().filter_map(word => word.to_int())
   expect numbers == [starved, flickering].filter(count => count > 0)
+}
+
+// One bar is the share of the frames with a loss, and the others the share of the sprite in each.
+fn expect_bars(tab: BrowserTab, sprite: Sprite, lost: [Int]) {
+  row = "tr:has([aria-label^='{sprite.name()} '])"
+  often = 100 * lost.count(count => count > 0) / lost.size
+  expect tab.attribute(css("{row} .track .bar"), "style") == "width: {often}%;"
+
+  bars = List.filled_by(lost.size, number => {
+    share = 100 * lost[number] / lines_of(sprite).size
+    ".frame:nth-child({number + 1}):has(.bar[style='height: {share}%;'])"
+  })
+
+  expect tab.count(css("{row} :is({bars.join(", ")})")) == lost.size
 }
 
 fn expect_comparison(tab: BrowserTab, before: ModelFrame, after: ModelFrame, edit rng: random.Rng) {

@@ -40,6 +40,8 @@ test "nothing wins until the search is over, and the close-up stops at the scree
   expect tab.count(css(".winner")) == 0 and tab.count(css(".result rect")) == 0
   tab.type("Step of this line", "139")
   expect tab.count(css(".result rect")) == 13
+  last = tab.bounding_box(css(".result rect[x='12']"))
+  expect (tab.bounding_box(css(".cursor")).x - last.x).abs() < 1.0
 }
 
 test "in a later frame the layers and the picture's row are that frame's" {

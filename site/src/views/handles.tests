@@ -72,3 +72,13 @@ test "the arrow keys move the sprite that was clicked, even inside another's box
   tab.press("shift+up")
   expect tab.is_focused("Coin B at 19, 38")
 }
+
+test "where two sprites overlap, a press takes the one that's in front in this frame" {
+  tab = open_tab("/")
+  tab.click("Rotate")
+  tab.click("Next frame")
+
+  // The knight's sword covers Slime B here in the first frame, but now the knight is last.
+  click_pixel(tab, 20, 58)
+  expect tab.is_focused("Slime B at 19, 56")
+}

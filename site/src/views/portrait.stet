@@ -24,3 +24,5 @@ fn paths(art: Art) -> Map<Color, Text> {
 
   by_color
 }
+
+expect paths(Art.parse("rr\n.w")).values() == ["M0 0h1v1h-1zM1 0h1v1h-1z", "M1 1h1v1h-1z"]

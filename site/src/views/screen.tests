@@ -26,6 +26,9 @@ test "the eye sees a sprite that's drawn every other frame at half strength" {
   tab.click("What the eye sees")
   expect pixel(tab, 12, 17) == (87, 118, 63)
   expect pixel(tab, 63, 17) == black
+
+  // An outline belongs to one frame, so there are none over a blend.
+  expect tab.count(css(".glass .ghost-rows")) == 0
 }
 
 // Rotating draws Alien A in frames 1, 6, 7 and 8, Alien D in frames 2 to 4, and Alien G in 5 to 7.
@@ -49,6 +52,10 @@ test "the outlines cover the lost rows, and can be turned off" {
   path = tab.attribute(css(`.glass .ghost-rows[data-sprite="4"] .inside`), "d") else ""
   expect path.starts_with("M84 56h") and path.ends_with("M94 59h1v1h-1z")
   expect path.bytes.count(byte => byte == 'M') == 46
+
+  // Those rows are 10, 12, 12 and 12 wide, so their edge runs for 12 + 4 + 12 + 4 pixels.
+  edge = tab.attribute(css(`.glass .ghost-rows[data-sprite="4"] .edge`), "d") else ""
+  expect edge.bytes.count(byte => byte == 'M') == 32
   tab.click("Outline the lost rows")
   expect tab.count(css(".glass .ghost-rows")) == 0
 }

@@ -8,9 +8,9 @@ test "more slots lose fewer rows" {
   tab.click("Invaders")
   expect tab.texts(css(".lost-rows")) == ["40 rows lost this frame"]
   tab.click("6 slots")
-  expect lost_rows(tab) == 10
+  expect lost_rows(tab) == 10 and tab.count(css(".lost-rows.none")) == 0
   tab.click("7 slots")
-  expect lost_rows(tab) == 0
+  expect lost_rows(tab) == 0 and tab.count(css(".lost-rows.none")) == 1
 }
 
 test "rotating starts each frame's search further down the list, after the pinned sprites" {
