@@ -31,6 +31,7 @@ pub spec fn Film.flickers(self, sprite: Sprite) -> Bool {
 }
 
 pub fn Film.new(scene: Scene) -> Film {
+  claim never panics
   claim result.sprites() == scene.sprites
   claim result.frames.size == scene.priority.cycle(scene.sprites.size)
   claim every number, frame in result.frames {
