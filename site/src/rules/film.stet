@@ -114,6 +114,18 @@ pub fn Film.summary(self) -> Summary {
   Summary { flickering: losers.size - starved, starved }
 }
 
+fn Film.takes_rows_from(self, sprite: Sprite) -> Bool {
+  claim if @sprites().has(sprite) {
+    result == any line in 0..screen_height { @ever_loses(sprite, line) }
+  }
+
+  prove if @sprites().has(sprite) {
+    every frame in @frames { frame.order.has(sprite) }
+  }
+
+  @frames.any(frame => not frame.lost_lines(sprite).is_empty())
+}
+
 // Rotating by one place with nothing pinned draws every row in some frame, even with a single slot.
 pub proof fn rotating_starves_nobody(scene: Scene, turn: Size, line: Line) {
   require scene.priority == Priority { method: :rotate, stride: 1, pinned: 0 }
@@ -122,7 +134,6 @@ pub proof fn rotating_starves_nobody(scene: Scene, turn: Size, line: Line) {
 
   everyone_gets_a_turn(scene.sprites, turn)
   spec frame = Film(scene).frames[turn]
-  prove frame.order[0] == scene.sprites[turn]
   if frame.order[0].is_on(line) { the_front_is_whole(frame, 0, line) }
 }
 
@@ -138,16 +149,4 @@ pub proof fn pinning_keeps_a_sprite_whole(scene: Scene, at: Size, line: Line) {
     prove frame.order[at] == sprite
     if sprite.is_on(line) { the_front_is_whole(frame, at, line) }
   }
-}
-
-fn Film.takes_rows_from(self, sprite: Sprite) -> Bool {
-  claim if @sprites().has(sprite) {
-    result == any line in 0..screen_height { @ever_loses(sprite, line) }
-  }
-
-  prove if @sprites().has(sprite) {
-    every frame in @frames { frame.order.has(sprite) }
-  }
-
-  @frames.any(frame => not frame.lost_lines(sprite).is_empty())
 }

@@ -56,11 +56,6 @@ fn rotated(sprites: [Sprite], places: Int) -> List<Sprite> {
   claim every rank in 0..sprites.size { result[rank] == sprites[(rank + places) % sprites.size] }
 
   start = places % sprites.size
-  prove every rank in 0..sprites.size {
-    (rank + places) % sprites.size
-      == if rank + start < sprites.size { rank + start } else { rank + start - sprites.size }
-  }
-
   sprites[start..] + sprites[..start]
 }
 
