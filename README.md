@@ -27,27 +27,58 @@ The brief leaves these open, so they're this page's choices.
 
 ## What's proved
 These hold for every scene, of the code in site/src/rules.
+
+The picture:
 - **No line draws more sprites than the limit.** Each pixel of a frame comes from the backdrop or from a sprite in one of that line's slots.
 - **Slots go to the first eligible sprites in that frame's order,** and nothing is dropped while a slot is empty.
 - **Transparent pixels never hide anything.** A pixel has the color of the first slot that has one there, or else the backdrop's. Where a sprite is transparent, the pixel is what it would be if that slot were empty.
-- **The count of lost rows is exact.** A frame's total, and each sprite's count in each frame, are just the rows that were on a line and weren't in the slots that it was drawn from.
-- Each frame's order has every sprite once, with the pinned ones still in front. Rotating by one place with nothing pinned puts each sprite first in some frame.
+- **The count of lost rows is exact.** A frame's total, and each sprite's count in each frame, are just the rows that were on a line and weren't in the slots that it was drawn from. Outside those rows, the picture is what a console with no limit would draw.
+- A sprite has its drawing's pixels at its own place, and is eligible on just the lines where it has a color.
+- The bytes that are made for a canvas from one frame are that frame's picture, fully opaque. From several, they're the average of them all, rounded down.
+- Working out a scene's frames never panics.
+
+The order:
+- Each frame's order has every sprite once, with the pinned ones still in front. Rotate starts the others further on by its stride in each frame, and Flip reverses them in every second frame.
+- A cycle leaves no order out: every later frame has the order of one of the cycle's, in turn.
+- **The order never changes how many rows a frame loses,** for any arrangement of the sprites and any limit.
+- Rotating by one place with nothing pinned puts each sprite first in some frame, and draws every row in some frame.
+- A pinned sprite is whole in every frame, unless it's further down the list than there are slots.
+
+The figures that people choose an order by:
+- **Never drawn** counts the sprite's rows that no frame of the cycle draws. The chart has a row for each sprite, and its other figures are the rows that it loses in each frame, their sum, and the frames in which it loses any.
+- **The sentence above the chart** gets two counts: the sprites that have a row that's never drawn, and the others that lose a row in some frame. Both are zero just when every sprite is whole in every frame.
+- **Came back** lists just the sprites with rows that the present frame draws and the other doesn't, each with how many. **Vanished** is the same the other way round.
+
+The beam:
 - A step back undoes a step forward, and the other way round, across lines and frames too.
 
+## Where the proofs stop
+- They end at the values that the rules give the views. No claim says that a view asks about the right frame, or shows the answer in the right place, or that the bytes reach the canvas.
+- They take the drawings, the backdrops and the palette as given.
+- Apart from the one about panics, a claim says nothing about a call that panics or never ends.
+
+## What's checked as it runs
+- A saved scene is checked as it's read, and one that breaks the console's rules is replaced by the first example.
+- The list is checked after each change, for at most 16 sprites and no letter twice.
+- Two frames are only compared if both have the sprites that are asked about.
+
 ## What's only tested
-- Which lines a sprite is on, and which color it has at a pixel. The proofs take those as given, so whole frames are also compared with a separate painter, on generated scenes.
-- The exact orders that Rotate and Flip give, that a cycle then repeats, and that the order never changes how many rows a frame loses.
-- The chart's other figures, such as the rows that are never drawn, the comparison of two frames, and the narration.
-- All that the page shows and does. Tests in Chromium read back the canvas, the list, the slots and the chart, and try dragging, interrupted drags, Undo, saving and two tabs at once.
+- All that the page shows. site/src/read_back.tests opens 14 crowded scenes in Chromium, with cycles of up to 16 frames, and goes to random frames, lines and steps. It compares the list, the slots, the close-up, the outlines, the bars, the chart and the comparison with a separate, plain model. It reads only a sample of each canvas's pixels. The seeds are fixed, so every run tries the same scenes.
+- The wording of the narration and of the sentence above the chart, on examples that were worked out by hand.
+- That a cycle has no order twice, and which sprite a press picks.
+- All that the page does: playing, dragging, interrupted drags, adding a sprite, Undo, saving and two tabs at once.
+
+Whole frames are also compared with a separate painter, on generated scenes, in case a claim itself is wrong.
 
 ## The code
 | In site/src | What it has |
 |-|-|
-| rules/ | The console, with no page in it. Start at scanline.stet, and then read frame.stet and film.stet |
+| rules/ | The console, with no page in it. Start at scanline.stet, and then read frame.stet and film.stet. losses.stet and comparison.stet have the figures that are shown |
 | workbench.stet | The scene that's being edited, with its saving and Undo |
 | playback.stet | Where the beam is, and playing |
 | commands.stet | The keyboard's shortcuts |
 | views/ | A file for each part of the page, with its styles and tests |
+| model.tests | The plain console that read_back.tests compares the page with. Keep it apart from the rules |
 
 It uses Stet's look, icons, sortable list, data table, undo, tabs, dialog, tooltips and shortcuts. It leaves out these parts:
 - extra/sortable/dragging, for the sprites on the screen. That waits for the pointer to travel before it lifts anything, and reports places in the window. Here a press aims the beam at once, and a sprite has to move by one of the console's pixels.
