@@ -82,3 +82,15 @@ test "where two sprites overlap, a press takes the one that's in front in this f
   click_pixel(tab, 20, 58)
   expect tab.is_focused("Slime B at 19, 56")
 }
+
+// The window ends at line 57, which is halfway down the knight.
+test "a press doesn't scroll a picture that's partly out of the window" {
+  (x, line, focused) = each((5, 7, "#handles"), (14, 54, "#sprite-0"))
+  tab = open_tab("/")
+  point_at_pixel(tab, x, line)
+  picture = tab.bounding_box(css("#handles"))
+  tab.resize(1280, (picture.y + place_of(tab, 0, 57).1).to_int_clamped(0, 800))
+  tab.pointer_down()
+  expect tab.bounding_box(css("#handles")) == picture
+  expect tab.is_focused(css(focused))
+}
