@@ -1,5 +1,6 @@
 // The layer over the picture that takes the pointer and the keys. A press aims the beam, and also
 // picks up any sprite that's there.
+import browser
 import ../playback
 import ../rules/console { screen_height, screen_width }
 import ../rules/sprite { Sprite, SpriteId }
@@ -29,7 +30,13 @@ fn begin(event: PointerEvent) {
   @press = Press { pointer: event.id, grip }
   workbench.select(grip?.id)
   playback.aim(x, line)
-  Window.focus(if grip is some(held) { "sprite-{held.id}" } else { "handles" })
+  focus_in_place(if grip is some(held) { "sprite-{held.id}" } else { "handles" })
+}
+
+// Window.focus would scroll the element into view, and the picture would move under the pointer.
+fn focus_in_place(id: Str) {
+  element = document.get_element_by_id(id) else panic("what was pressed is on the page")
+  element.focus(prevent_scroll: true)
 }
 
 fn follow(event: PointerEvent) {
