@@ -1,5 +1,7 @@
+import json
 import test_tabs { open_blank_tab, open_tab }
 import ./helpers { lost_rows }
+import ./rules/examples { example }
 
 with test_tabs
 
@@ -26,6 +28,16 @@ test "two tabs share the scene, and neither can undo the other's work" {
   second.press_in("Knight A at 10, 52", "left")
   expect first.is_visible("Knight A at 9, 52") and first.is_disabled("Undo")
   expect lost_rows(second) == 4
+}
+
+test "a tab that slept through another's save doesn't overwrite it" {
+  tab = open_tab("/")
+  var newer = example(:meadow).scene
+  newer.move(0, 50, 5)
+  tab.store(:local, "scene", json.encode(newer), is_heard: false)
+  tab.click("6 slots")
+  tab.reload()
+  expect tab.is_visible("Knight A at 50, 5")
 }
 
 test "a damaged save gives the first scene" {
