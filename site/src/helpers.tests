@@ -1,4 +1,4 @@
-import test_tabs { BrowserTab, css }
+import test_tabs { BrowserTab, css, open_tab }
 
 // Moves the pointer to the middle of one of the console's pixels.
 pub fn point_at_pixel(tab: BrowserTab, x: Int, line: Int) {
@@ -30,3 +30,49 @@ pub fn lost_rows(tab: BrowserTab) -> Int {
 }
 
 pub fn readings(tab: BrowserTab) -> List<Text> { tab.texts(css(".reading")) }
+
+// Each way that a person can change the scene.
+pub type Change =
+  | drag
+  | nudge
+  | add
+  | remove
+  | reorder
+  | limit
+  | method
+  | stride
+  | pinned
+  | scene
+  | undo
+  | redo
+
+// Opens the Dragon scene with a step to undo and one to redo, so that every Change does something.
+pub fn open_dragon() -> BrowserTab {
+  tab = open_tab("/")
+  for button in ["Dragon", "5 slots", "Undo"] { tab.click(button) }
+
+  tab
+}
+
+pub fn make(change: Change, tab: BrowserTab) {
+  match change {
+    :drag => {
+      point_at_pixel(tab, 12, 58)
+      tab.pointer_down()
+      point_at_pixel(tab, 30, 20)
+      tab.pointer_up()
+    }
+
+    :nudge => tab.press_in(css("#sprite-0"), "up")
+    :add => tab.click("Add Bat")
+    :remove => tab.click("Remove Coil C")
+    :reorder => tab.drag("Select Coil C", "Select Knight A")
+    :limit => tab.click("2 slots")
+    :method => tab.click("Flip")
+    :stride => tab.type("Rotate by", "2 places")
+    :pinned => tab.type("Pin to the front", "The first 2")
+    :scene => tab.click("Invaders")
+    :undo => tab.press("ctrl+z")
+    :redo => tab.press("ctrl+shift+z")
+  }
+}

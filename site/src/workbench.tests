@@ -1,6 +1,6 @@
 import json
 import test_tabs { open_blank_tab, open_tab }
-import ./helpers { lost_rows }
+import ./helpers { Change, lost_rows, make, open_dragon }
 import ./rules/examples { example }
 
 with test_tabs
@@ -38,6 +38,23 @@ test "a tab that slept through another's save doesn't overwrite it" {
   tab.click("6 slots")
   tab.reload()
   expect tab.is_visible("Knight A at 50, 5")
+}
+
+test "no change is made to a scene that the person hasn't seen" {
+  set_time_limit(120s)
+  change = each(Change.all)
+  tab = open_dragon()
+  var newer = example(:cave).scene
+  newer.move(9, 50, 5)
+  tab.store(:local, "scene", json.encode(newer), is_heard: false)
+  make(change, tab)
+  expect tab.stored(:local, "scene") == json.encode(newer)
+  expect tab.is_visible("Fireball J at 50, 5")
+  expect tab.is_disabled("Undo") and tab.is_disabled("Redo")
+
+  // Now that they've seen it, they can change it.
+  make(change, tab)
+  expect tab.is_enabled("Undo") == (change is not :undo | :redo)
 }
 
 test "a damaged save gives the first scene" {
