@@ -33,25 +33,23 @@ fn with_carried(take base: Scene) -> Scene {
   base
 }
 
-fn change(make_change: fn(edit Scene)) {
-  var next = copy @saved.value
-  @history.change(edit next, make_change)
-  save(next)
-}
+fn change(make_change: fn(edit Scene)) { revise(next => @history.change(edit next, make_change)) }
 
-fn save(next: Scene) {
+pub fn undo_change() { revise(next => _ = @history.undo(edit next)) }
+
+pub fn redo_change() { revise(next => _ = @history.redo(edit next)) }
+
+// Every save goes through here. A frozen tab isn't told of other tabs' saves, so this looks first.
+// If it has missed one, the change was meant for a scene that's gone, and the page just catches up.
+fn revise(make_change: fn(edit Scene)) {
   @carried = none
-  @saved.set(next)
-}
+  seen = copy @saved.value
+  @saved.read_again()
+  if @saved.value != seen { return }
 
-pub fn undo_change() {
-  var next = copy @saved.value
-  if @history.undo(edit next) { save(next) }
-}
-
-pub fn redo_change() {
-  var next = copy @saved.value
-  if @history.redo(edit next) { save(next) }
+  var next = copy seen
+  make_change(edit next)
+  if next != seen { @saved.set(next) }
 }
 
 pub fn open(setting: Setting) {

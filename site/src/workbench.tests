@@ -66,7 +66,14 @@ test "a damaged save gives the first scene" {
 
 test "the scene can still be changed when it can't be saved" {
   tab = open_tab("/")
+  tab.click("3 slots")
   tab.set_storage_full(true)
   tab.click("5 slots")
+  expect lost_rows(tab) == 4
+
+  // The older scene that's still in storage isn't taken for another tab's work.
+  tab.click("6 slots")
+  expect lost_rows(tab) == 0
+  tab.click("Undo")
   expect lost_rows(tab) == 4
 }
