@@ -94,3 +94,16 @@ test "a press doesn't scroll a picture that's partly out of the window" {
   expect tab.bounding_box(css("#handles")) == picture
   expect tab.is_focused(css(focused))
 }
+
+// The dragon's head and the Parade's first slime are both sprite B.
+test "Undo in the middle of a drag doesn't hand over another scene's sprite" {
+  tab = open_tab("/")
+  tab.click("Dragon")
+  point_at_pixel(tab, 58, 39)
+  tab.pointer_down()
+  point_at_pixel(tab, 58, 20)
+  tab.press("ctrl+z")
+  point_at_pixel(tab, 58, 10)
+  tab.pointer_up()
+  expect tab.is_visible("Slime B at 19, 56") and tab.is_enabled("Redo")
+}
