@@ -47,8 +47,8 @@ pub type Change =
   | redo
 
 // Opens the Dragon scene with a step to undo and one to redo, so that every Change does something.
-pub fn open_dragon() -> BrowserTab {
-  tab = open_tab("/")
+pub fn open_dragon(browser: Str = "tab") -> BrowserTab {
+  tab = open_tab("/", browser: browser)
   for button in ["Dragon", "5 slots", "Undo"] { tab.click(button) }
 
   tab
