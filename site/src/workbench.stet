@@ -12,12 +12,12 @@ import ./rules/sprite { Sprite, SpriteId }
 
 data Carried { id: SpriteId, x: Int, y: Int }
 
-// Another tab's change clears the history, so that Undo can't erase that tab's work.
-live saved = storage.slot("scene", example(:meadow).scene, on.outside_change: @history.clear())
+live saved = storage.slot("scene", example(:meadow).scene, on.outside_change: follow_other_tab())
 var history = undo.History<Scene>.new()
 
 // A sprite that's being dragged is shown in its new place, but nothing is saved until it's put
-// down. So a drag is one step to undo, and one that's interrupted leaves no trace.
+// down. So a drag is one step to undo, and one that's interrupted leaves no trace. Any change to
+// the scene interrupts it.
 var carried: Carried? = none
 
 pub var selected: SpriteId? = none
@@ -27,6 +27,12 @@ pub live film = Film(@scene)
 pub live can_undo = @history.can_undo()
 pub live can_redo = @history.can_redo()
 pub live is_carrying = @carried is not none
+
+// The history is cleared so that Undo can't erase the other tab's work.
+fn follow_other_tab() {
+  @history.clear()
+  put_back()
+}
 
 fn with_carried(take base: Scene) -> Scene {
   if @carried is some(held) { base.move(held.id, held.x, held.y) }
@@ -42,7 +48,7 @@ pub fn redo_change() { revise(next => _ = @history.redo(edit next)) }
 // Every save goes through here. A frozen tab isn't told of other tabs' saves, so this looks first.
 // If it has missed one, the change was meant for a scene that's gone, and the page just catches up.
 fn revise(make_change: fn(edit Scene)) {
-  @carried = none
+  put_back()
   seen = copy @saved.value
   @saved.read_again()
   if @saved.value != seen { return }
@@ -86,13 +92,22 @@ pub fn reorder(drop: sortable.Move<SpriteId>) {
 
 pub fn select(id: SpriteId?) { @selected = id }
 
-pub fn move(id: SpriteId, x: Int, y: Int) { change(it => it.move(id, x, y)) }
+pub fn nudge(id: SpriteId, across: Int, down: Int) {
+  change(it => {
+    if it.sprite(id) is some(sprite) { it.move(id, sprite.x + across, sprite.y + down) }
+  })
+}
 
-pub fn carry(id: SpriteId, x: Int, y: Int) { @carried = Carried { id, x, y } }
+pub fn pick_up(sprite: Sprite) {
+  @carried = Carried { id: sprite.id, x: sprite.x, y: sprite.y }
+}
+
+// This does nothing once the drag has been interrupted.
+pub fn carry_to(x: Int, y: Int) { @carried = @carried.map(held => Carried { ..held, x, y }) }
 
 pub fn put_down() {
   Carried { id, x, y } = @carried else return
-  move(id, x, y)
+  change(it => it.move(id, x, y))
 }
 
 pub fn put_back() { @carried = none }

@@ -3,11 +3,11 @@
 import browser
 import ../playback
 import ../rules/console { screen_height, screen_width }
-import ../rules/sprite { Sprite, SpriteId }
+import ../rules/sprite { Sprite }
 import ../workbench
 
 // `across` and `down` say where in the sprite it was taken hold of.
-data Grip { id: SpriteId, across: Int, down: Int }
+data Grip { across: Int, down: Int }
 data Press { pointer: Int, grip: Grip? }
 
 var press: Press? = none
@@ -26,11 +26,12 @@ fn begin(event: PointerEvent) {
   workbench.put_back()
   (x, line) = pixel_under(event)
   found = playback.frame.sprite_at(x, line, workbench.selected)
-  grip = found.map(sprite => Grip { id: sprite.id, across: x - sprite.x, down: line - sprite.y })
+  grip = found.map(sprite => Grip { across: x - sprite.x, down: line - sprite.y })
   @press = Press { pointer: event.id, grip }
-  workbench.select(grip?.id)
+  if found is some(sprite) { workbench.pick_up(sprite) }
+  workbench.select(found?.id)
   playback.aim(x, line)
-  focus_in_place(if grip is some(held) { "sprite-{held.id}" } else { "handles" })
+  focus_in_place(if found is some(sprite) { "sprite-{sprite.id}" } else { "handles" })
 }
 
 // Window.focus would scroll the element into view, and the picture would move under the pointer.
@@ -43,7 +44,7 @@ fn follow(event: PointerEvent) {
   current = @press else return
   if current.pointer != event.id { return }
   (x, line) = pixel_under(event)
-  if current.grip is some(grip) { workbench.carry(grip.id, x - grip.across, line - grip.down) }
+  if current.grip is some(grip) { workbench.carry_to(x - grip.across, line - grip.down) }
   playback.aim(x, line)
 }
 
@@ -70,10 +71,10 @@ fn nudge(sprite: Sprite, event: KeyEvent) {
   if event.alt or event.ctrl or event.meta { return }
   distance = if event.shift { 8 } else { 1 }
   match event.key {
-    "ArrowLeft" => workbench.move(sprite.id, sprite.x - distance, sprite.y)
-    "ArrowRight" => workbench.move(sprite.id, sprite.x + distance, sprite.y)
-    "ArrowUp" => workbench.move(sprite.id, sprite.x, sprite.y - distance)
-    "ArrowDown" => workbench.move(sprite.id, sprite.x, sprite.y + distance)
+    "ArrowLeft" => workbench.nudge(sprite.id, -distance, 0)
+    "ArrowRight" => workbench.nudge(sprite.id, distance, 0)
+    "ArrowUp" => workbench.nudge(sprite.id, 0, -distance)
+    "ArrowDown" => workbench.nudge(sprite.id, 0, distance)
     else => return
   }
 
