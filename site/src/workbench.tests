@@ -21,6 +21,16 @@ test "opening another scene can be undone" {
   expect tab.is_visible("Knight A at 9, 52")
 }
 
+test "looking at another scene in a second tab doesn't erase the first one's work" {
+  first = open_tab("/")
+  first.press_in("Knight A at 10, 52", "left")
+  second = open_tab("/")
+  second.click("Dragon")
+  second.close()
+  first.click("Parade")
+  expect first.is_visible("Knight A at 9, 52")
+}
+
 test "two tabs share the scene, and neither can undo the other's work" {
   first = open_tab("/")
   second = open_tab("/")
