@@ -1,7 +1,9 @@
 import json
-import test_tabs { open_blank_tab, open_tab }
+import random
+import test_tabs { css, open_blank_tab, open_tab }
 import ./helpers { Change, lost_rows, make, open_dragon }
 import ./rules/examples { example }
+import ./rules/scene { Setting }
 
 with test_tabs
 
@@ -29,6 +31,34 @@ test "looking at another scene in a second tab doesn't erase the first one's wor
   second.close()
   first.click("Parade")
   expect first.is_visible("Knight A at 9, 52")
+}
+
+// Every scene's first sprite is moved up a line at a time, so its place shows whether an edit has
+// been lost, or made in the wrong scene.
+test "each scene is as it was left, through any choices, reloads and tabs" {
+  set_time_limit(120s)
+  var rng = random.new(each(0..2))
+  tabs = [open_tab("/"), open_tab("/")]
+  var open = Setting.meadow, moves = Map<Setting, Int>()
+  for _ in 0..24 {
+    tab = tabs[rng.below(2)]
+    match rng.below(6) {
+      0 => tab.reload()
+      1 | 2 => {
+        tab.press_in(css("#sprite-0"), "up")
+        moves.get_or_insert(open, 0) += 1
+      }
+
+      else => {
+        open = Setting.all[rng.below(Setting.all.size)]
+        tab.click(css(".segmented button", text: open.label))
+      }
+    }
+
+    first = example(open).scene.sprites[0]
+    expected = "{first.name()} at {first.x}, {first.y - (moves.get(open) else 0)}"
+    expect tabs.all(each => each.name_of(css("#sprite-0")) == expected)
+  }
 }
 
 test "two tabs share the scene, and neither can undo the other's work" {
