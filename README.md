@@ -16,7 +16,9 @@ It's written in Stet, and runs in the browser with no server. Stet's pages are e
 - **Frame by frame** compares any two frames, and **Who loses rows** charts each sprite over a whole cycle of them.
 - Press `?` for the keys. The two faster frame rates make the picture flash.
 
-The scene is kept in the browser. Choosing a scene replaces it with that example, which Undo takes back until the page is reloaded.
+Each of the four scenes is kept in the browser as you left it. **Start over** puts the open one back to its example, which Undo takes back until the page is reloaded.
+
+Tabs share the scenes, and a change in one clears Undo in the others. A tab that slept through such a change drops its own next one, and shows the newer scene. Any change to the scene ends a drag.
 
 ## The console's rules
 The brief leaves these open, so they're this page's choices.
@@ -49,6 +51,9 @@ The figures that people choose an order by:
 - **The sentence above the chart** gets two counts: the sprites that have a row that's never drawn, and the others that lose a row in some frame. Both are zero just when every sprite is whole in every frame.
 - **Came back** lists just the sprites with rows that the present frame draws and the other doesn't, each with how many. **Vanished** is the same the other way round.
 
+The saved scenes:
+- **Choosing a scene changes none that has been kept,** and putting in an edited scene changes no other.
+
 The beam:
 - A step back undoes a step forward, and the other way round, across lines and frames too.
 
@@ -58,7 +63,7 @@ The beam:
 - Apart from the one about panics, a claim says nothing about a call that panics or never ends.
 
 ## What's checked as it runs
-- A saved scene is checked as it's read, and one that breaks the console's rules is replaced by the first example.
+- The saved scenes are checked as they're read. If one breaks the console's rules, the page starts again from the examples.
 - The list is checked after each change, for at most 16 sprites and no letter twice.
 - Two frames are only compared if both have the sprites that are asked about.
 
@@ -74,7 +79,7 @@ Whole frames are also compared with a separate painter, on generated scenes, in 
 | In site/src | What it has |
 |-|-|
 | rules/ | The console, with no page in it. Start at scanline.stet, and then read frame.stet and film.stet. losses.stet and comparison.stet have the figures that are shown |
-| workbench.stet | The scene that's being edited, with its saving and Undo |
+| workbench.stet | The scene that's being edited, with its saving and Undo. What's saved is the Album in rules/album.stet |
 | playback.stet | Where the beam is, and playing |
 | commands.stet | The keyboard's shortcuts |
 | views/ | A file for each part of the page, with its styles and tests |

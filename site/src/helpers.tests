@@ -43,13 +43,14 @@ pub type Change =
   | stride
   | pinned
   | scene
+  | start_over
   | undo
   | redo
 
 // Opens the Dragon scene with a step to undo and one to redo, so that every Change does something.
 pub fn open_dragon(browser: Str = "tab") -> BrowserTab {
   tab = open_tab("/", browser: browser)
-  for button in ["Dragon", "5 slots", "Undo"] { tab.click(button) }
+  for button in ["Dragon", "3 slots", "5 slots", "Undo"] { tab.click(button) }
 
   tab
 }
@@ -72,6 +73,7 @@ pub fn make(change: Change, tab: BrowserTab) {
     :stride => tab.type("Rotate by", "2 places")
     :pinned => tab.type("Pin to the front", "The first 2")
     :scene => tab.click("Invaders")
+    :start_over => tab.click("Start over")
     :undo => tab.press("ctrl+z")
     :redo => tab.press("ctrl+shift+z")
   }

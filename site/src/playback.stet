@@ -57,7 +57,16 @@ fn opening(setting: Setting) -> Beam {
 
 pub fn open(setting: Setting) {
   workbench.open(setting)
-  stop_at(opening(setting))
+  go_to_opening()
+}
+
+pub fn start_over() {
+  workbench.start_over()
+  go_to_opening()
+}
+
+fn go_to_opening() {
+  stop_at(opening(workbench.scene.setting))
   @look = :whole
 }
 

@@ -2,6 +2,7 @@
 import storage
 import extra/sortable
 import extra/undo
+import ./rules/album { Album }
 import ./rules/cast { Kind }
 import ./rules/console { Limit }
 import ./rules/examples { example }
@@ -12,8 +13,8 @@ import ./rules/sprite { Sprite, SpriteId }
 
 data Carried { id: SpriteId, x: Int, y: Int }
 
-live saved = storage.slot("scene", example(:meadow).scene, on.outside_change: follow_other_tab())
-var history = undo.History<Scene>.new()
+live saved = storage.slot("scene", Album(), on.outside_change: follow_other_tab())
+var history = undo.History<Album>.new()
 
 // A sprite that's being dragged is shown in its new place, but nothing is saved until it's put
 // down. So a drag is one step to undo, and one that's interrupted leaves no trace. Any change to
@@ -22,10 +23,11 @@ var carried: Carried? = none
 
 pub var selected: SpriteId? = none
 
-pub live scene = with_carried(@saved.value)
+pub live scene = with_carried(@saved.value.open.value)
 pub live film = Film(@scene)
 pub live can_undo = @history.can_undo()
 pub live can_redo = @history.can_redo()
+pub live can_start_over = @scene != example(@scene.setting).scene
 pub live is_carrying = @carried is not none
 
 // The history is cleared so that Undo can't erase the other tab's work.
@@ -39,7 +41,17 @@ fn with_carried(take base: Scene) -> Scene {
   base
 }
 
-fn change(make_change: fn(edit Scene)) { revise(next => @history.change(edit next, make_change)) }
+fn change(make_change: fn(edit Scene)) {
+  change_album(album => {
+    var next = copy album.open.value
+    make_change(edit next)
+    album.put(next)
+  })
+}
+
+fn change_album(make_change: fn(edit Album)) {
+  revise(next => @history.change(edit next, make_change))
+}
 
 pub fn undo_change() { revise(next => _ = @history.undo(edit next)) }
 
@@ -47,7 +59,7 @@ pub fn redo_change() { revise(next => _ = @history.redo(edit next)) }
 
 // Every save goes through here. A frozen tab isn't told of other tabs' saves, so this looks first.
 // If it has missed one, the change was meant for a scene that's gone, and the page just catches up.
-fn revise(make_change: fn(edit Scene)) {
+fn revise(make_change: fn(edit Album)) {
   put_back()
   seen = copy @saved.value
   @saved.read_again()
@@ -59,7 +71,12 @@ fn revise(make_change: fn(edit Scene)) {
 }
 
 pub fn open(setting: Setting) {
-  change(it => it = example(setting).scene)
+  change_album(album => album.turn_to(setting))
+  @selected = none
+}
+
+pub fn start_over() {
+  change(it => it = example(it.setting).scene)
   @selected = none
 }
 
@@ -83,7 +100,7 @@ pub fn remove(id: SpriteId) {
 }
 
 pub fn reorder(drop: sortable.Move<SpriteId>) {
-  var sprites: List<Sprite> = copy @saved.value.sprites
+  var sprites: List<Sprite> = copy @saved.value.open.value.sprites
   drop.apply(edit sprites, sprite => sprite.id)
 
   // allow(slow-guard): There are at most sixteen sprites to check.

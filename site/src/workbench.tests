@@ -23,6 +23,23 @@ test "opening another scene can be undone" {
   expect tab.is_visible("Knight A at 9, 52")
 }
 
+test "Start over brings back just this scene's example, and can be undone" {
+  tab = open_tab("/")
+  expect tab.is_disabled("Start over")
+  tab.click("Invaders")
+  tab.click("6 slots")
+  tab.click("Parade")
+  tab.click("8 slots")
+  tab.click("Next line")
+  tab.click("Start over")
+  expect lost_rows(tab) == 18 and tab.is_visible("Line 58") and tab.is_disabled("Start over")
+  tab.click("Undo")
+  expect lost_rows(tab) == 0
+  tab.click("Redo")
+  tab.click("Invaders")
+  expect lost_rows(tab) == 10
+}
+
 test "looking at another scene in a second tab doesn't erase the first one's work" {
   first = open_tab("/")
   first.press_in("Knight A at 10, 52", "left")

@@ -3,6 +3,7 @@ import icons { Icon }
 import widgets/dialog
 import widgets/shortcuts
 import ../commands
+import ../playback
 import ../workbench
 
 pub view Masthead() {
@@ -19,6 +20,13 @@ pub view Masthead() {
       </button>
       <button class="ghost" disabled={not workbench.can_redo} on.click={workbench.redo_change()}>
         <Icon name={icons.redo_2}/>"Redo"
+      </button>
+      <button
+        class="ghost"
+        disabled={not workbench.can_start_over}
+        on.click={playback.start_over()}
+      >
+        <Icon name={icons.rotate_ccw}/>"Start over"
       </button>
       <button class="ghost wide-only" on.click={commands.show_help(true)}>
         <Icon name={icons.keyboard}/>"Keys"

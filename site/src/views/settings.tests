@@ -35,9 +35,9 @@ test "fixing the order in a late frame goes back to the only frame" {
   expect readings(tab)[2] == "Frame 1 of 1" and tab.is_disabled("Pin to the front")
 }
 
-test "choosing the present scene again starts it over" {
+test "choosing the present scene again changes nothing" {
   tab = open_tab("/")
   tab.click("8 slots")
   tab.click("Parade")
-  expect lost_rows(tab) == 18
+  expect lost_rows(tab) == 0
 }
