@@ -1,4 +1,4 @@
-import test_tabs { open_tab, role, wait }
+import test_tabs { css, open_tab, role, wait }
 import ./helpers { click_pixel, point_at_pixel, readings }
 
 with test_tabs
@@ -50,4 +50,14 @@ test "the help lists the keys" {
   expect tab.has_text(role(:dialog), "Next frame")
   tab.click("Close")
   expect not tab.is_visible(role(:dialog))
+}
+
+test "Escape leaves no sprite selected, as a click on the background does" {
+  tab = open_tab("/")
+  tab.press_in("Bat K at 104, 22", "tab")
+  expect tab.texts(css(".tag")) == ["Bat K"]
+  tab.press("escape")
+  expect tab.texts(css(".tag")) == []
+  tab.press("delete")
+  expect tab.is_visible("Remove Bat K")
 }
