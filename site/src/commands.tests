@@ -61,3 +61,29 @@ test "Escape leaves no sprite selected, as a click on the background does" {
   tab.press("delete")
   expect tab.is_visible("Remove Bat K")
 }
+
+// The beam starts at pixel 21 of line 58. These are on two sprites and the background near there.
+test "the keys can get to wherever a click on the picture does" {
+  (x, line) = each((20, 58), (24, 60), (22, 55))
+  mouse = open_tab("/", browser: "mouse")
+  click_pixel(mouse, x, line)
+
+  keys = open_tab("/", browser: "keys")
+  keys.press_in("Bat K at 104, 22", "tab")
+  if mouse.count(css(".handle.selected")) == 0 {
+    keys.press("escape")
+  } else {
+    keys.focus(mouse.name_of(css(".handle.selected")))
+  }
+
+  for _ in 0..(line - 58).abs() {
+    keys.press(if line > 58 { "j" } else { "k" })
+  }
+
+  for _ in 0..(x - 21).abs() {
+    keys.press(if x > 21 { "." } else { "," })
+  }
+
+  shown = css(".reading, .narration, .selected")
+  expect keys.texts(shown) == mouse.texts(shown)
+}
