@@ -9,6 +9,7 @@ pub type Action =
   | watch_line
   | play_frames
   | rewind
+  | deselect
   | remove
   | undo
   | redo
@@ -24,6 +25,7 @@ pub const commands: List<Command<Action>> = [
   Command { id: :watch_line, label: "Watch this line", keys: "w" },
   Command { id: :play_frames, label: "Play or pause the frames", keys: "p" },
   Command { id: :rewind, label: "Rewind", keys: "r" },
+  Command { id: :deselect, label: "Select no sprite", keys: "escape" },
   Command { id: :remove, label: "Remove the selected sprite", keys: "delete" },
   Command { id: :undo, label: "Undo", keys: "mod+z" },
   Command { id: :redo, label: "Redo", keys: "mod+shift+z" },
@@ -41,6 +43,7 @@ pub fn press(event: KeyEvent) {
     :watch_line => playback.watch_line()
     :play_frames => playback.play_or_pause(:frame)
     :rewind => playback.rewind()
+    :deselect => workbench.select(none)
     :remove => workbench.remove(workbench.selected else return)
     :undo => workbench.undo_change()
     :redo => workbench.redo_change()

@@ -1,4 +1,4 @@
-import test_tabs { css, open_tab, role, wait }
+import test_tabs { BrowserTab, becomes_true, css, open_tab, role, wait }
 import ./helpers { click_pixel, point_at_pixel, readings }
 
 with test_tabs
@@ -61,6 +61,29 @@ test "Escape leaves no sprite selected, as a click on the background does" {
   tab.press("delete")
   expect tab.is_visible("Remove Bat K")
 }
+
+test "after Escape, an arrow key selects the sprite that it moves" {
+  tab = open_tab("/")
+  tab.press_in("Bat K at 104, 22", "escape")
+  tab.press("up")
+  expect tab.is_focused("Bat K at 104, 21") and tab.texts(css(".tag")) == ["Bat K"]
+}
+
+test "Escape still closes the help, and puts back a row of the list" {
+  tab = open_tab("/")
+  tab.press("?")
+  expect tab.is_visible(role(:dialog))
+  tab.press("escape")
+  expect not tab.is_visible(role(:dialog))
+  tab.press_in("Move Slime B", "space")
+  tab.press("up")
+  expect becomes_true(1s, () => top_of(tab, "Move Slime B") < top_of(tab, "Move Knight A"))
+  tab.press("escape")
+  expect becomes_true(1s, () => top_of(tab, "Move Slime B") > top_of(tab, "Move Knight A"))
+  expect tab.is_disabled("Undo")
+}
+
+fn top_of(tab: BrowserTab, target: Str) -> F64 { tab.bounding_box(target).y }
 
 // The beam starts at pixel 21 of line 58. These are on two sprites and the background near there.
 test "the keys can get to wherever a click on the picture does" {

@@ -113,6 +113,8 @@ pub fn nudge(id: SpriteId, across: Int, down: Int) {
   change(it => {
     if it.sprite(id) is some(sprite) { it.move(id, sprite.x + across, sprite.y + down) }
   })
+
+  @selected = id
 }
 
 pub fn pick_up(sprite: Sprite) {
