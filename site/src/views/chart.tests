@@ -62,3 +62,13 @@ test sentence {
   0, 1 => "1 sprite has rows that are never drawn."
   1, 2 => "2 sprites have rows that are never drawn, and another 1 sprite flickers."
 }
+
+test "the keys can find how many rows a sprite loses in each frame" {
+  tab = open_tab("/")
+  tab.press_in("Dragon", "enter")
+  tab.press("]")
+  tab.press("]")
+  expect tab.attribute(css("tr:has([aria-label^='Dragon B']) .present"), "title")
+    == "Frame 3: 5 of 14 rows"
+  expect tab.texts(css("tr:has([aria-label^='Dragon B'])"))[0].words().list().has("5")
+}
