@@ -190,7 +190,7 @@ fn expect_film(tab: BrowserTab, film: [ModelFrame], edit rng: random.Rng) {
   expect_picture(tab, "The console's picture", [frame], edit rng)
   expect_outlines(tab, ".glass", frame)
   expect_demand(tab, frame)
-  expect_chart(tab, film)
+  expect_chart(tab, film, number)
   if film.size > 1 {
     expect_comparison(tab, film[(number - 1).floor_mod(film.size)], frame, edit rng)
     other = rng.below(film.size)
@@ -260,13 +260,13 @@ fn expect_demand(tab: BrowserTab, frame: ModelFrame) {
   expect tab.count(css(".demand :is({bars.join(", ")})")) == bars.size
 }
 
-fn expect_chart(tab: BrowserTab, film: [ModelFrame]) {
+fn expect_chart(tab: BrowserTab, film: [ModelFrame], number: Size) {
   var rows = List<Text>(), flickering = 0, starved = 0
   for sprite in film[0].scene.sprites {
     lost = film.map(frame => frame.lost(sprite).size)
     gone = lines_of(sprite).count(line => film.all(frame => frame.lost(sprite).has(line)))
     often = "{lost.count(count => count > 0)} of {film.size}"
-    rows.push("{sprite.name()} {often} {lost.sum()} {gone.with_noun("row", "rows")}")
+    rows.push("{sprite.name()} {often} {lost.sum()} {lost[number]} {gone.with_noun("row", "rows")}")
     expect tab.is_visible(
       role(:img, "{sprite.name()} loses {lost.map(count => "{count}").join(", ")}")
     )
