@@ -95,6 +95,8 @@ main {
 .losses, .losses th, .losses td { background: var(--panel) }
 .losses td { padding-block: 3px }
 .losses :is(th, td) { padding-inline: 0.5rem }
+.losses th, .losses th * { white-space: normal }
+.losses th button { height: auto }
 
 .console { grid-area: console; display: grid; gap: 0.6rem; align-content: start; min-width: 0 }
 .console [role="tabpanel"] { margin: 0; padding: 0 }
@@ -115,5 +117,4 @@ main {
   .bench { grid-template: "console" "search" "inspector" / minmax(0, 1fr) }
   .inspector { grid-template-columns: minmax(0, 1fr) }
   .losses :is(th, td) { padding-inline: 4px; font-size: 0.75rem }
-  .losses th, .losses th * { white-space: normal }
 }

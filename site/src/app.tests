@@ -5,7 +5,9 @@ with test_tabs
 test "the page fits a phone, a tablet and a laptop" {
   tab = open_tab("/")
   tab.click("Rotate")
-  for width in [360, 760, 1000, 1280] {
+  for _ in 0..each(0, 5) { tab.click("Add Mushroom") }
+
+  for width in [360, 760, 1000, 1250, 1280] {
     tab.resize(width, 800)
     expect not tab.overflows_horizontally(css("html"))
     expect not tab.overflows_horizontally(css(".losses"))

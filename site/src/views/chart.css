@@ -16,7 +16,9 @@
 
 @media (width < 620px) {
   .cell { flex-direction: column; align-items: stretch; gap: 1px; font-size: 0.75rem }
+  .sprite { white-space: normal }
   .figure { width: auto }
+  .figure, .never { font-size: 0.7rem }
   .track { flex: none; min-width: 0 }
-  .by-frame { flex: none; gap: 1px; min-width: 6rem }
+  .by-frame { flex: none; gap: 1px; min-width: 4rem }
 }

@@ -12,6 +12,7 @@ pub view Chart() {
     data_table.column("name", "Sprite"),
     data_table.column("frames", "Frames with a loss"),
     data_table.column("rows", "Rows lost, by frame"),
+    data_table.column("present", "This frame", numeric: true, has_data: false),
     data_table.column("never_drawn", "Never drawn", numeric: true),
   ]
   live table = data_table.table(@rows, row => row.name, @columns)
@@ -33,6 +34,7 @@ pub view Chart() {
           </span>
           "frames" => <HowOften row={row}/>
           "rows" => <ByFrame row={row}/>
+          "present" => <span class="figure">"{row.by_frame[playback.beam.frame]}"</span>
           else => <span class="never" class.some={row.never_drawn > 0}>
             {row.never_drawn.with_noun("row", "rows")}
           </span>

@@ -70,5 +70,5 @@ test "the keys can find how many rows a sprite loses in each frame" {
   tab.press("]")
   expect tab.attribute(css("tr:has([aria-label^='Dragon B']) .present"), "title")
     == "Frame 3: 5 of 14 rows"
-  expect tab.texts(css("tr:has([aria-label^='Dragon B'])"))[0].words().list().has("5")
+  expect tab.texts(css("tr:has([aria-label^='Dragon B'])")) == ["Dragon B 4 of 9 19 5 0 rows"]
 }
