@@ -99,6 +99,21 @@ pub fn Beam.drawn(self) -> Int {
   if @stage is :drawing(x) { x + 1 } else { 0 }
 }
 
+// How many steps there are from the start of the first frame to the beam.
+spec fn Beam.steps_from_start(self, extent: Extent) -> Int {
+  (@frame * screen_height + @line) * (extent.steps_in_line() + 1) + @step(extent)
+}
+
+// Stepping leaves out no sprite, pixel, line or frame, and starts again only after the last of
+// them.
+pub proof fn steps_skip_nothing(beam: Beam, extent: Extent) {
+  require extent.has(beam)
+
+  spec is_last = beam == Beam { frame: extent.frames - 1, line: screen_height - 1, stage: line_end }
+  claim beam.next_step(extent).steps_from_start(extent)
+    == if is_last { 0 } else { beam.steps_from_start(extent) + 1 }
+}
+
 // A step back undoes a step forward, and the other way round, even between lines and frames.
 pub proof fn steps_can_be_undone(beam: Beam, extent: Extent) {
   require extent.has(beam)

@@ -33,6 +33,8 @@ pub fn chart(film: Film) -> List<Losses> {
 
 spec fn is_row_of(row: Losses, sprite: Sprite, film: Film) -> Bool {
   row.name == sprite.name()
+    and row.kind == sprite.kind
+    and row.height == sprite.kind.art().rows.size
     and row.by_frame == film.frames.map(frame => rows_missing(sprite, frame))
     and row.frames == film.frames.count(frame => rows_missing(sprite, frame) > 0)
     and row.rows == film.frames.sum(frame => rows_missing(sprite, frame))

@@ -34,11 +34,12 @@ pub fn Scene.sprite(self, id: SpriteId) -> Sprite? {
   @sprites.first_where(sprite => sprite.id == id)
 }
 
-// Moving a sprite never changes its place in the list.
+// Moving a sprite changes nothing but where it is, not even its place in the list.
 pub fn Scene.move(edit self, id: SpriteId, x: Int, y: Int) {
+  claim @setting == old @setting and @limit == old @limit and @priority == old @priority
   claim @sprites.size == old @sprites.size
   claim every at, sprite in old @sprites {
-    @sprites[at].id == sprite.id and (sprite.id == id or @sprites[at] == sprite)
+    @sprites[at] == if sprite.id == id { Sprite(id, sprite.kind, x, y) } else { sprite }
   }
 
   at = @sprites.find_where(sprite => sprite.id == id) else return
@@ -48,13 +49,21 @@ pub fn Scene.move(edit self, id: SpriteId, x: Int, y: Int) {
 // Adds a sprite at the end of the list, across `line`, where there's most room. Returns none if the
 // list is full.
 pub fn Scene.add(edit self, kind: Kind, line: Int) -> SpriteId? {
+  claim if result is some(added) {
+    @sprites.size == old @sprites.size + 1
+      and @sprites[..old @sprites.size] == old @sprites
+      and @sprites[old @sprites.size].id == added
+  } else {
+    identical(self, old self)
+  }
+
   id = try @free_id()
   art = kind.art()
   y = line - art.rows.size / 2
   places = List.filled_by(screen_width - art.width + 1, x => Sprite(id, kind, x, y))
 
   // allow(slow-guard): There are at most sixteen sprites to check.
-  @sprites.push(try places.max_by(place => @room_around(place)))
+  @sprites.push(places.max_by(place => @room_around(place)) else panic("every sprite fits"))
   id
 }
 

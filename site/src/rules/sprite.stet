@@ -14,6 +14,8 @@ pub Sprite is Json
 // Puts a sprite as near to (x, y) as it can be while it's all on the screen.
 pub fn Sprite.new(id: SpriteId, kind: Kind, x: Int, y: Int) -> Sprite {
   claim result.id == id and result.kind == kind
+  claim if 0 <= x <= screen_width - kind.art().width { result.x == x }
+  claim if 0 <= y <= screen_height - kind.art().rows.size { result.y == y }
 
   art = kind.art()
   Sprite {
