@@ -45,9 +45,8 @@ fn regained(sprites: [Sprite], from: Frame, to: Frame) -> List<Change> {
 }
 
 fn rows_regained(sprite: Sprite, from: Frame, to: Frame) -> Int {
-  claim if from.order.has(sprite) and to.order.has(sprite) {
-    result == rows_only_in(to, from, sprite)
-  }
+  require from.order.has(sprite), to.order.has(sprite)
+  claim result == rows_only_in(to, from, sprite)
 
   still_lost = to.lost_lines(sprite)
   from.lost_lines(sprite).count(line => not still_lost.has(line))

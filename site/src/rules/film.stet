@@ -62,12 +62,11 @@ pub fn Film.new(scene: Scene) -> Film {
 
 // How many rows the sprite loses in each frame.
 pub fn Film.rows_lost_by(self, sprite: Sprite) -> List<Int> {
+  require @frames[0].order.has(sprite)
   claim result.size == @frames.size
   claim every number, frame in @frames {
-    if frame.order.has(sprite) {
-      result[number] == range_list(0, screen_height)
-        .count(line => is_left_out(sprite, frame.searches[line].slots, line))
-    }
+    result[number] == range_list(0, screen_height)
+      .count(line => is_left_out(sprite, frame.searches[line].slots, line))
   }
 
   @frames.map(frame => frame.lost_lines(sprite).size)
@@ -75,17 +74,14 @@ pub fn Film.rows_lost_by(self, sprite: Sprite) -> List<Int> {
 
 // How many of the sprite's rows are lost in every frame. Those don't flicker: they're just gone.
 pub fn Film.rows_never_drawn(self, sprite: Sprite) -> Int {
-  claim if @sprites().has(sprite) {
-    result == range_list(0, screen_height).count(line => @never_draws(sprite, line))
-  }
+  require @frames[0].order.has(sprite)
+  claim result == range_list(0, screen_height).count(line => @never_draws(sprite, line))
+
+  prove every frame in @frames { frame.order.has(sprite) }
 
   lost = @frames.map(frame => frame.lost_lines(sprite))
-  prove if @sprites().has(sprite) {
-    every line in 0..screen_height {
-      lost.all(lines => lines.has(line)) == @never_draws(sprite, line)
-    }
-  } by {
-    prove every frame in @frames { frame.order.has(sprite) }
+  prove every line in 0..screen_height {
+    lost.all(lines => lines.has(line)) == @never_draws(sprite, line)
   }
 
   lost[0].count(line => lost.all(lines => lines.has(line)))
@@ -115,13 +111,10 @@ pub fn Film.summary(self) -> Summary {
 }
 
 fn Film.takes_rows_from(self, sprite: Sprite) -> Bool {
-  claim if @sprites().has(sprite) {
-    result == any line in 0..screen_height { @ever_loses(sprite, line) }
-  }
+  require @frames[0].order.has(sprite)
+  claim result == any line in 0..screen_height { @ever_loses(sprite, line) }
 
-  prove if @sprites().has(sprite) {
-    every frame in @frames { frame.order.has(sprite) }
-  }
+  prove every frame in @frames { frame.order.has(sprite) }
 
   @frames.any(frame => not frame.lost_lines(sprite).is_empty())
 }

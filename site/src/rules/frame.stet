@@ -53,18 +53,14 @@ pub spec fn Frame.draws(self, sprite: Sprite, line: Int) -> Bool {
 
 // The lines on which one of this frame's sprites lost its row, from the top down.
 pub fn Frame.lost_lines(self, sprite: Sprite) -> List<Int> {
-  claim if @order.has(sprite) {
-    result == range_list(0, screen_height)
-      .filter(line => is_left_out(sprite, @searches[line].slots, line))
+  require @order.has(sprite)
+  claim result
+    == range_list(0, screen_height).filter(line => is_left_out(sprite, @searches[line].slots, line))
+  claim every line in 0..screen_height {
+    result.has(line) == (sprite.is_on(line) and not @draws(sprite, line))
   }
 
-  claim if @order.has(sprite) {
-    every line in 0..screen_height {
-      result.has(line) == (sprite.is_on(line) and not @draws(sprite, line))
-    }
-  }
-
-  rank = @order.find(sprite) else return []
+  rank = @order.find(sprite) else never
   var lost = List<Int>()
   for line, found in @searches {
     invariant lost
