@@ -1,5 +1,10 @@
+import ../model { ModelFrame, drawing_at }
 import ./backdrops
 import ./beam { Stage }
+import ./cast { Kind }
+import ./console { Limit }
+import ./priority { Priority }
+import ./scene { Scene }
 
 // On line 8 the bubble has a color only at 0 and 15, and each coin is solid from its left edge.
 fn said_at(stage: Stage) -> Text {
@@ -24,3 +29,54 @@ expect said_at(:drawing(20)) == "Pixel 20: no slot has anything here, so the bac
 
 expect said_at(:drawing(30))
   == "Pixel 30: Coin E belongs here, but it has no slot, so the background shows."
+
+// These keep the sprites in a pile, so that several meet at most pixels.
+type Near = Int where 0 <= it < 10
+type Pile = List<(Kind, Near, Near)> where it.size <= 8
+
+test "each pixel's narration names the sprites that the model says took part" (
+  pile: Pile,
+  limit: Limit,
+  line: Near,
+) {
+  var order = List<Sprite>()
+  for id, (kind, x, y) in pile { order.push(Sprite(id, kind, x, y)) }
+
+  scene = Scene { setting: :space, sprites: order, limit, priority: Priority {} }
+  frame = Frame.draw(order, limit, backdrops.space)
+  model = ModelFrame { scene, order }
+  for x in 0..26 {
+    said = narrate(frame, Beam { frame: 0, line, stage: :drawing(x) })
+    expect said == "Pixel {x}: {model_narration(model, x, line)}."
+  }
+}
+
+fn model_narration(model: ModelFrame, x: Int, line: Int) -> Text {
+  var clear = List<Sprite>(), solid = List<Sprite>()
+  for sprite in model.kept(line) {
+    if drawing_at(sprite, x, line) is not none {
+      solid.push(sprite)
+    } else if solid.is_empty() and 0 <= x - sprite.x < sprite.kind.art().width {
+      clear.push(sprite)
+    }
+  }
+
+  reason = match clear.size {
+    0 => ""
+    1 => "{names(clear)} is transparent here, so "
+    else => "{names(clear)} are transparent here, so "
+  }
+
+  if solid.first() is some(front) {
+    slot = model.kept(line).find(front) else panic("it came from a slot")
+    covers = if solid.size > 1 { ", and covers {names(solid[1..])}" } else { "" }
+    return "{reason}{front.name()} wins from slot {slot + 1}{covers}"
+  }
+
+  missing = model.dropped(line).first_where(sprite => drawing_at(sprite, x, line) is not none)
+  if missing is some(sprite) {
+    return "{sprite.name()} belongs here, but it has no slot, so the background shows"
+  }
+
+  "{if clear.is_empty() { "no slot has anything here, so " } else { reason }}the background shows"
+}
