@@ -9,11 +9,16 @@ It's written in Stet, and runs in the browser with no server. Stet's pages are e
     stet prove
     stet release        # writes the site to site/dist
 
+## Open questions
+- **Should the fastest frame rate be exactly 60 a second?** Each frame is held for a whole number of the display's, so it's about 75 on a 75 Hz display and 45 on a 90 Hz one. An exact rate would hold some frames twice as long as others, and make the flicker look uneven.
+- **Should people be told when their saved scenes can't be read?** The page starts from the examples and says nothing. The text is kept in the browser's storage, under "scene.unread" after the next change.
+- **Should the scenes outlast a crash of the browser?** One that's killed can lose its last minute of saves. Stet's `:unsent` storage wouldn't, but what people have saved would have to be moved there.
+
 ## Using it
-- **Drag a sprite,** or click it and use the arrow keys. A click anywhere on the picture aims the beam at that pixel.
+- **Drag a sprite,** or click it and use the arrow keys. A click anywhere on the picture aims the beam at that pixel. Delete removes the selected sprite, wherever the focus is, and Escape leaves none selected.
 - **Watch this line** plays one scanline: the list is searched, the slots fill, and each pixel's winner is picked. You can also go forward or back by a step, a line or a frame.
 - **Drag the list's rows** to reorder the sprites, or choose **Rotate** or **Flip** to change their order between frames. Pinned sprites stay at the front.
-- **Frame by frame** compares any two frames, and **Who loses rows** charts each sprite over a whole cycle of them.
+- **Frame by frame** compares any two frames, and **Who loses rows** charts each sprite over a whole cycle of them, with its figure for the present frame.
 - Press `?` for the keys. The two faster frame rates make the picture flash.
 
 Each of the four scenes is kept in the browser as you left it. **Start over** puts the open one back to its example, which Undo takes back until the page is reloaded.
@@ -53,25 +58,28 @@ The figures that people choose an order by:
 
 The saved scenes:
 - **Choosing a scene changes none that has been kept,** and putting in an edited scene changes no other.
+- Moving a sprite changes only its place, which is the one that was asked for if it fits there. Adding one leaves the others as they were. That there's room for sixteen is only tested.
 
 The beam:
+- A step forward skips no sprite, pixel, line or frame, and starts again only after the last of them.
 - A step back undoes a step forward, and the other way round, across lines and frames too.
 
 ## Where the proofs stop
 - They end at the values that the rules give the views. No claim says that a view asks about the right frame, or shows the answer in the right place, or that the bytes reach the canvas.
+- No claim says that the page saves what the rules give it, or that Undo and a second tab leave it alone. Two tabs that save within a few milliseconds can still lose one change.
 - They take the drawings, the backdrops and the palette as given.
 - Apart from the one about panics, a claim says nothing about a call that panics or never ends.
 
 ## What's checked as it runs
 - The saved scenes are checked as they're read. If one breaks the console's rules, the page starts again from the examples.
 - The list is checked after each change, for at most 16 sprites and no letter twice.
-- Two frames are only compared if both have the sprites that are asked about.
+- A frame is only asked about the lost rows of its own sprites, and two frames are only compared if both have the sprites that are asked about.
 
 ## What's only tested
 - All that the page shows. site/src/read_back.tests opens 14 crowded scenes in Chromium, with cycles of up to 16 frames, and goes to random frames, lines and steps. It compares the list, the slots, the close-up, the outlines, the bars, the chart and the comparison with a separate, plain model. It reads only a sample of each canvas's pixels. The seeds are fixed, so every run tries the same scenes.
-- The wording of the narration and of the sentence above the chart, on examples that were worked out by hand.
+- The wording of the narration and of the sentence above the chart, on examples that were worked out by hand. What's said of each pixel is also compared with the model, on generated scenes.
 - That a cycle has no order twice, and which sprite a press picks.
-- All that the page does: playing, dragging, interrupted drags, adding a sprite, Undo, saving and two tabs at once.
+- All that the page does: playing, dragging, interrupted drags, adding a sprite, Undo, Start over, saving, two tabs at once, and a tab that has missed a save.
 
 Whole frames are also compared with a separate painter, on generated scenes, in case a claim itself is wrong.
 
@@ -83,7 +91,7 @@ Whole frames are also compared with a separate painter, on generated scenes, in 
 | playback.stet | Where the beam is, and playing |
 | commands.stet | The keyboard's shortcuts |
 | views/ | A file for each part of the page, with its styles and tests |
-| model.tests | The plain console that read_back.tests compares the page with. Keep it apart from the rules |
+| model.tests | The plain console that read_back.tests and narration.tests compare with. Keep it apart from the rules |
 
 It uses Stet's look, icons, sortable list, data table, undo, tabs, dialog, tooltips and shortcuts. It leaves out these parts:
 - extra/sortable/dragging, for the sprites on the screen. That waits for the pointer to travel before it lifts anything, and reports places in the window. Here a press aims the beam at once, and a sprite has to move by one of the console's pixels.
