@@ -100,7 +100,10 @@ pub fn Film.summary(self) -> Summary {
     every line in 0..screen_height { not @ever_loses(sprite, line) }
   }
 
-  prove every sprite in @sprites() { (@rows_never_drawn(sprite) > 0) == @starves(sprite) }
+  prove every sprite in @sprites() { (@rows_never_drawn(sprite) > 0) == @starves(sprite) } by {
+    starves_if_a_row_is_never_drawn(self, sprite)
+  }
+
   prove every sprite in @sprites() {
     @takes_rows_from(sprite) == (@starves(sprite) or @flickers(sprite))
   }
@@ -108,6 +111,11 @@ pub fn Film.summary(self) -> Summary {
   losers = @frames[0].order.filter(sprite => @takes_rows_from(sprite))
   starved = losers.count(sprite => @rows_never_drawn(sprite) > 0)
   Summary { flickering: losers.size - starved, starved }
+}
+
+proof fn starves_if_a_row_is_never_drawn(film: Film, sprite: Sprite) {
+  claim film.starves(sprite)
+    == (range_list(0, screen_height).count(line => film.never_draws(sprite, line)) > 0)
 }
 
 fn Film.takes_rows_from(self, sprite: Sprite) -> Bool {
