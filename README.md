@@ -9,11 +9,6 @@ It's written in Stet, and runs in the browser with no server. Stet's pages are e
     stet prove
     stet release        # writes the site to site/dist
 
-## Open questions
-- **Should the fastest frame rate be exactly 60 a second?** Each frame is held for a whole number of the display's, so it's about 75 on a 75 Hz display and 45 on a 90 Hz one. An exact rate would hold some frames twice as long as others, and make the flicker look uneven.
-- **Should people be told when their saved scenes can't be read?** The page starts from the examples and says nothing. The text is kept in the browser's storage, under "scene.unread" after the next change.
-- **Should the scenes outlast a crash of the browser?** One that's killed can lose its last minute of saves. Stet's `:unsent` storage wouldn't, but what people have saved would have to be moved there.
-
 ## Using it
 - **Drag a sprite,** or click it and use the arrow keys. A click anywhere on the picture aims the beam at that pixel. Delete removes the selected sprite, wherever the focus is, and Escape leaves none selected.
 - **Watch this line** plays one scanline: the list is searched, the slots fill, and each pixel's winner is picked. You can also go forward or back by a step, a line or a frame.
@@ -24,6 +19,12 @@ It's written in Stet, and runs in the browser with no server. Stet's pages are e
 Each of the four scenes is kept in the browser as you left it. **Start over** puts the open one back to its example, which Undo takes back until the page is reloaded.
 
 Tabs share the scenes, and a change in one clears Undo in the others. A tab that slept through such a change drops its own next one, and shows the newer scene. Any change to the scene ends a drag.
+
+If the saved scenes can't be read, the page shows the examples and says so, until that's dismissed or a change is made. That change's save keeps the unread text in the browser's storage, under "scene.unread".
+
+## Limits
+- **The fastest frame rate follows the display.** Each frame is held for a whole number of the display's, so that the flicker is even. "60 a second" is about 75 on a 75 Hz display, and 45 on a 90 Hz one.
+- **A crash of the browser may lose the last minute's saves.**
 
 ## The console's rules
 The brief leaves these open, so they're this page's choices.
