@@ -77,3 +77,39 @@ test "choosing a sprite in the list lets the keys move it" {
   tab.press("up")
   expect tab.is_focused("Slime F at 104, 55")
 }
+
+fn focused_row(tab: BrowserTab) -> List<Text> {
+  tab.texts(css(".sprite-list > li:focus-within .name"))
+}
+
+fn selected(tab: BrowserTab) -> List<Text> { tab.texts(css(".sprite-row.selected .name")) }
+
+test "Delete removes the focused row's sprite, and not the selected one" {
+  tab = open_tab("/")
+  tab.click("Knight A at 10, 52")
+  tab.press_in("Select Bat J", "delete")
+  expect not names(tab).has("Bat J") and lost_rows(tab) == 14
+  expect selected(tab) == ["Knight A"] and focused_row(tab) == ["Bat K"]
+  tab.click("Undo")
+  expect names(tab)[9] == "Bat J" and lost_rows(tab) == 18
+}
+
+test "with nothing selected, Delete goes down the list, and back up from its end" {
+  tab = open_tab("/")
+  tab.press_in("Select Slime F", "delete")
+  expect names(tab)[4..6] == ["Mushroom E", "Coin G"]
+  tab.press("delete")
+  expect names(tab)[4..6] == ["Mushroom E", "Coin H"] and lost_rows(tab) == 4
+  tab.press_in("Select Bat K", "delete")
+  expect not names(tab).has("Bat K") and focused_row(tab) == ["Bat J"]
+}
+
+test "outside the rows, Delete removes the selected sprite" {
+  tab = open_tab("/")
+  tab.click("Knight A at 10, 52")
+  tab.focus("Select Bat J")
+  outside = each("Next line", "Add Bat")
+  tab.press_in(outside, "delete")
+  expect names(tab).size == 10 and not names(tab).has("Knight A") and lost_rows(tab) == 8
+  expect tab.is_focused(outside)
+}
