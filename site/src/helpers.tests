@@ -1,4 +1,13 @@
-import test_tabs { BrowserTab, css, open_tab }
+import json
+import test_tabs { BrowserTab, css, open_blank_tab, open_tab }
+import ./rules/scene { Scene }
+
+pub fn open_scene(scene: Scene) -> BrowserTab {
+  tab = open_blank_tab()
+  tab.store(:local, "scene", json.encode(scene))
+  tab.visit("/")
+  tab
+}
 
 // Moves the pointer to the middle of one of the console's pixels.
 pub fn point_at_pixel(tab: BrowserTab, x: Int, line: Int) {

@@ -1,9 +1,8 @@
 // Opens the page on random crowded scenes, goes to random moments of them, and compares what each
 // part shows with the model.
-import json
 import random
-import test_tabs { BrowserTab, css, open_blank_tab, role }
-import ./helpers { click_pixel, lost_rows, readings }
+import test_tabs { BrowserTab, css, role }
+import ./helpers { click_pixel, lost_rows, open_scene, readings }
 import ./model { ModelFrame, drawing_at, lines_of, model_film }
 import ./rules/beam { Beam }
 import ./rules/cast { Kind }
@@ -43,13 +42,6 @@ fn crowded_scene(plan: Int, edit rng: random.Rng) -> Scene {
     limit: 1 + rng.below(sprites.size / 2),
     priority,
   }
-}
-
-fn open_scene(scene: Scene) -> BrowserTab {
-  tab = open_blank_tab()
-  tab.store(:local, "scene", json.encode(scene))
-  tab.visit("/")
-  tab
 }
 
 // A pixel inside the box of one of the sprites.

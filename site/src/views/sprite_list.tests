@@ -1,5 +1,9 @@
-import test_tabs { BrowserTab, css, open_tab }
-import ../helpers { click_pixel, lost_rows }
+import json
+import random
+import test_tabs { BrowserTab, css, open_tab, role }
+import ../helpers { click_pixel, lost_rows, open_scene }
+import ../rules/examples { example }
+import ../rules/scene { Scene }
 
 with test_tabs
 
@@ -112,4 +116,87 @@ test "outside the rows, Delete removes the selected sprite" {
   tab.press_in(outside, "delete")
   expect names(tab).size == 10 and not names(tab).has("Knight A") and lost_rows(tab) == 8
   expect tab.is_focused(outside)
+}
+
+// The list is shuffled and the frame is a later one, so a row's place, its number and its letter
+// all differ. In the end Undo has to put the sprites back one at a time.
+test "Delete on any part of any row removes just its sprite, whatever is selected" {
+  set_time_limit(120s)
+  var rng = random.new(each(0..3))
+  dragon = example(:cave).scene
+  var sprites: List<Sprite> = copy dragon.sprites
+  rng.shuffle(edit sprites)
+  tab = open_scene(Scene { ..dragon, sprites })
+  tab.click("Go to frame 4")
+
+  var rows = sprites.map(sprite => sprite.name()), earlier = List<List<Text>>()
+  while not rows.is_empty() {
+    at = rng.below(rows.size)
+    part = ["Move", "Select", "Remove"][rng.below(3)]
+    chosen: List<Text> = match rng.below(3) {
+      0 => []
+      1 => [rows[at]]
+      else => [rows[rng.below(rows.size)]]
+    }
+
+    tab.press("escape")
+    for name in chosen { tab.click("Select {name}") }
+
+    tab.press_in("{part} {rows[at]}", "delete")
+    earlier.push(rows)
+    removed = rows.remove(at)
+    expect names(tab) == rows
+    expect selected(tab) == chosen.filter(name => name != removed)
+    expect tab.is_focused(match rows.get(at) else rows.last() {
+      some(neighbor) => "{part} {neighbor}"
+      none => role(:region, "Search the list")
+    })
+  }
+
+  for before in earlier.reversed() {
+    tab.press("ctrl+z")
+    expect names(tab) == before
+  }
+
+  expect tab.is_disabled("Undo")
+}
+
+test "Delete on a row that has been lifted and moved removes that row's sprite" {
+  tab = open_tab("/")
+  before = names(tab)
+  tab.press_in("Move Mushroom C", "space")
+  tab.press("up")
+  tab.press("up")
+  tab.press("delete")
+  expect names(tab) == before.filter(name => name != "Mushroom C")
+  expect focused_row(tab) == ["Slime D"]
+  tab.press("ctrl+z")
+  expect names(tab) == before and tab.is_disabled("Undo")
+}
+
+test "holding Delete down on a row removes no other sprite" {
+  tab = open_tab("/")
+  before = names(tab)
+  tab.click("Knight A at 10, 52")
+  tab.focus("Select Slime F")
+  tab.key_down("delete")
+  for _ in 0..3 { tab.key_repeat("delete") }
+
+  tab.key_up("delete")
+  expect names(tab) == before.filter(name => name != "Slime F")
+}
+
+test "the focus stays on its row when Delete is dropped for a save that the tab had missed" {
+  tab = open_tab("/")
+  before = names(tab)
+  tab.store(
+    :local,
+    "scene",
+    json.encode(Scene { ..example(:meadow).scene, limit: 5 }),
+    is_heard: false,
+  )
+  tab.press_in("Select Bat J", "delete")
+  expect names(tab) == before
+  tab.press("delete")
+  expect names(tab) == before.filter(name => name != "Bat J")
 }
