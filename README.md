@@ -10,7 +10,8 @@ It's written in Stet, and runs in the browser with no server. Stet's pages are e
     stet release        # writes the site to site/dist
 
 ## Using it
-- **Drag a sprite,** or click it and use the arrow keys. A click anywhere on the picture aims the beam at that pixel. Delete removes the selected sprite, wherever the focus is, and Escape leaves none selected.
+- **Drag a sprite,** or click it and use the arrow keys. A click anywhere on the picture aims the beam at that pixel. Escape leaves no sprite selected.
+- **Delete** on a row of the list removes that row's sprite, and no more if it's held down. The focus goes to the next row, or else the one before, or else the panel. Anywhere else, Delete removes the selected sprite.
 - **Watch this line** plays one scanline: the list is searched, the slots fill, and each pixel's winner is picked. You can also go forward or back by a step, a line or a frame.
 - **Drag the list's rows** to reorder the sprites, or choose **Rotate** or **Flip** to change their order between frames. Pinned sprites stay at the front.
 - **Frame by frame** compares any two frames, and **Who loses rows** charts each sprite over a whole cycle of them, with its figure for the present frame.

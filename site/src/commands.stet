@@ -26,7 +26,11 @@ pub const commands: List<Command<Action>> = [
   Command { id: :play_frames, label: "Play or pause the frames", keys: "p" },
   Command { id: :rewind, label: "Rewind", keys: "r" },
   Command { id: :deselect, label: "Select no sprite", keys: "escape" },
-  Command { id: :remove, label: "Remove the selected sprite", keys: "delete" },
+  Command {
+    id: :remove,
+    label: "Remove the focused row's sprite, or else the selected one",
+    keys: "delete",
+  },
   Command { id: :undo, label: "Undo", keys: "mod+z" },
   Command { id: :redo, label: "Redo", keys: "mod+shift+z" },
   Command { id: :help, label: "Show these keys", keys: "?" },

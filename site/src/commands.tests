@@ -48,6 +48,7 @@ test "the help lists the keys" {
   tab = open_tab("/")
   tab.press("?")
   expect tab.has_text(role(:dialog), "Next frame")
+  expect tab.has_text(role(:dialog), "Remove the focused row's sprite, or else the selected one")
   tab.click("Close")
   expect not tab.is_visible(role(:dialog))
 }

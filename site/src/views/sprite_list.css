@@ -8,6 +8,8 @@
   border-radius: 5px;
 }
 
+/* It's dashed so that it isn't taken for the row that the search is checking. */
+.sprite-row:focus { outline: 2px dashed var(--ring); outline-offset: -2px }
 .sprite-row.selected { box-shadow: inset 0 0 0 1px #fff8 }
 .sprite-row.checking { background: #ffd86626; box-shadow: inset 0 0 0 2px var(--beam) }
 

@@ -1,6 +1,7 @@
 // The list of sprites, which shows the search as it goes and can be put in another order.
 import icons { Icon }
 import extra/sortable { Sortable }
+import widgets/shortcuts
 import ../playback
 import ../rules/cast { Kind }
 import ../rules/console { max_sprites }
@@ -10,7 +11,7 @@ import ../workbench
 import ./portrait { Portrait }
 
 pub view SpriteList() {
-  <section class="panel search" aria-label="Search the list" tabindex="-1">
+  <section id="search" class="panel search" aria-label="Search the list" tabindex="-1">
     <h2><span class="number-badge">"1"</span>"Search the list"</h2>
     <p class="hint">"The numbers are this frame's order. Drag a row to change it."</p>
     if workbench.scene.sprites.is_empty() {
@@ -23,11 +24,39 @@ pub view SpriteList() {
       name={sprite => sprite.name()}
       label="Sprites"
       on.move={workbench.reorder(value)}
+      on.keydown={if shortcuts.keys_of(event) == "delete" { remove_focused_row(event) }}
     >
       view row(sprite) { <Row sprite={sprite}/> }
     </Sortable>
     <CastPicker/>
   </section>
+}
+
+// The focus goes on to the same part of a neighboring row.
+fn remove_focused_row(event: KeyEvent) {
+  // The page's own Delete would remove the selected sprite too.
+  event.stop_propagation()
+
+  // A key that's held down would follow the focus, and empty the list.
+  if event.repeat { return }
+
+  // Sortable draws each row's handle outside Row, so only the <li> has all of its parts.
+  row = ".sprite-list > li:focus-within"
+  parts = ":is(button, .sprite-row)"
+  [(name, _)] = Window.find("{row} .name", "") else return
+  part = Window.find("{row} {parts}", "").find_where(((_, is_focused)) => is_focused) else return
+  at = workbench.scene.sprites.find_where(sprite => sprite.name() == name) else return
+  id = workbench.scene.sprites[at].id
+  workbench.remove(id)
+
+  // The row is still there if the tab had missed a save, and only caught up.
+  if workbench.scene.sprite(id) is not none { return }
+  left = workbench.scene.sprites.size
+  if left == 0 {
+    Window.focus("search")
+  } else {
+    Window.focus_match(".sprite-list > li:nth-child({min(at + 1, left)}) {parts}", part)
+  }
 }
 
 view Row(sprite: Sprite) {
@@ -40,6 +69,8 @@ view Row(sprite: Sprite) {
     class.checking={playback.being_checked == sprite.id}
     class.selected={workbench.selected == sprite.id}
     class.elsewhere={verdict == Verdict.elsewhere}
+    // A press between the buttons gives the row the focus too, so that Delete means this sprite.
+    tabindex="-1"
   >
     <span class="rank" class.pinned={priority.method != :fixed and rank < priority.pinned}>
       "{rank + 1}"

@@ -1,6 +1,6 @@
 import json
 import random
-import test_tabs { BrowserTab, css, open_tab, role }
+import test_tabs { BrowserTab, css, open_tab, role, wait }
 import ../helpers { click_pixel, lost_rows, open_scene }
 import ../rules/examples { example }
 import ../rules/scene { Scene }
@@ -170,6 +170,31 @@ test "Delete on a row that has been lifted and moved removes that row's sprite" 
   tab.press("delete")
   expect names(tab) == before.filter(name => name != "Mushroom C")
   expect focused_row(tab) == ["Slime D"]
+  tab.press("ctrl+z")
+  expect names(tab) == before and tab.is_disabled("Undo")
+}
+
+test "a click on a row's number or verdict gives that row the focus, for Delete" {
+  tab = open_tab("/")
+  before = names(tab)
+  tab.click("Knight A at 10, 52")
+  tab.click(css(".sprite-list > li:nth-child(10) {each(".rank", ".verdict")}"))
+  tab.press("delete")
+  expect names(tab) == before.filter(name => name != "Bat J") and focused_row(tab) == ["Bat K"]
+}
+
+test "a row that's deleted while the pointer drags it stays deleted, and no other moves" {
+  tab = open_tab("/")
+  before = names(tab)
+  tab.click("Knight A at 10, 52")
+  tab.hover(css(".sprite-list > li:nth-child(5) {each(".sortable-handle", ".who", ".verdict")}"))
+  tab.pointer_down()
+  for y in [80.0, 5.0] { tab.point_at(css(".sprite-list"), 100.0, y) }
+
+  wait(100ms)
+  tab.press("delete")
+  tab.pointer_up()
+  expect names(tab) == before.filter(name => name != "Mushroom E") and selected(tab) == ["Knight A"]
   tab.press("ctrl+z")
   expect names(tab) == before and tab.is_disabled("Undo")
 }
