@@ -74,7 +74,9 @@ view Tuning(priority: Priority, sprite_count: Int) {
     >
       <option value="0">"No sprites"</option>
       for pinned in 1..=max(sprite_count, priority.pinned) {
-        <option value={pinned}>"The first {pinned}"</option>
+        <option value={pinned}>
+          if pinned == 1 { "The first sprite" } else { "The first {pinned}" }
+        </option>
       }
     </select>
   </label>

@@ -22,7 +22,7 @@ test "rotating starts each frame's search further down the list, after the pinne
   expect tab.texts(css(".rank")) == ["8", "1", "2", "3", "4", "5", "6", "7"]
   tab.type("Rotate by", "2 places")
   expect readings(tab)[2] == "Frame 2 of 4"
-  tab.type("Pin to the front", "The first 1")
+  tab.type("Pin to the front", "The first sprite")
   expect tab.texts(css(".rank")) == ["1", "7", "8", "2", "3", "4", "5", "6"]
   expect readings(tab)[2] == "Frame 2 of 7" and tab.texts(css(".pinned")) == ["1"]
 }

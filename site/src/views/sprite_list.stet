@@ -13,7 +13,9 @@ import ./portrait { Portrait }
 pub view SpriteList() {
   <section id="search" class="panel search" aria-label="Search the list" tabindex="-1">
     <h2><span class="number-badge">"1"</span>"Search the list"</h2>
-    <p class="hint">"The numbers are this frame's order. Drag a row to change it."</p>
+    <p class="hint">
+      "The rows are in frame 1's order, which dragging changes. The numbers are this frame's order."
+    </p>
     if workbench.scene.sprites.is_empty() {
       <p class="hint">"There are no sprites. Add one below."</p>
     }

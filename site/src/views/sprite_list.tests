@@ -46,6 +46,19 @@ test "moving a sprite up the list wins it a slot" {
   expect names(tab)[3..5] == ["Slime D", "Mushroom E"]
 }
 
+test "in a later frame, dragging a row changes frame 1's order, as the hint says" {
+  tab = open_tab("/")
+  tab.click("Invaders")
+  tab.click("Next frame")
+  expect tab.texts(css(".search .hint")) == [
+    "The rows are in frame 1's order, which dragging changes. The numbers are this frame's order.",
+  ]
+  tab.drag("Select Alien C", "Select Alien A")
+  expect names(tab)[0] == "Alien C" and tab.texts(css(".rank"))[0] == "8"
+  tab.click("Go to frame 1")
+  expect names(tab)[0] == "Alien C" and tab.texts(css(".rank"))[0] == "1"
+}
+
 test "removing a sprite frees its slots" {
   tab = open_tab("/")
   tab.click("Remove Slime B")
