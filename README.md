@@ -21,7 +21,7 @@ Each of the four scenes is kept in the browser as you left it. **Start over** pu
 
 Tabs share the scenes, and a change in one clears Undo in the others. A tab that slept through such a change drops its own next one, and shows the newer scene. Any change to the scene ends a drag.
 
-If the saved scenes can't be read, the page shows the examples and says so, until that's dismissed or a change is made. That change's save keeps the unread text in the browser's storage, under "scene.unread".
+If the saved scenes can't be read, the page shows the examples and says so, until that's dismissed or a change is made. That change's save keeps the unread text in the browser's storage, under "scene.unread". A tab that already has your scenes goes on showing them, and so says nothing.
 
 ## Limits
 - **The fastest frame rate follows the display.** Each frame is held for a whole number of the display's, so that the flicker is even. "60 a second" is about 75 on a 75 Hz display, and 45 on a 90 Hz one.
@@ -95,7 +95,7 @@ Whole frames are also compared with a separate painter, on generated scenes, in 
 | views/ | A file for each part of the page, with its styles and tests |
 | model.tests | The plain console that read_back.tests and narration.tests compare with. Keep it apart from the rules |
 
-It uses Stet's look, icons, sortable list, data table, undo, tabs, dialog, tooltips and shortcuts. It leaves out these parts:
+It uses Stet's look, icons, sortable list, data table, undo, tabs, dialog, toasts, tooltips and shortcuts. It leaves out these parts:
 - extra/sortable/dragging, for the sprites on the screen. That waits for the pointer to travel before it lifts anything, and reports places in the window. Here a press aims the beam at once, and a sprite has to move by one of the console's pixels.
 - extra/zoomable, since a drag on the picture moves a sprite or the beam, and the close-up already magnifies it.
 - extra/panes, since the columns rearrange themselves for the window, and the picture has a fixed shape.

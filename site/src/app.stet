@@ -10,6 +10,8 @@ import ./views/settings { Settings }
 import ./views/slots { Slots }
 import ./views/sprite_list { SpriteList }
 import ./views/transport { Transport }
+import ./views/unread_notice { UnreadNotice }
+import ./workbench
 
 view Page() {
   <main class="dark" on.keydown={commands.press(event)}>
@@ -25,6 +27,7 @@ view Page() {
     </div>
     <div class="results"><Filmstrip/><Chart/></div>
     <Primer/>
+    if workbench.is_standing_in { <UnreadNotice/> }
     <tooltips.Tooltips/>
   </main>
 }

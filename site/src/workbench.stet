@@ -30,6 +30,10 @@ pub live can_redo = @history.can_redo()
 pub live can_start_over = @scene != example(@scene.setting).scene
 pub live is_carrying = @carried is not none
 
+// Whether the examples stand in for scenes that couldn't be read. A change ends that, even if its
+// save fails and leaves the unread text where it was.
+pub live is_standing_in = @saved.is_unreadable and @saved.found is none
+
 // The history is cleared so that Undo can't erase the other tab's work.
 fn follow_other_tab() {
   @history.clear()
@@ -62,8 +66,12 @@ pub fn redo_change() { revise(next => _ = @history.redo(edit next)) }
 fn revise(make_change: fn(edit Album)) {
   put_back()
   seen = copy @saved.value
+  was_standing_in = @is_standing_in
   @saved.read_again()
   if @saved.value != seen { return }
+
+  // A missed save that can't be read gives the examples, which may be just what was seen.
+  if @is_standing_in and not was_standing_in { return }
 
   var next = copy seen
   make_change(edit next)
