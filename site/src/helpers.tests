@@ -2,12 +2,14 @@ import json
 import test_tabs { BrowserTab, css, open_blank_tab, open_tab }
 import ./rules/scene { Scene }
 
-pub fn open_scene(scene: Scene) -> BrowserTab {
+pub fn open_saved(text: Str) -> BrowserTab {
   tab = open_blank_tab()
-  tab.store(:local, "scene", json.encode(scene))
+  tab.store(:local, "scene", text)
   tab.visit("/")
   tab
 }
+
+pub fn open_scene(scene: Scene) -> BrowserTab { open_saved(json.encode(scene)) }
 
 // Moves the pointer to the middle of one of the console's pixels.
 pub fn point_at_pixel(tab: BrowserTab, x: Int, line: Int) {

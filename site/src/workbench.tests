@@ -1,7 +1,7 @@
 import json
 import random
-import test_tabs { css, open_blank_tab, open_tab }
-import ./helpers { Change, lost_rows, make, open_dragon }
+import test_tabs { BrowserTab, css, open_blank_tab, open_tab }
+import ./helpers { Change, lost_rows, make, open_dragon, open_saved }
 import ./rules/examples { example }
 import ./rules/scene { Setting }
 
@@ -75,6 +75,94 @@ test "each scene is as it was left, through any choices, reloads and tabs" {
     first = example(open).scene.sprites[0]
     expected = "{first.name()} at {first.x}, {first.y - (moves.get(open) else 0)}"
     expect tabs.all(each => each.name_of(css("#sprite-0")) == expected)
+  }
+}
+
+test "Undo in one scene keeps the work in another" {
+  tab = open_tab("/")
+  for button in ["Invaders", "6 slots", "Parade", "5 slots", "Undo", "Invaders"] {
+    tab.click(button)
+  }
+
+  expect has_slots(tab, 6) and lost_rows(tab) == 10
+  tab.reload()
+  expect has_slots(tab, 6) and lost_rows(tab) == 10
+}
+
+fn has_slots(tab: BrowserTab, count: Int) -> Bool {
+  tab.attribute("{count} slots", "aria-pressed") == "true"
+}
+
+// Opens Dragon, in an album where no scene has its example's sprites, limit or priority.
+fn open_worked_album() -> BrowserTab {
+  var album = Album()
+  for setting in [Setting.meadow, :space, :hall, :cave] {
+    var edited = example(setting).scene
+    edited.move(1, 50, 5)
+    edited.limit = 7
+    edited.priority.stride = 4
+    album.put(edited)
+  }
+
+  open_saved(json.encode(album))
+}
+
+fn saved_album(tab: BrowserTab) -> Album {
+  json.decode<Album>(tab.stored(:local, "scene") else panic("nothing has been saved"))
+}
+
+fn scenes_apart_from(setting: Setting, album: Album) -> List<Scene> {
+  scenes = [album.open.value] + album.others
+  scenes.filter(other => other.setting != setting).sorted_by(other => Int(other.setting))
+}
+
+test "no change touches another scene, and Undo and Redo change just what it did" {
+  set_time_limit(120s)
+  tab = open_worked_album()
+  before = saved_album(tab)
+  for change in Change.all.filter(change => change is not :undo | :redo) {
+    make(change, tab)
+    after = saved_album(tab)
+    expect after != before and scenes_apart_from(:cave, after) == scenes_apart_from(:cave, before)
+    for (button, expected) in [("Undo", before), ("Redo", after), ("Undo", before)] {
+      tab.click(button)
+      expect saved_album(tab) == expected
+    }
+  }
+}
+
+// `versions` has every album that Undo or Redo can get to, and `at` is the present one's place.
+test "Undo and Redo retrace any run of changes, across all the scenes" {
+  set_time_limit(120s)
+  var rng = random.new(each(0..2))
+  tab = open_worked_album()
+  var versions: List<Album> = [saved_album(tab)], at = 0
+  for _ in 0..4 {
+    for _ in 0..4 {
+      match rng.below(3) {
+        0 => tab.press_in(css("#sprite-0"), "up")
+        1 => tab.click("{2 + rng.below(7)} slots")
+        else =>
+          tab.click(css(".segmented button", text: Setting.all[rng.below(Setting.all.size)].label))
+      }
+
+      (before, after) = (copy versions[at], saved_album(tab))
+      edited = before.open.value.setting
+      expect scenes_apart_from(edited, after) == scenes_apart_from(edited, before)
+      if after != before {
+        at += 1
+        versions = versions[..at] + [after]
+      }
+    }
+
+    back_to = rng.below(at + 1)
+    for goal in [back_to, back_to + rng.below(versions.size - back_to)] {
+      while at != goal {
+        make(if goal < at { :undo } else { :redo }, tab)
+        at += if goal < at { -1 } else { 1 }
+        expect saved_album(tab) == versions[at]
+      }
+    }
   }
 }
 

@@ -1,19 +1,12 @@
 import json
-import test_tabs { BrowserTab, css, open_blank_tab, open_tab, role, wait }
-import ../helpers { lost_rows }
+import test_tabs { BrowserTab, css, open_tab, role, wait }
+import ../helpers { lost_rows, open_saved }
 import ../rules/album { Album }
 
 with test_tabs
 
 const not_read = "Your saved scenes couldn't be read, so these are the examples."
 const not_saved = "Your changes couldn't be saved on this device."
-
-fn open_saved(text: Str) -> BrowserTab {
-  tab = open_blank_tab()
-  tab.store(:local, "scene", text)
-  tab.visit("/")
-  tab
-}
 
 fn says(tab: BrowserTab, sentence: Str) -> Bool { tab.has_text(css("body"), sentence) }
 
