@@ -202,6 +202,61 @@ test "no change is made to a scene that the person hasn't seen" {
   expect tab.is_enabled("Undo") == (change is not :undo | :redo)
 }
 
+test "a tab that slept on one scene doesn't overwrite the work in another" {
+  tab = open_tab("/")
+  awake = open_tab("/", browser: "awake")
+  for button in ["Dragon", "2 slots", "Parade"] { awake.click(button) }
+
+  tab.store(:local, "scene", awake.stored(:local, "scene"), is_heard: false)
+  tab.click("6 slots")
+  tab.reload()
+  expect has_slots(tab, 4) and lost_rows(tab) == 18
+  tab.click("Dragon")
+  expect has_slots(tab, 2) and lost_rows(tab) == 66
+}
+
+// Each way in which two saves of a scene can differ.
+type Difference = place | order | count | limit | method | stride | pinned
+
+fn differ(edit arranged: Scene, difference: Difference) {
+  match difference {
+    :place => arranged.move(1, 51, 5)
+    :order => arranged.sprites = arranged.sprites.reversed()
+    :count => arranged.remove(6)
+    :limit => arranged.limit = 1
+    :method => arranged.priority.method = if arranged.priority.method == :flip {
+      :rotate
+    } else {
+      :flip
+    }
+    :stride => arranged.priority.stride = 5
+    :pinned => arranged.priority.pinned = 3
+  }
+}
+
+test "no change overwrites a missed save, whichever scene it's in and however small it is" {
+  set_time_limit(120s)
+  setting = each(Setting.all)
+  tab = open_worked_album()
+  start = tab.stored(:local, "scene")
+  for number, change in Change.all {
+    tab.store(:local, "scene", start)
+    if change is :undo | :redo { make(:limit, tab) }
+    if change == :redo { make(:undo, tab) }
+
+    var newer = saved_album(tab)
+    difference = Difference.all[(number + Int(setting)) % Difference.all.size]
+    match newer.others.find_where(other => other.setting == setting) {
+      some(at) => differ(edit newer.others[at], difference)
+      none => differ(edit newer.open.value, difference)
+    }
+
+    tab.store(:local, "scene", json.encode(newer), is_heard: false)
+    make(change, tab)
+    expect saved_album(tab) == newer and tab.is_disabled("Undo") and tab.is_disabled("Redo")
+  }
+}
+
 test "a damaged save gives the first scene" {
   tab = open_blank_tab()
   tab.store(:local, "scene", `{"setting":"meadow","limit":99}`)
