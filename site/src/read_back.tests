@@ -199,16 +199,23 @@ fn expect_film(tab: BrowserTab, film: [ModelFrame], edit rng: random.Rng) {
 
 // Reading a pixel is slow, so this tries one in each sprite's box.
 fn expect_picture(tab: BrowserTab, label: Str, frames: [ModelFrame], edit rng: random.Rng) {
+  expect_pixels(tab, label, frames, frames[0].order.map(sprite => somewhere_in([sprite], edit rng)))
+}
+
+fn expect_pixels(tab: BrowserTab, label: Str, frames: [ModelFrame], pixels: [(Int, Int)]) {
   canvas = role(:img, label)
   box = tab.bounding_box(canvas)
-  for sprite in frames[0].order {
-    (x, line) = somewhere_in([sprite], edit rng)
+  for (x, line) in pixels {
     colors = frames.map(frame => frame.color(x, line))
+
+    // color_at may refuse a point within a window's pixel of the top or the left, so this aims past
+    // the middle.
     shown = tab.color_at(
       canvas,
-      (F64(x) + 0.5) * box.width / 128.0,
-      (F64(line) + 0.5) * box.height / 80.0,
+      (F64(x) + 0.75) * box.width / 128.0,
+      (F64(line) + 0.75) * box.height / 80.0,
     )
+    expect shown.a == 255
     expect (shown.r, shown.g, shown.b)
       == (
         colors.sum(color => Int(color.r)) / colors.size,
@@ -307,4 +314,53 @@ fn lost_only_in(frame: ModelFrame, other: ModelFrame) -> List<Text> {
   }
 
   if items.is_empty() { ["Nothing"] } else { items }
+}
+
+// Two sprites overlap in each corner, and the two frames differ in all four.
+fn cornered_scene(setting: Setting) -> Scene {
+  var sprites = List<Sprite>()
+  for (x, y) in [(0, 0), (127, 0), (0, 79), (127, 79)] {
+    for kind in [Kind.bat, :slime] { sprites.push(Sprite(sprites.size, kind, x, y)) }
+  }
+
+  Scene { setting, sprites, limit: 3, priority: Priority { method: :flip } }
+}
+
+fn all_pixels() -> List<(Int, Int)> { List.filled_by(128 * 80, at => (at % 128, at / 128)) }
+
+// Each run reads a quarter of the lines, to stay well within its time.
+test "the console's picture has every pixel of a frame, and of a blend" {
+  set_time_limit(120s)
+  (look, quarter) = (each("Whole frame", "What the eye sees"), each(0..4))
+  scene = cornered_scene(:meadow)
+  film = model_film(scene)
+  tab = open_scene(scene)
+  tab.click("Next frame")
+  tab.click(look)
+  frames = if look == "Whole frame" { film[1..] } else { film[..] }
+  expect_pixels(
+    tab,
+    "The console's picture",
+    frames,
+    all_pixels().filter(((_, line)) => line / 20 == quarter),
+  )
+}
+
+test "each picture has every pixel of its four edges, on each backdrop" {
+  set_time_limit(120s)
+  scene = cornered_scene(each(Setting.all))
+  film = model_film(scene)
+  edges = all_pixels().filter(((x, line)) => x is 0 | 127 or line is 0 | 79)
+  tab = open_scene(scene)
+  expect_pixels(tab, "The console's picture", film[..1], edges)
+  expect_pixels(tab, "The present frame", film[..1], edges)
+  expect_pixels(tab, "The frame to compare with", film[1..], edges)
+  tab.click("Fixed")
+  expect_pixels(tab, "The only frame", film[..1], edges)
+  tab.click("Flip")
+
+  // The thumbnails' edges are only wide enough for color_at when they're in a single column.
+  tab.resize(240, 800)
+  expect_pixels(tab, "Frame 1", film[..1], edges)
+  expect_pixels(tab, "Frame 2", film[1..], edges)
 }

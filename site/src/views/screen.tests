@@ -1,5 +1,5 @@
 import test_tabs { BrowserTab, css, open_tab, role }
-import ../helpers { click_pixel, pixel }
+import ../helpers { click_pixel, pixel, readings }
 
 with test_tabs
 
@@ -15,6 +15,25 @@ test "the picture has the rows that got slots, and the backdrop in place of the 
   expect pixel(tab, 104 + 6, 62) == indigo
   tab.click("5 slots")
   expect pixel(tab, 104 + 6, 62) == lime
+}
+
+test "a sprite against the right edge shows in the last column" {
+  tab = open_tab("/")
+  tab.focus("Bat K at 104, 22")
+  for key in ["shift+right", "right", "right"] { tab.press(key) }
+
+  expect tab.is_focused("Bat K at 114, 22") and pixel(tab, 127, 23) == black
+}
+
+// A canvas's pixels read the same if a style crops it, but then a click can't get to them.
+test "no edge of the picture is cropped, on a phone or a laptop" {
+  tab = open_tab("/")
+  tab.resize(each(360, 1280), 800)
+  expect tab.bounding_box(css(".glass canvas")) == tab.bounding_box(css("#handles"))
+  for (x, line) in [(0, 0), (127, 0), (0, 79), (127, 79)] {
+    click_pixel(tab, x, line)
+    expect readings(tab)[1] == "Line {line}" and tab.has_text(css(".narration"), "Pixel {x}:")
+  }
 }
 
 test "the eye sees a sprite that's drawn every other frame at half strength" {
