@@ -73,15 +73,19 @@ The beam:
 - Apart from the one about panics, a claim says nothing about a call that panics or never ends.
 
 ## What's checked as it runs
-- The saved scenes are checked as they're read. If one breaks the console's rules, the page starts again from the examples.
+- The saved scenes are checked as they're read. If one breaks the console's rules, the page says that they couldn't be read, and starts again from the examples.
 - The list is checked after each change, for at most 16 sprites and no letter twice.
 - A frame is only asked about the lost rows of its own sprites, and two frames are only compared if both have the sprites that are asked about.
 
 ## What's only tested
-- All that the page shows. site/src/read_back.tests opens 14 crowded scenes in Chromium, with cycles of up to 16 frames, and goes to random frames, lines and steps. It compares the list, the slots, the close-up, the outlines, the bars, the chart and the comparison with a separate, plain model. It reads only a sample of each canvas's pixels. The seeds are fixed, so every run tries the same scenes.
+- All that the page shows. site/src/read_back.tests opens 14 crowded scenes in Chromium, with cycles of up to 16 frames, and goes to random frames, lines and steps. It compares the list, the slots, the close-up, the outlines, the bars, the chart and the comparison with a separate, plain model. The seeds are fixed, so every run tries the same scenes.
+- That the pixels reach the canvases. All of the console's picture is read for one frame and one blend, and the four edges of each kind of picture on each backdrop. In the crowded scenes, only a sample is read.
 - The wording of the narration and of the sentence above the chart, on examples that were worked out by hand. What's said of each pixel is also compared with the model, on generated scenes.
 - That a cycle has no order twice, and which sprite a press picks.
-- All that the page does: playing, dragging, interrupted drags, adding a sprite, Undo, Start over, saving, two tabs at once, and a tab that has missed a save.
+- All that the page does: playing, dragging, interrupted drags, adding a sprite, Start over, saving, and two tabs at once.
+- That Delete on a row removes that row's sprite and no other, and where the focus goes.
+- That the page says so when the examples stand in for scenes that it couldn't read. The sentence is marked as an alert, but no screen reader has been tried.
+- That nothing done in one scene loses the work in another. All four are compared after each kind of change, after Undo and Redo, and in a tab that has missed a save in any of them.
 
 Whole frames are also compared with a separate painter, on generated scenes, in case a claim itself is wrong.
 
@@ -91,7 +95,7 @@ Whole frames are also compared with a separate painter, on generated scenes, in 
 | rules/ | The console, with no page in it. Start at scanline.stet, and then read frame.stet and film.stet. losses.stet and comparison.stet have the figures that are shown |
 | workbench.stet | The scene that's being edited, with its saving and Undo. What's saved is the Album in rules/album.stet |
 | playback.stet | Where the beam is, and playing |
-| commands.stet | The keyboard's shortcuts |
+| commands.stet | The keyboard's shortcuts. Delete on a row is in views/sprite_list.stet |
 | views/ | A file for each part of the page, with its styles and tests |
 | model.tests | The plain console that read_back.tests and narration.tests compare with. Keep it apart from the rules |
 
