@@ -29,10 +29,20 @@ If the saved scenes can't be read, the page shows the examples and says so, unti
 
 ## The console's rules
 The brief leaves these open, so they're this page's choices.
-- There are up to 16 sprites, and 1 to 8 slots. Sprites move only when you move them, so frames differ only in their order.
+- There are up to 16 sprites, and 1 to 8 slots. Frames differ in their order, and in where the moving sprites are.
 - A sprite is *eligible* on each line that it has a row on. An earlier slot is drawn in front of a later one.
 - A row is *lost* when it gets no slot. One that has a slot and is covered by another sprite isn't lost.
 - A sprite is always wholly on the screen, and each of its rows has a visible pixel. So there's no lost row that had nothing to show.
+
+Paths:
+- A moving sprite has a *trip* of 8, 16 or 32 frames. It's at its *home* in frame 1, goes straight to its *far end* in half the trip, comes back the same way, and repeats. At k frames from home its offset is k ÷ half the trip of the whole distance, with across and down each rounded towards home. So its place depends only on its path and the frame's number.
+- A new path's far end is 16 pixels above home, or 16 below if that doesn't fit. Another trip keeps both ends. Still leaves the sprite at home and forgets the path.
+- Both ends are wholly on the screen. Moving the sprite shifts its whole path, and stops in each direction when either end meets an edge. A saved path that breaks these rules makes the save unreadable.
+- The *cycle* is the least common multiple of the order's cycle and every trip, so it has up to 480 frames.
+- Rows belong to the sprite. They're counted from its top, whichever lines they're on, so a row that only moved hasn't been lost, vanished or come back.
+- **What the eye sees** blends this frame with those just before it, going round the cycle: as many in all as the order takes to repeat.
+- **Worst frame** is the earliest of the frames that lose the most rows.
+- A sprite's **Longest gap** is the most consecutive frames in which any one of its rows is lost, counting round the end of the cycle. It's "always" if a row is never drawn.
 
 ## What's proved
 These hold for every scene, of the code in site/src/rules.
