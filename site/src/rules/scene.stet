@@ -3,6 +3,7 @@ import json { Json }
 import ./backdrops
 import ./cast { Kind }
 import ./console { Limit, Picture, max_sprites, screen_height, screen_width }
+import ./motion { Trip }
 import ./priority { Priority }
 import ./sprite { Sprite, SpriteId, have_distinct_ids }
 
@@ -34,16 +35,38 @@ pub fn Scene.sprite(self, id: SpriteId) -> Sprite? {
   @sprites.first_where(sprite => sprite.id == id)
 }
 
-// Moving a sprite changes nothing but where it is, not even its place in the list.
+// Moving a sprite's home changes nothing but where its path is, not even its place in the list.
 pub fn Scene.move(edit self, id: SpriteId, x: Int, y: Int) {
   claim @setting == old @setting and @limit == old @limit and @priority == old @priority
   claim @sprites.size == old @sprites.size
   claim every at, sprite in old @sprites {
-    @sprites[at] == if sprite.id == id { Sprite(id, sprite.kind, x, y) } else { sprite }
+    @sprites[at] == if sprite.id == id { sprite.moved_to(x, y) } else { sprite }
   }
 
   at = @sprites.find_where(sprite => sprite.id == id) else return
-  @sprites[at] = Sprite(id, @sprites[at].kind, x, y)
+  @sprites[at] = @sprites[at].moved_to(x, y)
+}
+
+pub fn Scene.move_far_end(edit self, id: SpriteId, x: Int, y: Int) {
+  claim @setting == old @setting and @limit == old @limit and @priority == old @priority
+  claim @sprites.size == old @sprites.size
+  claim every at, sprite in old @sprites {
+    @sprites[at] == if sprite.id == id { sprite.with_far_end(x, y) } else { sprite }
+  }
+
+  at = @sprites.find_where(sprite => sprite.id == id) else return
+  @sprites[at] = @sprites[at].with_far_end(x, y)
+}
+
+pub fn Scene.set_trip(edit self, id: SpriteId, trip: Trip?) {
+  claim @setting == old @setting and @limit == old @limit and @priority == old @priority
+  claim @sprites.size == old @sprites.size
+  claim every at, sprite in old @sprites {
+    @sprites[at] == if sprite.id == id { sprite.with_trip(trip) } else { sprite }
+  }
+
+  at = @sprites.find_where(sprite => sprite.id == id) else return
+  @sprites[at] = @sprites[at].with_trip(trip)
 }
 
 // Adds a sprite at the end of the list, across `line`, where there's most room. Returns none if the

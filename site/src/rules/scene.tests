@@ -35,6 +35,8 @@ test "the list holds sixteen, and a removed sprite's letter is used again" {
 test "moving or removing a sprite that has gone changes nothing" {
   var scene = example(:space).scene
   scene.move(15, 1, 1)
+  scene.move_far_end(15, 1, 1)
+  scene.set_trip(15, 8)
   scene.remove(15)
   expect scene == example(:space).scene
 }
@@ -49,5 +51,27 @@ test "a saved scene that breaks the console's rules is refused" {
   saved = json.encode(example(:space).scene)
   for (good, bad) in [(`"id":1,`, `"id":0,`), (`"x":109`, `"x":127`), (`"limit":3`, `"limit":0`)] {
     expect saved.contains(good) and json.try_decode<Scene>(saved.replace(good, bad)) is none
+  }
+}
+
+test "a path reads back as it was saved, and is refused if it breaks the rules" {
+  var scene = example(:space).scene
+  scene.set_trip(0, 8)
+  scene.move_far_end(0, 500, 500)
+  saved = json.encode(scene)
+  good = `{"trip":8,"x":117,"y":70}`
+  expect saved.contains(good) and json.try_decode<Scene>(saved) == scene
+  for bad in [
+    `{"trip":0,"x":117,"y":70}`,
+    `{"trip":12,"x":117,"y":70}`,
+    `{"trip":64,"x":117,"y":70}`,
+    `{"trip":8,"x":118,"y":70}`,
+    `{"trip":8,"x":117,"y":71}`,
+    `{"trip":8,"x":-1,"y":70}`,
+    `{"trip":8,"x":117,"y":-1}`,
+    `{"trip":8,"x":117}`,
+    `{"x":117,"y":70}`,
+  ] {
+    expect json.try_decode<Scene>(saved.replace(good, bad)) is none
   }
 }

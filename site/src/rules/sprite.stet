@@ -1,19 +1,31 @@
-// A picture at a place on the screen.
+// A picture at a place on the screen, and any path that it moves along.
 import json { Json }
 import ./cast { Kind }
 import ./console { Color, Column, Line, max_sprites, screen_height, screen_width }
+import ./motion { SpritePath, Trip, along }
 
 pub type SpriteId = Int where 0 <= it < max_sprites
 
-// x and y are its top left corner. The whole of it is always on the screen.
-pub data Sprite { key id: SpriteId, kind: Kind, x: Column, y: Line }
-  where x + kind.art().width <= screen_width and y + kind.art().rows.size <= screen_height
+// How far a new path's far end is from home.
+const first_hop = 16
+
+// x and y are its top left corner, at home if it has a path. The whole of it is always on the
+// screen.
+pub data Sprite { key id: SpriteId, kind: Kind, x: Column, y: Line, path: SpritePath? = none }
+  where x + kind.art().width <= screen_width
+    and y + kind.art().rows.size <= screen_height
+    and far_end_fits(kind, path)
+
+fn far_end_fits(kind: Kind, path: SpritePath?) -> Bool {
+  far = path else return true
+  far.x + kind.art().width <= screen_width and far.y + kind.art().rows.size <= screen_height
+}
 
 pub Sprite is Json
 
 // Puts a sprite as near to (x, y) as it can be while it's all on the screen.
 pub fn Sprite.new(id: SpriteId, kind: Kind, x: Int, y: Int) -> Sprite {
-  claim result.id == id and result.kind == kind
+  claim result.id == id and result.kind == kind and result.path is none
   claim if 0 <= x <= screen_width - kind.art().width { result.x == x }
   claim if 0 <= y <= screen_height - kind.art().rows.size { result.y == y }
 
@@ -29,6 +41,104 @@ pub fn Sprite.new(id: SpriteId, kind: Kind, x: Int, y: Int) -> Sprite {
 pub fn Sprite.width(self) -> Int { @kind.art().width }
 
 pub fn Sprite.height(self) -> Int { @kind.art().rows.size }
+
+// The sprite as the console sees it in a frame: at that frame's place, with no path.
+pub fn Sprite.in_frame(self, frame: Size) -> Sprite {
+  claim result.id == @id and result.kind == @kind and result.path is none
+  claim result.x + @width() <= screen_width and result.y + @height() <= screen_height
+  claim if @path is some(far) {
+    result.x == along(@x, far.x, far.trip, frame) and result.y == along(@y, far.y, far.trip, frame)
+  } else {
+    result == self
+  }
+
+  far = @path else return self
+  Sprite {
+    ..self,
+    x: along(@x, far.x, far.trip, frame),
+    y: along(@y, far.y, far.trip, frame),
+    path: none,
+  }
+}
+
+// Shifts the whole path, to put its home as near to (x, y) as both ends allow.
+pub fn Sprite.moved_to(self, x: Int, y: Int) -> Sprite {
+  claim result.id == @id and result.kind == @kind
+  claim if @path is some(far) {
+    result.path is some(moved)
+      and moved.trip == far.trip
+      and is_shifted(@x, far.x, x, screen_width - @width(), result.x, moved.x)
+      and is_shifted(@y, far.y, y, screen_height - @height(), result.y, moved.y)
+  } else {
+    result == Sprite(@id, @kind, x, y)
+  }
+
+  far = @path else return Sprite(@id, @kind, x, y)
+  across = shift(@x, far.x, x, screen_width - @width())
+  down = shift(@y, far.y, y, screen_height - @height())
+  Sprite {
+    ..self,
+    x: @x + across,
+    y: @y + down,
+    path: SpritePath { ..far, x: far.x + across, y: far.y + down },
+  }
+}
+
+// How far home can go towards `wanted`, with both ends staying between 0 and `last`.
+fn shift(home: Column, far: Column, wanted: Int, last: Int) -> Int {
+  require home <= last, far <= last
+
+  wanted.clamp(home - min(home, far), home + last - max(home, far)) - home
+}
+
+// Whether both ends moved alike, and home got to `wanted` unless an end met the edge on that side.
+spec fn is_shifted(
+  home: Int,
+  far: Int,
+  wanted: Int,
+  last: Int,
+  new_home: Int,
+  new_far: Int,
+) -> Bool {
+  new_far - new_home == far - home
+    and (new_home == wanted
+      or (wanted < new_home and min(new_home, new_far) == 0)
+      or (wanted > new_home and max(new_home, new_far) == last))
+}
+
+// Puts the far end as near to (x, y) as it can be while it's all on the screen.
+pub fn Sprite.with_far_end(self, x: Int, y: Int) -> Sprite {
+  claim result == Sprite { ..self, path: result.path }
+  claim result.path?.trip == @path?.trip
+  claim if result.path is some(far) {
+    far.x == x.clamp(0, screen_width - @width()) and far.y == y.clamp(0, screen_height - @height())
+  }
+
+  far = @path else return self
+  place = Sprite(@id, @kind, x, y)
+  Sprite { ..self, path: SpritePath { ..far, x: place.x, y: place.y } }
+}
+
+// With no trip, the sprite stays at home.
+pub fn Sprite.with_trip(self, trip: Trip?) -> Sprite {
+  claim result == Sprite { ..self, path: result.path }
+  claim result.path?.trip == trip
+  claim if result.path is some(far) {
+    if @path is some(before) {
+      far.x == before.x and far.y == before.y
+    } else {
+      far.x == @x and far.y == if @y - 16 >= 0 { @y - 16 } else { @y + 16 }
+    }
+  }
+
+  frames = trip else return Sprite { ..self, path: none }
+  if @path is some(far) {
+    return Sprite { ..self, path: SpritePath { ..far, trip: frames } }
+  }
+
+  y = if @y >= first_hop { @y - first_hop } else { @y + first_hop }
+  Sprite { ..self, path: SpritePath { trip: frames, x: @x, y } }
+}
 
 // Sprites go by letters, since numbers are used for their order.
 pub fn Sprite.name(self) -> Text { "{@kind.label} {Char(u8('A') + u8(@id))}" }

@@ -19,3 +19,47 @@ test "a sprite that's put beyond an edge stops at it" {
 
 expect Sprite(2, :slime, 0, 0).name() == "Slime C"
 expect Sprite(15, :bat, 0, 0).name() == "Bat P"
+
+fn places(sprite: Sprite, count: Int) -> List<(Int, Int)> {
+  List.filled_by(count, frame => (sprite.in_frame(frame).x, sprite.in_frame(frame).y))
+}
+
+const bat = Sprite(10, :bat, 104, 22).with_trip(16).with_far_end(91, 61)
+
+test "a new path goes 16 pixels up and back, or down if there's no room" {
+  knight = Sprite(0, :knight, 10, 52).with_trip(8)
+  expect places(knight, 10).map(place => place.1) == [52, 48, 44, 40, 36, 40, 44, 48, 52, 48]
+  for (y, far) in [(14, 30), (15, 31), (16, 0)] {
+    expect Sprite(0, :alien, 7, y).with_trip(8).path == SpritePath { trip: 8, x: 7, y: far }
+  }
+}
+
+test "a place between two pixels is rounded towards home, on the way out and back" {
+  out: List<(Int, Int)> = [
+    (104, 22), (103, 26), (101, 31), (100, 36), (98, 41), (96, 46), (95, 51), (93, 56), (91, 61),
+  ]
+  expect places(bat, 17) == out + out[..8].reversed()
+}
+
+test "another trip keeps both ends, and Still forgets the far one" {
+  expect bat.with_trip(32) == Sprite { ..bat, path: SpritePath { trip: 32, x: 91, y: 61 } }
+  expect bat.with_trip(none) == Sprite(10, :bat, 104, 22)
+  expect bat.with_trip(none).with_trip(8).path == SpritePath { trip: 8, x: 104, y: 6 }
+}
+
+test "a path that's shifted stops in each direction when either end meets an edge" {
+  for (x, y, home, far) in [
+    (500, 500, (114, 33), (101, 72)),
+    (-500, -500, (13, 0), (0, 39)),
+    (50, 500, (50, 33), (37, 72)),
+  ] {
+    moved = places(bat.moved_to(x, y), 9)
+    expect moved[0] == home and moved[8] == far
+  }
+}
+
+test "a far end stops at the edges, and can be at home" {
+  expect bat.with_far_end(500, -5).path == SpritePath { trip: 16, x: 114, y: 0 }
+  expect bat.with_far_end(-5, 500).path == SpritePath { trip: 16, x: 0, y: 72 }
+  expect places(bat.with_far_end(104, 22), 16) == List.filled(16, (104, 22))
+}
