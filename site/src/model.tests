@@ -4,14 +4,33 @@ import ./rules/console { Color }
 import ./rules/scene { Scene }
 import ./rules/sprite { Sprite }
 
+// The sprites in `order` are at this frame's places, and those in `scene` are at home.
 pub data ModelFrame { scene: Scene, order: List<Sprite> }
 
-// Rearranges the list as a game would after each frame, until it's back as it was.
+// Plays the game, until the list is back as it was and every sprite has finished a trip.
 pub fn model_film(scene: Scene) -> List<ModelFrame> {
-  pinned = min(scene.priority.pinned, scene.sprites.size)
-  var frames = List<ModelFrame>(), others = scene.sprites[pinned..].list()
+  orders = model_orders(scene)
+  var frames = List<ModelFrame>()
   loop {
-    frames.push(ModelFrame { scene, order: scene.sprites[..pinned] + others })
+    order = orders[frames.size % orders.size].map(sprite => {
+      places = model_places(sprite)
+      places[frames.size % places.size]
+    })
+
+    frames.push(ModelFrame { scene, order })
+    if frames.size % orders.size == 0
+        and scene.sprites.all(sprite => frames.size % (sprite.path?.trip else 1) == 0) {
+      return frames
+    }
+  }
+}
+
+// Rearranges the list as a game would after each frame, until it's back as it was.
+fn model_orders(scene: Scene) -> List<List<Sprite>> {
+  pinned = min(scene.priority.pinned, scene.sprites.size)
+  var orders = List<List<Sprite>>(), others = scene.sprites[pinned..].list()
+  loop {
+    orders.push(scene.sprites[..pinned] + others)
     match scene.priority.method {
       :fixed => {}
       :flip => others.reverse()
@@ -20,8 +39,28 @@ pub fn model_film(scene: Scene) -> List<ModelFrame> {
       }
     }
 
-    if others == scene.sprites[pinned..] { return frames }
+    if others == scene.sprites[pinned..] { return orders }
   }
+}
+
+// The sprite in each frame of one trip, out and then back the same way.
+fn model_places(sprite: Sprite) -> List<Sprite> {
+  far = sprite.path else return [sprite]
+  half = far.trip / 2
+  out = List.filled_by(half + 1, k => {
+    (x, y) = (walk(sprite.x, far.x, k, half), walk(sprite.y, far.y, k, half))
+    Sprite { id: sprite.id, kind: sprite.kind, x, y }
+  })
+
+  out + out[1..half].reversed()
+}
+
+// Goes from home a pixel at a time, for as long as that's within k ÷ half of the way.
+fn walk(home: Int, far: Int, k: Int, half: Int) -> Int {
+  var pixels = 0
+  while (pixels + 1) * half <= k * (far - home).abs() { pixels += 1 }
+
+  if far < home { home - pixels } else { home + pixels }
 }
 
 pub fn lines_of(sprite: Sprite) -> List<Int> {
@@ -48,6 +87,15 @@ pub fn ModelFrame.dropped(self, line: Int) -> List<Sprite> {
 
 pub fn ModelFrame.lost(self, sprite: Sprite) -> List<Int> {
   lines_of(sprite).filter(line => not @kept(line).has(sprite))
+}
+
+pub fn ModelFrame.placed(self, sprite: Sprite) -> Sprite {
+  @order.first_where(other => other.id == sprite.id) else panic("every sprite is in every frame")
+}
+
+pub fn ModelFrame.own_rows_lost(self, sprite: Sprite) -> List<Int> {
+  placed = @placed(sprite)
+  @lost(placed).map(line => line - placed.y)
 }
 
 // Paints the slots over the backdrop, from the back to the front.

@@ -29,10 +29,7 @@ pub var playing: Unit? = none
 pub var speed = Speed.slow
 pub var look = Look.whole
 
-pub live extent = Extent {
-  sprites: workbench.scene.sprites.size,
-  frames: workbench.film.frames.size,
-}
+pub live extent = Extent { sprites: workbench.scene.sprites.size, frames: workbench.film.size() }
 
 pub live now = @position.within(@extent)
 
@@ -40,7 +37,11 @@ pub live now = @position.within(@extent)
 // the race began, since nobody could read it, and the whole page would strobe.
 pub live is_racing = @playing == :frame and @speed != :slow
 pub live beam = if @is_racing { Beam { ..@now, frame: @held_frame }.within(@extent) } else { @now }
-pub live frame = workbench.film.frames[@beam.frame]
+pub live frame_number = @beam.frame
+pub live frame = workbench.film.frame(@frame_number)
+
+// The frame that the picture shows, which is another only during a race.
+pub live shown_frame = if @is_racing { workbench.film.frame(@now.frame) } else { @frame }
 
 // The console's own search, run on just the sprites that the beam has got to.
 pub live search_so_far = search(@frame.order[..@beam.checked(@extent)], @beam.line, @frame.limit)

@@ -1,22 +1,34 @@
-import ./backdrops
+import ./examples { example }
+import ./priority { Priority }
+
+fn flipped_through_one_slot(sprites: [Sprite]) -> Film {
+  Film(Scene { setting: :space, sprites, limit: 1, priority: Priority { method: :flip } })
+}
 
 // With one slot, the middle coin loses its top half to the first, or its bottom half to the last.
 const coins = [Sprite(0, :coin, 0, 4), Sprite(1, :coin, 20, 8), Sprite(2, :coin, 40, 13)]
 
 test "a sprite can gain some rows and lose others between the same two frames" {
-  before = Frame.draw(coins, 1, backdrops.space)
-  after = Frame.draw(coins.reversed(), 1, backdrops.space)
-  changes = compare(coins, before, after)
+  changes = compare(flipped_through_one_slot(coins), 0, 1)
   expect changes.came_back.map(change => (change.sprite.id, change.rows)) == [(1, 4), (2, 3)]
   expect changes.vanished.map(change => (change.sprite.id, change.rows)) == [(0, 4), (1, 3)]
 }
 
 test "a row that's lost in both frames neither comes back nor vanishes" {
   level = [Sprite(0, :coin, 0, 4), Sprite(1, :coin, 20, 4), Sprite(2, :coin, 40, 4)]
-  before = Frame.draw(level, 1, backdrops.space)
-  after = Frame.draw(level.reversed(), 1, backdrops.space)
-  expect compare(level, before, after) == Comparison {
+  expect compare(flipped_through_one_slot(level), 0, 1) == Comparison {
     came_back: [Change { sprite: level[2], rows: 8 }],
     vanished: [Change { sprite: level[0], rows: 8 }],
+  }
+}
+
+// The bat loses its third to sixth rows in frame 1, and its first two in frame 2.
+test "a moving sprite's rows are counted from its own top" {
+  var scene = example(:meadow).scene
+  scene.set_trip(10, 16)
+  scene.move_far_end(10, 91, 61)
+  expect compare(Film(scene), 0, 1) == Comparison {
+    came_back: [Change { sprite: scene.sprites[10], rows: 4 }],
+    vanished: [Change { sprite: scene.sprites[10], rows: 2 }],
   }
 }

@@ -1,90 +1,117 @@
 // All the frames that a scene goes through before it repeats, and what they add up to.
-import ./console { Line, screen_height }
-import ./frame { Frame, order_never_changes_the_total, the_front_is_whole, total_excess }
+import ./console { max_sprites }
+import ./frame { Frame, total_excess }
 import ./priority { Priority, everyone_gets_a_turn }
-import ./scanline { is_left_out }
 import ./scene { Scene }
 import ./sprite { Sprite }
+import ./tally { Tally, misses_a_slot }
 
-pub type Film { pub readonly frames: List<Frame> }
-  claim @frames.size >= 1
-  claim every frame in @frames { is_permutation(frame.order, @frames[0].order) }
-
-pub spec fn Film.sprites(self) -> [Sprite] { @frames[0].order }
-
-// Whether the sprite has a row on this line that some frame leaves out.
-pub spec fn Film.ever_loses(self, sprite: Sprite, line: Int) -> Bool {
-  sprite.is_on(line) and any frame in @frames { not frame.draws(sprite, line) }
+// Whether a frame leaves out one of the sprite's own rows, whichever line that's on by then.
+pub spec fn loses(scene: Scene, sprite: Sprite, row: Int, number: Size) -> Bool {
+  misses_a_slot(scene.order(number), scene.limit, sprite.in_frame(number), row)
 }
 
-// Whether the sprite has a row on this line that no frame draws.
-pub spec fn Film.never_draws(self, sprite: Sprite, line: Int) -> Bool {
-  sprite.is_on(line) and every frame in @frames { not frame.draws(sprite, line) }
+spec fn is_tally_of(tally: Tally, scene: Scene, number: Size) -> Bool {
+  tally.total == total_excess(scene.sprites_in(number), scene.limit)
+    and tally.lost.size == max_sprites
+    and every sprite in scene.sprites {
+      tally.lost[sprite.id].size == sprite.height() and every row in 0..sprite.height() {
+        tally.lost[sprite.id][row] == loses(scene, sprite, row, number)
+      }
+    }
+}
+
+// There's a tally for each frame. A frame is only drawn when it's asked for.
+pub type Film { pub readonly scene: Scene, tallies: List<Tally> }
+  claim @tallies.size == @scene.cycle()
+  claim every number, tally in @tallies { is_tally_of(tally, @scene, number) }
+
+// Whether some frame leaves out this row of the sprite.
+pub spec fn Film.ever_loses(self, sprite: Sprite, row: Int) -> Bool {
+  any number in 0..@size() { loses(@scene, sprite, row, number) }
+}
+
+// Whether no frame draws this row of the sprite.
+pub spec fn Film.never_draws(self, sprite: Sprite, row: Int) -> Bool {
+  every number in 0..@size() { loses(@scene, sprite, row, number) }
 }
 
 pub spec fn Film.starves(self, sprite: Sprite) -> Bool {
-  any line in 0..screen_height { @never_draws(sprite, line) }
+  any row in 0..sprite.height() { @never_draws(sprite, row) }
 }
 
 pub spec fn Film.flickers(self, sprite: Sprite) -> Bool {
-  not @starves(sprite) and any line in 0..screen_height { @ever_loses(sprite, line) }
+  not @starves(sprite) and any row in 0..sprite.height() { @ever_loses(sprite, row) }
+}
+
+// How many rows the sprite loses in a frame.
+pub spec fn Film.rows_missing(self, sprite: Sprite, number: Size) -> Int {
+  range_list(0, sprite.height()).count(row => loses(@scene, sprite, row, number))
 }
 
 pub fn Film.new(scene: Scene) -> Film {
   claim never panics
-  claim result.sprites() == scene.sprites
-  claim result.frames.size == scene.priority.cycle(scene.sprites.size)
-  claim every number, frame in result.frames {
-    frame.order == scene.priority.order(scene.sprites, number) and frame.limit == scene.limit
-  }
+  claim result.scene == scene
 
-  claim every frame in result.frames {
-    frame.picture == Frame.draw(frame.order, frame.limit, scene.setting.backdrop()).picture
-  }
+  tallies = List.filled_by(scene.cycle(), number => Tally(scene.order(number), scene.limit))
+  Film { scene, tallies }
+}
+
+// How many frames there are.
+pub fn Film.size(self) -> Int {
+  claim result == @scene.cycle()
+
+  @tallies.size
+}
+
+pub fn Film.frame(self, number: Size) -> Frame {
+  claim never panics
+  claim result.order == @scene.order(number) and result.limit == @scene.limit
+  claim result.picture == Frame.draw(result.order, result.limit, @scene.setting.backdrop()).picture
 
   // How many rows a frame loses depends on where the sprites are, and not on the priority.
-  claim every frame in result.frames {
-    frame.lost_rows() == total_excess(scene.sprites, scene.limit)
+  claim result.lost_rows() == total_excess(@scene.sprites_in(number), @scene.limit)
+
+  // The rows that the figures count as lost are just those that the picture leaves out.
+  claim every sprite in @scene.sprites {
+    every row in 0..sprite.height() {
+      loses(@scene, sprite, row, number)
+        != result.draws(sprite.in_frame(number), sprite.in_frame(number).y + row)
+    }
   }
 
-  frames = List.filled_by(scene.priority.cycle(scene.sprites.size), number => {
-    Frame.draw(scene.priority.order(scene.sprites, number), scene.limit, scene.setting.backdrop())
-  })
+  Frame.draw(@scene.order(number), @scene.limit, @scene.setting.backdrop())
+}
 
-  prove every frame in frames {
-    frame.lost_rows() == total_excess(scene.sprites, scene.limit)
-  } by {
-    order_never_changes_the_total(frame, scene.sprites)
-  }
+// For each of the sprite's rows, from its top, whether this frame loses it.
+pub fn Film.lost_in(self, sprite: Sprite, number: Size) -> [Bool] {
+  proved require @scene.sprites.has(sprite), number < @size()
+  claim result.size == sprite.height()
+  claim every row, is_lost in result { is_lost == loses(@scene, sprite, row, number) }
 
-  Film { frames }
+  @tallies[number].lost[sprite.id]
 }
 
 // How many rows the sprite loses in each frame.
 pub fn Film.rows_lost_by(self, sprite: Sprite) -> List<Int> {
-  require @frames[0].order.has(sprite)
-  claim result.size == @frames.size
-  claim every number, frame in @frames {
-    result[number] == range_list(0, screen_height)
-      .count(line => is_left_out(sprite, frame.searches[line].slots, line))
-  }
+  require @scene.sprites.has(sprite)
+  claim result.size == @size()
+  claim every number, rows in result { rows == @rows_missing(sprite, number) }
 
-  @frames.map(frame => frame.lost_lines(sprite).size)
+  List.filled_by(@size(), number => @lost_in(sprite, number).count(is_lost => is_lost))
 }
 
 // How many of the sprite's rows are lost in every frame. Those don't flicker: they're just gone.
 pub fn Film.rows_never_drawn(self, sprite: Sprite) -> Int {
-  require @frames[0].order.has(sprite)
-  claim result == range_list(0, screen_height).count(line => @never_draws(sprite, line))
+  require @scene.sprites.has(sprite)
+  claim result == range_list(0, sprite.height()).count(row => @never_draws(sprite, row))
 
-  prove every frame in @frames { frame.order.has(sprite) }
-
-  lost = @frames.map(frame => frame.lost_lines(sprite))
-  prove every line in 0..screen_height {
-    lost.all(lines => lines.has(line)) == @never_draws(sprite, line)
+  var count = 0
+  for row in 0..sprite.height() {
+    if @tallies.all(tally => tally.lost[sprite.id][row]) { count += 1 }
   }
 
-  lost[0].count(line => lost.all(lines => lines.has(line)))
+  count
 }
 
 // `flickering` sprites lose rows, but each row is drawn in some frame. `starved` ones have a row
@@ -92,62 +119,51 @@ pub fn Film.rows_never_drawn(self, sprite: Sprite) -> Int {
 pub data Summary { flickering: Int, starved: Int }
 
 pub fn Film.summary(self) -> Summary {
-  claim result.starved == @sprites().count(sprite => @starves(sprite))
-  claim result.flickering == @sprites().count(sprite => @flickers(sprite))
+  claim result.starved == @scene.sprites.count(sprite => @starves(sprite))
+  claim result.flickering == @scene.sprites.count(sprite => @flickers(sprite))
 
   // The page never says that all is well while a row is missing from some frame.
-  claim (result.starved == 0 and result.flickering == 0) == every sprite in @sprites() {
-    every line in 0..screen_height { not @ever_loses(sprite, line) }
+  claim (result.starved == 0 and result.flickering == 0) == every sprite in @scene.sprites {
+    every row in 0..sprite.height() { not @ever_loses(sprite, row) }
   }
 
-  prove every sprite in @sprites() { (@rows_never_drawn(sprite) > 0) == @starves(sprite) } by {
+  prove every sprite in @scene.sprites { (@rows_never_drawn(sprite) > 0) == @starves(sprite) } by {
     starves_if_a_row_is_never_drawn(self, sprite)
   }
 
-  prove every sprite in @sprites() {
+  prove every sprite in @scene.sprites {
     @takes_rows_from(sprite) == (@starves(sprite) or @flickers(sprite))
   }
 
-  losers = @frames[0].order.filter(sprite => @takes_rows_from(sprite))
+  losers = @scene.sprites.filter(sprite => @takes_rows_from(sprite))
   starved = losers.count(sprite => @rows_never_drawn(sprite) > 0)
   Summary { flickering: losers.size - starved, starved }
 }
 
 proof fn starves_if_a_row_is_never_drawn(film: Film, sprite: Sprite) {
   claim film.starves(sprite)
-    == (range_list(0, screen_height).count(line => film.never_draws(sprite, line)) > 0)
+    == (range_list(0, sprite.height()).count(row => film.never_draws(sprite, row)) > 0)
 }
 
 fn Film.takes_rows_from(self, sprite: Sprite) -> Bool {
-  require @frames[0].order.has(sprite)
-  claim result == any line in 0..screen_height { @ever_loses(sprite, line) }
+  require @scene.sprites.has(sprite)
+  claim result == any row in 0..sprite.height() { @ever_loses(sprite, row) }
 
-  prove every frame in @frames { frame.order.has(sprite) }
-
-  @frames.any(frame => not frame.lost_lines(sprite).is_empty())
+  @tallies.any(tally => tally.lost[sprite.id].has(true))
 }
 
 // Rotating by one place with nothing pinned draws every row in some frame, even with a single slot.
-pub proof fn rotating_starves_nobody(scene: Scene, turn: Size, line: Line) {
+pub proof fn rotating_starves_nobody(scene: Scene, turn: Size, row: Size) {
   require scene.priority == Priority { method: :rotate, stride: 1, pinned: 0 }
-  require turn < scene.sprites.size
-  claim not Film(scene).never_draws(scene.sprites[turn], line)
+  require turn < scene.sprites.size, row < scene.sprites[turn].height()
+  claim not Film(scene).never_draws(scene.sprites[turn], row)
 
-  everyone_gets_a_turn(scene.sprites, turn)
-  spec frame = Film(scene).frames[turn]
-  if frame.order[0].is_on(line) { the_front_is_whole(frame, 0, line) }
+  everyone_gets_a_turn(scene.sprites_in(turn), turn)
 }
 
 // A pinned sprite is whole in every frame, unless it's further down the list than there are slots.
-pub proof fn pinning_keeps_a_sprite_whole(scene: Scene, at: Size, line: Line) {
+pub proof fn pinning_keeps_a_sprite_whole(scene: Scene, at: Size, row: Size) {
   require at < scene.priority.pinned, at < scene.limit, at < scene.sprites.size
-  claim not Film(scene).ever_loses(scene.sprites[at], line)
-
-  spec sprite = scene.sprites[at]
-  prove every frame in Film(scene).frames {
-    not sprite.is_on(line) or frame.draws(sprite, line)
-  } by {
-    prove frame.order[at] == sprite
-    if sprite.is_on(line) { the_front_is_whole(frame, at, line) }
-  }
+  require row < scene.sprites[at].height()
+  claim not Film(scene).ever_loses(scene.sprites[at], row)
 }

@@ -1,4 +1,8 @@
+import ../model { model_film }
+import ./cast { Kind }
+import ./comparison { compare }
 import ./examples { example }
+import ./losses { chart }
 import ./priority { Priority }
 import ./scene { Setting }
 
@@ -39,6 +43,57 @@ test "the order decides who loses rows, but not how many are lost" (
   priority: Priority,
 ) {
   scene = example(setting).scene
-  lost = Film(scene).frames[0].lost_rows()
-  expect Film(Scene { ..scene, priority }).frames.all(frame => frame.lost_rows() == lost)
+  (before, after) = (Film(scene), Film(Scene { ..scene, priority }))
+  for number in 0..after.size() {
+    expect after.frame(number).lost_rows() == before.frame(number).lost_rows()
+  }
+}
+
+test "the cycle is the least common multiple of the order's cycle and every trip" {
+  var scene = example(:cave).scene
+  scene.set_trip(0, 16)
+  scene.set_trip(1, 8)
+  expect Film(scene).size() == 144
+  scene.priority.pinned = 4
+  expect Film(scene).size() == 48
+  scene.priority.method = :flip
+  expect Film(scene).size() == 16
+}
+
+// These keep the homes close together, so that the sprites compete. A far end may be anywhere.
+type Near = Int where 0 <= it < 24
+type Anywhere = Int where 0 <= it < 128
+type Pace = Int where 0 <= it <= 3
+type Crowd = List<(Kind, Near, Pace, Anywhere, Anywhere)> where it.size <= 6
+type Few = Int where 0 <= it <= 2
+
+test "a moving scene's frames and figures agree with the model" (
+  crowd: Crowd,
+  spare_slots: Few,
+  priority: Priority,
+  pinned: Few,
+) {
+  set_time_limit(120s)
+  var sprites = List<Sprite>()
+  for at, (kind, y, pace, far_x, far_y) in crowd {
+    sprite = Sprite(15 - 2 * at, kind, 20 * at, y)
+    trip = [none, some(8), some(16), some(32)][pace]
+    sprites.push(sprite.with_trip(trip).with_far_end(far_x, far_y))
+  }
+
+  limit = 1 + spare_slots
+  scene = Scene { setting: :space, sprites, limit, priority: Priority { ..priority, pinned } }
+  (film, model) = (Film(scene), model_film(scene))
+  expect film.size() == model.size
+  for number, frame in model { expect scene.order(number) == frame.order }
+
+  for at, row in chart(film) {
+    lost = model.map(frame => frame.own_rows_lost(sprites[at]))
+    expect row.by_frame == lost.map(rows => rows.size)
+    expect row.never_drawn == lost[0].count(own => lost.all(rows => rows.has(own)))
+
+    middle = model.size / 2
+    change = compare(film, 0, middle).came_back.first_where(it => it.sprite == sprites[at])
+    expect (change?.rows else 0) == lost[0].count(own => not lost[middle].has(own))
+  }
 }

@@ -1,9 +1,7 @@
 // One sprite's row of the chart.
 import fields
 import ./cast { Kind }
-import ./console { screen_height }
 import ./film { Film }
-import ./frame { Frame }
 import ./sprite { Sprite }
 
 // `frames` counts the frames in which it loses anything, and `rows` adds up all that it loses.
@@ -19,31 +17,28 @@ pub data Losses {
 
 pub Losses is fields.Fields
 
-spec fn rows_missing(sprite: Sprite, frame: Frame) -> Int {
-  range_list(0, screen_height).count(line => sprite.is_on(line) and not frame.draws(sprite, line))
-}
-
 // There's a row for each sprite, in the list's order.
 pub fn chart(film: Film) -> List<Losses> {
-  claim result.size == film.sprites().size
-  claim every at, sprite in film.sprites() { is_row_of(result[at], sprite, film) }
+  claim result.size == film.scene.sprites.size
+  claim every at, sprite in film.scene.sprites { is_row_of(result[at], sprite, film) }
 
-  film.frames[0].order.map(sprite => losses_of(sprite, film))
+  film.scene.sprites.map(sprite => losses_of(sprite, film))
 }
 
 spec fn is_row_of(row: Losses, sprite: Sprite, film: Film) -> Bool {
   row.name == sprite.name()
     and row.kind == sprite.kind
     and row.height == sprite.kind.art().rows.size
-    and row.by_frame == film.frames.map(frame => rows_missing(sprite, frame))
-    and row.frames == film.frames.count(frame => rows_missing(sprite, frame) > 0)
-    and row.rows == film.frames.sum(frame => rows_missing(sprite, frame))
+    and row.by_frame.size == film.size()
+    and (every number, rows in row.by_frame { rows == film.rows_missing(sprite, number) })
+    and row.frames == row.by_frame.count(rows => rows > 0)
+    and row.rows == row.by_frame.sum()
     and row.never_drawn
-      == range_list(0, screen_height).count(line => film.never_draws(sprite, line))
+      == range_list(0, sprite.height()).count(own => film.never_draws(sprite, own))
 }
 
 fn losses_of(sprite: Sprite, film: Film) -> Losses {
-  proved require film.sprites().has(sprite)
+  proved require film.scene.sprites.has(sprite)
   claim is_row_of(result, sprite, film)
 
   by_frame = film.rows_lost_by(sprite)

@@ -35,6 +35,38 @@ pub fn Scene.sprite(self, id: SpriteId) -> Sprite? {
   @sprites.first_where(sprite => sprite.id == id)
 }
 
+// Where the sprites are in a frame, in the list's order. Frames are numbered from 0.
+pub fn Scene.sprites_in(self, frame: Size) -> List<Sprite> {
+  @sprites.map(sprite => sprite.in_frame(frame))
+}
+
+// The sprites as the console searches them in a frame.
+pub fn Scene.order(self, frame: Size) -> List<Sprite> {
+  claim have_distinct_ids(result)
+
+  @priority.order(@sprites_in(frame), frame)
+}
+
+// How many frames pass before the order comes round again.
+pub fn Scene.order_cycle(self) -> Int { @priority.cycle(@sprites.size) }
+
+// Whether the order and every path have come round after this many frames.
+spec fn Scene.repeats_after(self, frames: Int) -> Bool {
+  frames % @order_cycle() == 0 and every sprite in @sprites {
+    if sprite.path is some(path) { frames % path.trip == 0 }
+  }
+}
+
+// How many frames pass before the whole scene repeats.
+pub fn Scene.cycle(self) -> Int {
+  claim 1 <= result <= 480 and @repeats_after(result)
+  claim every fewer in 1..result { not @repeats_after(fewer) }
+
+  // Each trip divides the longer ones.
+  longest = @sprites.map(sprite => sprite.path?.trip else 1).max() else 1
+  @order_cycle() / @order_cycle().gcd(longest) * longest
+}
+
 // Moving a sprite's home changes nothing but where its path is, not even its place in the list.
 pub fn Scene.move(edit self, id: SpriteId, x: Int, y: Int) {
   claim @setting == old @setting and @limit == old @limit and @priority == old @priority

@@ -9,7 +9,7 @@ import ./ghosts { Ghosts }
 import ./portrait { Portrait }
 
 pub view Filmstrip() {
-  live frames = workbench.film.frames
+  live frames = List.filled_by(workbench.film.size(), number => workbench.film.frame(number))
 
   <section class="panel" aria-label="Frame by frame" tabindex="-1">
     <h2>"Frame by frame"</h2>
@@ -61,21 +61,21 @@ view OnlyFrame() {
 view Comparison() {
   // Frames are counted from 1 here, as they're shown, and 0 stands for the previous one.
   var chosen = 0
-  live frames = workbench.film.frames
-  live choice = if @chosen <= @frames.size { @chosen } else { 0 }
+  live count = workbench.film.size()
+  live choice = if @chosen <= @count { @chosen } else { 0 }
   live other = if @choice == 0 {
     playback.beam.previous_frame(playback.extent).frame
   } else {
     @choice - 1
   }
 
-  live before = @frames[@other]
-  live changes = compare(workbench.scene.sprites, @before, playback.frame)
+  live before = workbench.film.frame(@other)
+  live changes = compare(workbench.film, @other, playback.frame_number)
 
   <div class="comparison">
     <select aria-label="Compare with" value={@choice} on.change={@chosen = value}>
       <option value="0">"The frame before"</option>
-      for number in 1..=@frames.size { <option value={number}>"Frame {number}"</option> }
+      for number in 1..=@count { <option value={number}>"Frame {number}"</option> }
     </select>
     <strong class="direction">"Frame {@other + 1} → frame {playback.beam.frame + 1}"</strong>
     <Still frame={@before} label="The frame to compare with"/>

@@ -11,8 +11,8 @@ import ./handles { Handles }
 
 pub view Screen() {
   var shows_ghosts = true
-  live frames = workbench.film.frames
-  live lost = playback.frame.lost_rows()
+  live frames = List.filled_by(workbench.film.size(), number => workbench.film.frame(number))
+  live lost = playback.shown_frame.lost_rows()
 
   <div class="screen-bar">
     <tabs.Tabs
@@ -32,7 +32,7 @@ pub view Screen() {
     <div class="monitor">
       <div class="glass">
         <Bitmap
-          frames={if playback.look == :eye { @frames } else { [@frames[playback.now.frame]] }}
+          frames={if playback.look == :eye { @frames } else { [playback.shown_frame] }}
           label="The console's picture"
         />
         <svg class="overlay" viewBox="0 0 {screen_width} {screen_height}">
@@ -44,7 +44,9 @@ pub view Screen() {
         </svg>
         <Handles/>
       </div>
-      <div class="gutter"><Demand frame={playback.frame} beam_line={playback.beam.line}/></div>
+      <div class="gutter">
+        <Demand frame={playback.shown_frame} beam_line={playback.beam.line}/>
+      </div>
       <div class="legend">
         if playback.look == :eye {
           <span>"Every frame of the cycle, blended together."</span>
