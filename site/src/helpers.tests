@@ -1,6 +1,9 @@
 import json
 import test_tabs { BrowserTab, css, open_blank_tab, open_tab }
-import ./rules/scene { Scene }
+import ./rules/examples { example }
+import ./rules/motion { Trip }
+import ./rules/scene { Scene, Setting }
+import ./rules/sprite { SpriteId }
 
 pub fn open_saved(text: Str) -> BrowserTab {
   tab = open_blank_tab()
@@ -10,6 +13,13 @@ pub fn open_saved(text: Str) -> BrowserTab {
 }
 
 pub fn open_scene(scene: Scene) -> BrowserTab { open_saved(json.encode(scene)) }
+
+// An example in which one sprite has been given a trip.
+pub fn with_trip(setting: Setting, id: SpriteId, trip: Trip) -> Scene {
+  var scene = example(setting).scene
+  scene.set_trip(id, trip)
+  scene
+}
 
 // Moves the pointer to the middle of one of the console's pixels.
 pub fn point_at_pixel(tab: BrowserTab, x: Int, line: Int) {

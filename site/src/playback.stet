@@ -5,6 +5,7 @@ import ./rules/examples { example }
 import ./rules/scanline { search }
 import ./rules/scene { Setting }
 import ./rules/sprite { SpriteId }
+import ./rules/stretches { page_of }
 import ./workbench
 
 // The three sizes of move that the beam can make.
@@ -39,6 +40,9 @@ pub live is_racing = @playing == :frame and @speed != :slow
 pub live beam = if @is_racing { Beam { ..@now, frame: @held_frame }.within(@extent) } else { @now }
 pub live frame_number = @beam.frame
 pub live frame = workbench.film.frame(@frame_number)
+
+// The frames that the thumbnails and the chart's bars show.
+pub live page = page_of(@frame_number, @extent.frames)
 
 // The frame that the picture shows, which is another only during a race.
 pub live shown_frame = if @is_racing { workbench.film.frame(@now.frame) } else { @frame }

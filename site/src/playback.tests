@@ -89,7 +89,9 @@ test "at speed only the picture plays, and the panels catch up at the pause" {
 test "playing a fixed order says why nothing happens" {
   tab = open_tab("/")
   tab.click("Play frames")
-  expect tab.is_visible("The order never changes, so every frame is the same and nothing flickers.")
+  expect tab.is_visible(
+    "Nothing moves and the order never changes, so every frame is the same and nothing flickers."
+  )
 }
 
 test "the panels are held at the frame where the race began, while the scene has that frame" {

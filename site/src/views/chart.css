@@ -1,7 +1,7 @@
 .cell { display: flex; align-items: center; gap: 0.5rem; white-space: nowrap }
 .figure, .never { font: 0.8rem var(--font-pixel); text-align: end; white-space: nowrap }
-.often { width: 8ch }
-.total { width: 3ch }
+.often { width: 10ch }
+.total { width: 4ch }
 .never { color: var(--muted-foreground) }
 .never.some { color: var(--lost); font-weight: bold }
 

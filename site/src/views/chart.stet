@@ -4,6 +4,7 @@ import ../playback
 import ../rules/film { Summary }
 import ../rules/losses { Losses, chart }
 import ../workbench
+import ./pager { Pager }
 import ./portrait { Portrait }
 
 pub view Chart() {
@@ -20,6 +21,7 @@ pub view Chart() {
   <section class="panel" aria-label="Who loses rows">
     <h2>"Who loses rows"</h2>
     <p class="hint summary">{describe(workbench.film.summary())}</p>
+    <Pager of="bars"/>
     <data_table.Table
       table={@table}
       label="Lost rows"
@@ -34,7 +36,7 @@ pub view Chart() {
           </span>
           "frames" => <HowOften row={row}/>
           "rows" => <ByFrame row={row}/>
-          "present" => <span class="figure">"{row.by_frame[playback.beam.frame]}"</span>
+          "present" => <span class="figure">"{row.by_frame[playback.frame_number]}"</span>
           else => <span class="never" class.some={row.never_drawn > 0}>
             {row.never_drawn.with_noun("row", "rows")}
           </span>
@@ -53,18 +55,23 @@ view HowOften(row: Losses) {
   </span>
 }
 
-// Each frame has a column, which is full if the whole sprite is lost.
+// Each frame of the page has a column, which is full if the whole sprite is lost.
 view ByFrame(row: Losses) {
+  live page = playback.page
+  live counts = @page.map(number => "{row.by_frame[number]}").join(", ")
+  live frames = if @page.size == row.by_frame.size {
+    ""
+  } else {
+    " in frames {@page[0] + 1} to {@page[0] + @page.size}"
+  }
+
   <span class="cell">
-    <span
-      class="by-frame"
-      role="img"
-      aria-label="{row.name} loses {row.by_frame.map(rows => "{rows}").join(", ")}"
-    >
-      for number, rows in row.by_frame key number {
+    <span class="by-frame" role="img" aria-label="{row.name} loses {@counts}{@frames}">
+      for at, number in @page key at {
+        rows = row.by_frame[number]
         <span
           class="frame"
-          class.present={number == playback.beam.frame}
+          class.present={number == playback.frame_number}
           title="Frame {number + 1}: {rows} of {row.height} rows"
         >
           <span class="bar" style.height="{100 * rows / row.height}%"></span>

@@ -1,40 +1,58 @@
-// Every frame of the cycle, and two of them side by side.
+// The frames of the cycle, and two of them side by side.
 import ../playback
 import ../rules/comparison { Change, compare }
 import ../rules/console { screen_height, screen_width }
 import ../rules/frame { Frame }
+import ../rules/scene { Scene }
 import ../workbench
 import ./bitmap { Bitmap }
 import ./ghosts { Ghosts }
+import ./pager { Pager }
 import ./portrait { Portrait }
 
 pub view Filmstrip() {
-  live frames = List.filled_by(workbench.film.size(), number => workbench.film.frame(number))
-
   <section class="panel" aria-label="Frame by frame" tabindex="-1">
     <h2>"Frame by frame"</h2>
-    if @frames.size == 1 {
+    if playback.extent.frames == 1 {
       <OnlyFrame/>
     } else {
-      <p class="hint">
-        "The order repeats every {@frames.size} frames. It changes who loses rows, but never how many are lost."
-      </p>
+      <p class="hint">{describe_cycle(workbench.scene)}</p>
+      <Pager of="thumbnails"/>
       <div class="thumbnails">
-        for number, frame in @frames key number {
-          <button
-            class="plain"
-            aria-label="Go to frame {number + 1}"
-            aria-pressed={playback.beam.frame == number}
-            on.click={playback.go_to_frame(number)}
-          >
-            <Bitmap frames={[frame]} label="Frame {number + 1}"/>
-            <span>"{number + 1}"</span>
-          </button>
-        }
+        for at, number in playback.page key at { <Thumbnail number={number}/> }
       </div>
       <Comparison/>
     }
   </section>
+}
+
+fn describe_cycle(scene: Scene) -> Text {
+  orders = scene.order_cycle()
+  if scene.sprites.all(sprite => sprite.path is none) {
+    return "The order repeats every {orders} frames. It changes who loses rows, but never how many are lost."
+  }
+
+  order = if orders == 1 {
+    "The order never changes."
+  } else {
+    "The order repeats every {orders}. It changes who loses rows, but never how many a given frame loses."
+  }
+
+  "The scene repeats every {scene.cycle()} frames. {order}"
+}
+
+view Thumbnail(number: Int) {
+  live frame = workbench.film.frame(number)
+
+  <button
+    class="plain"
+    aria-label="Go to frame {number + 1}"
+    aria-pressed={playback.frame_number == number}
+    on.click={playback.go_to_frame(number)}
+  >
+    <Bitmap frames={[@frame]} label="Frame {number + 1}"/>
+    <span>"{number + 1}"</span>
+  </button>
 }
 
 view OnlyFrame() {
@@ -42,7 +60,7 @@ view OnlyFrame() {
     <Still frame={playback.frame} label="The only frame"/>
     <div class="stack">
       <p>
-        "The order never changes, so every frame is this one, and nothing flickers. A row that's lost is lost for good."
+        "Nothing moves and the order never changes, so every frame is this one, and nothing flickers. A row that's lost is lost for good."
       </p>
       if workbench.scene.priority.method == :fixed {
         <p class="hint">

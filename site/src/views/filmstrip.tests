@@ -1,5 +1,5 @@
 import test_tabs { BrowserTab, css, open_tab, role }
-import ../helpers { readings }
+import ../helpers { open_scene, readings, with_trip }
 
 with test_tabs
 
@@ -47,4 +47,17 @@ test "a frame can be compared with any other, for as long as that exists" {
   expect tab.texts(css(".changes li")) == ["Nothing", "Nothing"]
   tab.click("Flip")
   expect tab.is_visible("Frame 2 → frame 1")
+}
+
+test "the panel says what repeats, and how often" {
+  tab = open_scene(with_trip(:meadow, 0, 8))
+  expect tab.is_visible("The scene repeats every 8 frames. The order never changes.")
+  tab.click("Rotate")
+  expect tab.is_visible(
+    "The scene repeats every 88 frames. The order repeats every 11. It changes who loses rows, but never how many a given frame loses."
+  )
+  tab.click("Dragon")
+  expect tab.is_visible(
+    "The order repeats every 9 frames. It changes who loses rows, but never how many are lost."
+  )
 }

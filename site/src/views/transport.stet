@@ -11,7 +11,7 @@ pub view Transport() {
   // A screen reader couldn't keep up with the beam while it's playing.
   <p class="narration" aria-live={if playback.playing is none { "polite" } else { "off" }}>
     if playback.playing == :frame and playback.extent.frames == 1 {
-      "The order never changes, so every frame is the same and nothing flickers."
+      "Nothing moves and the order never changes, so every frame is the same and nothing flickers."
     } else if playback.is_racing {
       "Only the picture is playing. The panels stay on frame {@beam.frame + 1} until you pause."
     } else {
