@@ -15,3 +15,19 @@ pub fn page_of(frame: Size, cycle: Size) -> List<Int> {
 expect page_of(0, 1) == [0]
 expect page_of(15, 24) == List.filled_by(16, number => number)
 expect page_of(16, 24) == [16, 17, 18, 19, 20, 21, 22, 23]
+
+// This frame and those just before it, going round the cycle, with the earliest first.
+pub fn ending_at(frame: Size, count: Size, cycle: Size) -> List<Int> {
+  require frame < cycle, 1 <= count <= cycle
+  claim result.size == count and result[count - 1] == frame
+  claim every number in result { 0 <= number < cycle }
+  claim every at in 1..count {
+    result[at] == if result[at - 1] == cycle - 1 { 0 } else { result[at - 1] + 1 }
+  }
+
+  first = frame - count + 1
+  List.filled_by(count, at => if first + at < 0 { first + at + cycle } else { first + at })
+}
+
+expect ending_at(2, 9, 144) == [138, 139, 140, 141, 142, 143, 0, 1, 2]
+expect ending_at(5, 1, 8) == [5]

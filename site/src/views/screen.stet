@@ -3,6 +3,7 @@ import widgets/tabs
 import ../playback { Look }
 import ../rules/beam { Beam }
 import ../rules/console { screen_height, screen_width }
+import ../rules/stretches { ending_at }
 import ../workbench
 import ./bitmap { Bitmap }
 import ./demand { Demand }
@@ -11,7 +12,11 @@ import ./handles { Handles }
 
 pub view Screen() {
   var shows_ghosts = true
-  live frames = List.filled_by(workbench.film.size(), number => workbench.film.frame(number))
+  live seen = ending_at(playback.now.frame, workbench.scene.order_cycle(), playback.extent.frames)
+
+  // They're sorted so that a blend of the whole cycle isn't made again for each frame.
+  live blended = @seen.sorted()
+  live frames = @blended.map(number => workbench.film.frame(number))
   live lost = playback.shown_frame.lost_rows()
 
   <div class="screen-bar">
@@ -49,7 +54,9 @@ pub view Screen() {
       </div>
       <div class="legend">
         if playback.look == :eye {
-          <span>"Every frame of the cycle, blended together."</span>
+          <span class="blend">
+            {describe_blend(@seen, playback.extent.frames, playback.is_racing)}
+          </span>
         } else if playback.is_racing {
           <span>"This is the picture as a player would see it."</span>
         } else {
@@ -67,6 +74,24 @@ pub view Screen() {
       </div>
     </div>
   </tabs.Panel>
+}
+
+fn describe_blend(numbers: [Int], cycle: Int, is_racing: Bool) -> Text {
+  if numbers.size == cycle { return "Every frame of the cycle, blended together." }
+  if numbers.size == 1 { return "Just this frame, since the order never changes." }
+  if is_racing { return "The last {numbers.size} frames, blended together." }
+  (first, last) = (numbers[0] + 1, numbers[numbers.size - 1] + 1)
+  named = if first < last {
+    from_to(first, last)
+  } else {
+    "{from_to(first, cycle)} and {from_to(1, last)}"
+  }
+
+  "Frames {named}, blended together."
+}
+
+fn from_to(first: Int, last: Int) -> Text {
+  if first == last { "{first}" } else { "{first} to {last}" }
 }
 
 // Darkens the pixels that the beam hasn't reached.

@@ -1,5 +1,6 @@
-import test_tabs { BrowserTab, css, open_tab, role }
-import ../helpers { click_pixel, pixel, readings }
+import test_tabs { BrowserTab, css, open_tab, role, wait }
+import ../helpers { click_pixel, lost_rows, open_scene, pixel, readings, with_trip }
+import ../model { model_film }
 
 with test_tabs
 
@@ -61,6 +62,51 @@ test "the eye sees every frame of a long cycle, whichever one the beam is in" {
   three_eighths = (70, 91, 56)
   expect pixel(tab, 12, 17) == four_eighths
   expect pixel(tab, 63, 17) == three_eighths and pixel(tab, 114, 17) == three_eighths
+}
+
+test "the eye sees as many frames as the order takes to repeat, going round the cycle" {
+  scene = with_trip(:cave, 0, 16)
+  film = model_film(scene)
+  tab = open_scene(scene)
+  tab.click("Go to frame 3")
+  tab.click("What the eye sees")
+  expect tab.texts(css(".blend")) == ["Frames 139 to 144 and 1 to 3, blended together."]
+
+  // The knight's plume and helmet pass through this column.
+  for line in 36..66 {
+    colors = (film[138..] + film[..3]).map(frame => frame.color(13, line))
+    expect pixel(tab, 13, line)
+      == (
+        colors.sum(color => Int(color.r)) / 9,
+        colors.sum(color => Int(color.g)) / 9,
+        colors.sum(color => Int(color.b)) / 9,
+      )
+  }
+}
+
+test "with a fixed order, the eye sees a moving sprite only where it is now" {
+  tab = open_scene(with_trip(:meadow, 0, 8))
+  tab.click("Go to frame 5")
+  whole = [pixel(tab, 14, 36), pixel(tab, 14, 52)]
+  tab.click("What the eye sees")
+  expect [pixel(tab, 14, 36), pixel(tab, 14, 52)] == whole and whole[0] == (224, 67, 79)
+  expect tab.texts(css(".blend")) == ["Just this frame, since the order never changes."]
+}
+
+test describe_blend {
+  [1, 0], 2, false    => "Every frame of the cycle, blended together."
+  [2, 3, 4], 8, false => "Frames 3 to 5, blended together."
+  [7, 0], 8, false    => "Frames 8 and 1, blended together."
+  [7, 0], 8, true     => "The last 2 frames, blended together."
+}
+
+test "at speed, the count of lost rows and the bars are still those of the picture" {
+  tab = open_scene(with_trip(:meadow, 0, 8))
+  tab.type("Frame rate", "10 a second")
+  tab.click("Play frames")
+  wait(260ms)
+  expect readings(tab)[2] == "Frame 3 of 8" and lost_rows(tab) == 10
+  expect tab.count(css(`.demand .kept[y="44"]`)) == 1
 }
 
 test "the outlines cover the lost rows, and can be turned off" {
