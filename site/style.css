@@ -118,3 +118,10 @@ main {
   .inspector { grid-template-columns: minmax(0, 1fr) }
   .losses :is(th, td) { padding-inline: 4px; font-size: 0.75rem }
 }
+
+/* This leaves room for the picture and its play buttons on a laptop. */
+@media (width >= 1250px) and (height < 820px) {
+  main { row-gap: 0.5rem; padding-top: 0.5rem }
+  .console { gap: 0.35rem }
+  .results { margin-top: 0.5rem }
+}

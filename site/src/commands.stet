@@ -9,6 +9,7 @@ pub type Action =
   | watch_line
   | play_frames
   | rewind
+  | go_to_trip
   | deselect
   | remove
   | undo
@@ -25,6 +26,7 @@ pub const commands: List<Command<Action>> = [
   Command { id: :watch_line, label: "Watch this line", keys: "w" },
   Command { id: :play_frames, label: "Play or pause the frames", keys: "p" },
   Command { id: :rewind, label: "Rewind", keys: "r" },
+  Command { id: :go_to_trip, label: "Go to the selected sprite's trip", keys: "t" },
   Command { id: :deselect, label: "Select no sprite", keys: "escape" },
   Command {
     id: :remove,
@@ -47,6 +49,7 @@ pub fn press(event: KeyEvent) {
     :watch_line => playback.watch_line()
     :play_frames => playback.play_or_pause(:frame)
     :rewind => playback.rewind()
+    :go_to_trip => Window.focus("trip")
     :deselect => workbench.select(none)
     :remove => workbench.remove(workbench.selected else return)
     :undo => workbench.undo_change()

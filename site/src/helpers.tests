@@ -56,6 +56,7 @@ pub fn readings(tab: BrowserTab) -> List<Text> { tab.texts(css(".reading")) }
 pub type Change =
   | drag
   | nudge
+  | trip
   | add
   | remove
   | reorder
@@ -86,6 +87,11 @@ pub fn make(change: Change, tab: BrowserTab) {
     }
 
     :nudge => tab.press_in(css("#sprite-0"), "up")
+    :trip => {
+      tab.click("Select Knight A")
+      tab.click("8 frames")
+    }
+
     :add => tab.click("Add Bat")
     :remove => tab.click("Remove Coil C")
     :reorder => tab.drag("Select Coil C", "Select Knight A")

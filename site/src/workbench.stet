@@ -7,6 +7,7 @@ import ./rules/cast { Kind }
 import ./rules/console { Limit }
 import ./rules/examples { example }
 import ./rules/film { Film }
+import ./rules/motion { Trip }
 import ./rules/priority { Method, Pinned, Stride }
 import ./rules/scene { Scene, Setting }
 import ./rules/sprite { Sprite, SpriteId }
@@ -25,6 +26,7 @@ pub var selected: SpriteId? = none
 
 pub live scene = with_carried(@saved.value.open.value)
 pub live film = Film(@scene)
+pub live selected_sprite = if @selected is some(id) { @scene.sprite(id) } else { none }
 pub live can_undo = @history.can_undo()
 pub live can_redo = @history.can_redo()
 pub live can_start_over = @scene != example(@scene.setting).scene
@@ -95,6 +97,8 @@ pub fn set_method(method: Method) { change(it => it.priority.method = method) }
 pub fn set_stride(stride: Stride) { change(it => it.priority.stride = stride) }
 
 pub fn set_pinned(pinned: Pinned) { change(it => it.priority.pinned = pinned) }
+
+pub fn set_trip(id: SpriteId, trip: Trip?) { change(it => it.set_trip(id, trip)) }
 
 pub fn add(kind: Kind, line: Int) {
   var added: SpriteId? = none

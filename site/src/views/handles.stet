@@ -6,7 +6,7 @@ import ../rules/console { screen_height, screen_width }
 import ../rules/sprite { Sprite }
 import ../workbench
 
-// `across` and `down` say where in the sprite it was taken hold of.
+// `across` and `down` say how far from the sprite's home it was taken hold of.
 data Grip { across: Int, down: Int }
 data Press { pointer: Int, grip: Grip? }
 
@@ -25,7 +25,8 @@ fn begin(event: PointerEvent) {
   if @press is some(current) and current.pointer != event.id { return }
   workbench.put_back()
   (x, line) = pixel_under(event)
-  found = playback.frame.sprite_at(x, line, workbench.selected)
+  pressed = playback.shown_frame.sprite_at(x, line, workbench.selected)
+  found = workbench.scene.sprites.first_where(sprite => sprite.id == pressed?.id)
   grip = found.map(sprite => Grip { across: x - sprite.x, down: line - sprite.y })
   @press = Press { pointer: event.id, grip }
   if found is some(sprite) { workbench.pick_up(sprite) }
@@ -88,7 +89,7 @@ pub view Handles() {
     class.carrying={workbench.is_carrying}
     tabindex="-1"
     role="group"
-    aria-label="Sprites on the screen. The arrow keys move them."
+    aria-label="Sprites on the screen. The arrow keys move them, and T goes to the selected one's trip."
     on.pointerdown={begin(event)}
     on.pointermove={follow(event)}
     on.pointerup={finish(event)}
@@ -97,7 +98,7 @@ pub view Handles() {
     // Otherwise the browser would focus the topmost box, which may not be the sprite that's held.
     on.mousedown={event.prevent_default()}
   >
-    for sprite in workbench.scene.sprites { <Handle sprite={sprite}/> }
+    for sprite in workbench.scene.sprites { <Handle sprite={sprite.in_frame(playback.now.frame)}/> }
   </div>
 }
 

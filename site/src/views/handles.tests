@@ -1,6 +1,8 @@
 import json
-import test_tabs { BrowserTab, css, open_blank_tab, open_tab }
-import ../helpers { click_pixel, lost_rows, open_dragon, place_of, point_at_pixel, readings }
+import test_tabs { BrowserTab, css, open_blank_tab, open_tab, wait }
+import ../helpers {
+  click_pixel, lost_rows, open_dragon, open_scene, place_of, point_at_pixel, readings, with_trip,
+}
 import ../rules/examples { example }
 
 with test_tabs
@@ -139,4 +141,53 @@ test "a change in the middle of a drag does just what it would have after a clic
   dragged.pointer_up()
   expect dragged.stored(:local, "scene") == clicked.stored(:local, "scene")
   expect dragged.is_enabled("Redo") == clicked.is_enabled("Redo")
+}
+
+// Bat K dives from 104, 22 to 91, 61, and is at 98, 41 in frame 5.
+fn open_dive() -> BrowserTab {
+  var scene = with_trip(:meadow, 10, 16)
+  scene.move_far_end(10, 91, 61)
+  tab = open_scene(scene)
+  for _ in 0..4 { tab.click("Next frame") }
+
+  tab
+}
+
+test "a drag in any frame shifts the whole path, until either end meets an edge" {
+  tab = open_dive()
+  point_at_pixel(tab, 104, 44)
+  tab.pointer_down()
+  point_at_pixel(tab, 99, 47)
+  expect tab.is_visible("Bat K at 93, 44")
+  point_at_pixel(tab, 127, 79)
+  tab.pointer_up()
+  expect tab.is_visible("Bat K at 108, 52")
+  tab.click("Undo")
+  expect tab.is_visible("Bat K at 98, 41") and tab.is_disabled("Undo")
+  tab.click("Redo")
+  tab.reload()
+  tab.click("Select Bat K")
+  expect tab.is_visible("Bat K goes from 114, 33 to 101, 72 and back.")
+  expect tab.attribute("16 frames", "aria-pressed") == "true"
+}
+
+test "a press finds a moving sprite where it is now, and the arrow keys shift its path" {
+  tab = open_dive()
+  click_pixel(tab, 110, 25)
+  expect tab.texts(css(".selected .tag")) == []
+  click_pixel(tab, 104, 44)
+  expect tab.is_disabled("Undo")
+  for key in ["left", "shift+down", "shift+down"] { tab.press(key) }
+
+  expect tab.is_focused("Bat K at 97, 52")
+  expect tab.is_visible("Bat K goes from 103, 33 to 90, 72 and back.")
+}
+
+test "at speed, a press finds a sprite where the picture has it" {
+  tab = open_scene(with_trip(:meadow, 0, 8))
+  tab.type("Frame rate", "10 a second")
+  tab.click("Play frames")
+  wait(460ms)
+  click_pixel(tab, 14, 38)
+  expect tab.is_focused("Knight A at 10, 36") and tab.is_disabled("Undo")
 }

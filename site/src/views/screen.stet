@@ -9,6 +9,7 @@ import ./bitmap { Bitmap }
 import ./demand { Demand }
 import ./ghosts { Ghosts }
 import ./handles { Handles }
+import ./trip { TripControl }
 
 pub view Screen() {
   var shows_ghosts = true
@@ -72,6 +73,7 @@ pub view Screen() {
           " ↑"
         </span>
       </div>
+      <TripControl/>
     </div>
   </tabs.Panel>
 }
