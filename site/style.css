@@ -13,6 +13,7 @@
   --beam: #ffd866;
   --kept: #7fe3b0;
   --lost: #ff6b81;
+  --path: #7fe3f0;
 
   --night: #100d1e;
   --panel: #1a1630;

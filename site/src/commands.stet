@@ -10,6 +10,7 @@ pub type Action =
   | play_frames
   | rewind
   | go_to_trip
+  | go_to_far_end
   | deselect
   | remove
   | undo
@@ -27,6 +28,7 @@ pub const commands: List<Command<Action>> = [
   Command { id: :play_frames, label: "Play or pause the frames", keys: "p" },
   Command { id: :rewind, label: "Rewind", keys: "r" },
   Command { id: :go_to_trip, label: "Go to the selected sprite's trip", keys: "t" },
+  Command { id: :go_to_far_end, label: "Go to the far end of its path", keys: "f" },
   Command { id: :deselect, label: "Select no sprite", keys: "escape" },
   Command {
     id: :remove,
@@ -50,6 +52,7 @@ pub fn press(event: KeyEvent) {
     :play_frames => playback.play_or_pause(:frame)
     :rewind => playback.rewind()
     :go_to_trip => Window.focus("trip")
+    :go_to_far_end => Window.focus("far-end")
     :deselect => workbench.select(none)
     :remove => workbench.remove(workbench.selected else return)
     :undo => workbench.undo_change()

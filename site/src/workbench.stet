@@ -12,7 +12,10 @@ import ./rules/priority { Method, Pinned, Stride }
 import ./rules/scene { Scene, Setting }
 import ./rules/sprite { Sprite, SpriteId }
 
-data Carried { id: SpriteId, x: Int, y: Int }
+// Moving a sprite's home takes its whole path along.
+pub type End = home | far
+
+data Carried { id: SpriteId, end: End, x: Int, y: Int }
 
 live saved = storage.slot("scene", Album(), on.outside_change: follow_other_tab())
 var history = undo.History<Album>.new()
@@ -43,8 +46,20 @@ fn follow_other_tab() {
 }
 
 fn with_carried(take base: Scene) -> Scene {
-  if @carried is some(held) { base.move(held.id, held.x, held.y) }
+  if @carried is some(held) { place(edit base, held) }
   base
+}
+
+fn place(edit arranged: Scene, held: Carried) {
+  match held.end {
+    :home => arranged.move(held.id, held.x, held.y)
+    :far => arranged.move_far_end(held.id, held.x, held.y)
+  }
+}
+
+// A sprite that's still has only its home.
+pub fn place_of(sprite: Sprite, end: End) -> (Int, Int) {
+  if end == :far and sprite.path is some(path) { (path.x, path.y) } else { (sprite.x, sprite.y) }
 }
 
 fn change(make_change: fn(edit Scene)) {
@@ -121,24 +136,26 @@ pub fn reorder(drop: sortable.Move<SpriteId>) {
 
 pub fn select(id: SpriteId?) { @selected = id }
 
-pub fn nudge(id: SpriteId, across: Int, down: Int) {
+pub fn nudge(id: SpriteId, end: End, across: Int, down: Int) {
   change(it => {
-    if it.sprite(id) is some(sprite) { it.move(id, sprite.x + across, sprite.y + down) }
+    (x, y) = place_of(it.sprite(id) else return, end)
+    place(edit it, Carried { id, end, x: x + across, y: y + down })
   })
 
   @selected = id
 }
 
-pub fn pick_up(sprite: Sprite) {
-  @carried = Carried { id: sprite.id, x: sprite.x, y: sprite.y }
+pub fn pick_up(sprite: Sprite, end: End) {
+  (x, y) = place_of(sprite, end)
+  @carried = Carried { id: sprite.id, end, x, y }
 }
 
 // This does nothing once the drag has been interrupted.
 pub fn carry_to(x: Int, y: Int) { @carried = @carried.map(held => Carried { ..held, x, y }) }
 
 pub fn put_down() {
-  Carried { id, x, y } = @carried else return
-  change(it => it.move(id, x, y))
+  held = @carried else return
+  change(it => place(edit it, held))
 }
 
 pub fn put_back() { @carried = none }

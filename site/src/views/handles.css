@@ -18,6 +18,31 @@
 .handle.selected { outline: 2px solid #fff; outline-offset: 2px }
 .handle.checking { outline: 2px solid var(--beam); outline-offset: 2px }
 
+.far-end, .far-end:hover { outline: 2px dashed var(--path); outline-offset: -1px }
+.far-end:focus { outline-style: solid }
+
+.knob {
+  --beside: calc(100% + 2px);
+
+  position: absolute;
+  z-index: 2;
+  display: grid;
+  place-items: center;
+  inset: calc(50% - 12px) auto auto calc(50% - 12px);
+  width: 24px;
+  height: 24px;
+  border-radius: 50%;
+  background: var(--path);
+  box-shadow: 0 0 0 1px var(--well);
+  color: var(--night);
+}
+
+.knob[data-side="left"] { left: auto; right: var(--beside) }
+.knob[data-side="right"] { left: var(--beside) }
+.knob[data-side="above"] { top: auto; bottom: var(--beside) }
+.knob[data-side="below"] { top: var(--beside) }
+.far-end:focus .knob { box-shadow: 0 0 0 1px var(--well), 0 0 0 3px #fff }
+
 .tag {
   display: none;
   position: absolute;

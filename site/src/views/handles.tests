@@ -191,3 +191,119 @@ test "at speed, a press finds a sprite where the picture has it" {
   click_pixel(tab, 14, 38)
   expect tab.is_focused("Knight A at 10, 36") and tab.is_disabled("Undo")
 }
+
+test "the selected sprite's path is marked, and its far end is dragged by its box" {
+  tab = open_tab("/")
+  tab.click("Select Bat K")
+  expect tab.count(css(".path-mark, #far-end")) == 0
+  tab.click("16 frames")
+  point_at_pixel(tab, 106, 8)
+  tab.pointer_down()
+  point_at_pixel(tab, 60, 30)
+  point_at_pixel(tab, 93, 63)
+  tab.pointer_up()
+  expect tab.is_focused("Bat K's far end at 91, 61")
+  expect tab.attribute(css(".path-mark path"), "d") == "M104 22L91 61"
+  for (x, y) in [
+    (104, 22), (103, 26), (101, 31), (100, 36), (98, 41), (96, 46), (95, 51), (93, 56), (91, 61),
+  ] {
+    expect tab.is_visible("Bat K at {x}, {y}")
+    expect tab.count(css(".path-mark circle[cx='{x}'][cy='{y}']")) == 1
+    tab.click("Next frame")
+  }
+
+  tab.click("Go to frame 16")
+  expect tab.is_visible("Bat K at 103, 26")
+  tab.click("Go to frame 2")
+  expect tab.texts(css(".came-back li")) == ["Bat K 4 rows"]
+  expect tab.texts(css(".vanished li")) == ["Bat K 2 rows"]
+  tab.click("Undo")
+  expect tab.is_visible("Bat K's far end at 104, 6")
+  tab.click("Select Bat J")
+  expect tab.count(css(".path-mark, #far-end")) == 0
+}
+
+test "the keys move the far end, which stops at the edge, and each press is a step to undo" {
+  tab = open_scene(with_trip(:meadow, 10, 16))
+  tab.press_in("Bat K at 104, 22", each("tab", "f"))
+  for key in ["left", "shift+up", "up"] { tab.press(key) }
+
+  expect tab.is_focused("Bat K's far end at 103, 0") and tab.is_visible("Bat K at 104, 22")
+  tab.click("Undo")
+  expect tab.is_visible("Bat K's far end at 103, 6")
+  tab.reload()
+  tab.click("Select Bat K")
+  expect tab.is_visible("Bat K's far end at 103, 6")
+}
+
+// Puts a finger on the middle of an element, and moves it by some of the console's pixels.
+fn swipe(tab: BrowserTab, selector: Str, across: Int, down: Int) {
+  (box, glass) = (tab.bounding_box(css(selector)), tab.bounding_box(css("#handles")))
+  (x, y) = (box.x + box.width / 2.0 - glass.x, box.y + box.height / 2.0 - glass.y)
+  scale = glass.width / 128.0
+  tab.finger_down(css("#handles"), x, y)
+  tab.finger_move(css("#handles"), x + F64(across) * scale, y + F64(down) * scale)
+  tab.finger_up()
+}
+
+test "on a phone, a sprite and a far end that's right on top of it can each be dragged" {
+  set_time_limit(120s)
+  var scene = example(:meadow).scene
+  (x, y, across, down) = each((42, 20, 12, 9), (0, 0, 12, 9), (120, 72, -12, -9))
+  scene.move(7, x, y)
+  tab = open_blank_tab()
+  tab.add_touch_screen()
+  tab.resize(360, 900)
+  scene.set_trip(7, 8)
+  scene.move_far_end(7, x, y)
+  tab.store(:local, "scene", json.encode(scene))
+  tab.visit("/")
+  tab.tap(css("#sprite-7"))
+  swipe(tab, "#sprite-7", across, down)
+  (to_x, to_y) = (x + across, y + down)
+  expect tab.is_visible("Coin H goes from {to_x}, {to_y} to {to_x}, {to_y} and back.")
+  swipe(tab, ".knob", -across, -down)
+  expect tab.is_visible("Coin H goes from {to_x}, {to_y} to {x}, {y} and back.")
+  tab.tap("Still")
+  expect tab.is_visible("Coin H is still.")
+}
+
+test "the knob takes the far end into each corner, and is then still over the picture" {
+  set_time_limit(120s)
+  tab = open_dive()
+  tab.click("Select Bat K")
+  for (x, line, far) in [
+    (-20, -20, "0, 0"), (150, -20, "114, 0"), (150, 100, "114, 72"), (-20, 100, "0, 72"),
+  ] {
+    tab.point_at(css(".knob"), 12.0, 12.0)
+    tab.pointer_down()
+    point_at_pixel(tab, x, line)
+    tab.pointer_up()
+    expect tab.is_visible("Bat K's far end at {far}")
+    (knob, glass) = (tab.bounding_box(css(".knob")), tab.bounding_box(css("#handles")))
+    expect glass.x <= knob.x <= glass.x + glass.width - knob.width
+    expect glass.y <= knob.y <= glass.y + glass.height - knob.height
+  }
+}
+
+test "a sprite under the far end's box can still be pressed" {
+  tab = open_dive()
+  tab.click("Select Bat K")
+  click_pixel(tab, 92, 62)
+  expect tab.is_focused("Mushroom E at 83, 54")
+}
+
+test "a drag of the far end that's interrupted leaves no trace" {
+  key = each("escape", "ctrl+z")
+  tab = open_dive()
+  saved = tab.stored(:local, "scene")
+  tab.click("Select Bat K")
+  point_at_pixel(tab, 99, 65)
+  tab.pointer_down()
+  point_at_pixel(tab, 59, 35)
+  expect tab.is_visible("Bat K's far end at 51, 31")
+  tab.press(key)
+  point_at_pixel(tab, 40, 30)
+  tab.pointer_up()
+  expect tab.is_visible("Bat K at 98, 41") and tab.stored(:local, "scene") == saved
+}

@@ -40,7 +40,7 @@ view Help() {
   <dialog.Dialog aria-label="Keyboard shortcuts" on.close={commands.show_help(false)}>
     <h2>"Keyboard shortcuts"</h2>
     <p>
-      "Click a sprite, or Tab to it, and the arrow keys move it. Shift moves it by eight pixels. Escape cancels a drag."
+      "Click a sprite, or Tab to it, and the arrow keys move it, along with its path. They move the path's far end in the same way. Shift moves it by eight pixels. Escape cancels a drag."
     </p>
     <shortcuts.Sheet commands={commands.commands}/>
     <footer><button on.click={commands.show_help(false)}>"Close"</button></footer>
