@@ -114,6 +114,24 @@ pub fn Film.rows_never_drawn(self, sprite: Sprite) -> Int {
   count
 }
 
+pub data Worst { frame: Size, rows: Int }
+
+// The earliest of the frames that lose the most rows. It's none if nothing is lost.
+pub fn Film.worst(self) -> Worst? {
+  claim (result is none) == every number in 0..@size() { @frame(number).lost_rows() == 0 }
+  claim if result is some(worst) {
+    worst.frame < @size()
+      and @frame(worst.frame).lost_rows() == worst.rows
+      and (every number in 0..@size() { @frame(number).lost_rows() <= worst.rows })
+      and every earlier in 0..worst.frame { @frame(earlier).lost_rows() < worst.rows }
+  }
+
+  totals = @tallies.map(tally => tally.total)
+  rows = totals.max() else never
+  if rows == 0 { return none }
+  Worst { frame: totals.find(rows) else never, rows }
+}
+
 // `flickering` sprites lose rows, but each row is drawn in some frame. `starved` ones have a row
 // that's never drawn.
 pub data Summary { flickering: Int, starved: Int }

@@ -87,6 +87,11 @@ test "a moving scene's frames and figures agree with the model" (
   expect film.size() == model.size
   for number, frame in model { expect scene.order(number) == frame.order }
 
+  totals = model.map(frame => frame.order.sum(sprite => frame.lost(sprite).size))
+  most = totals.max() else 0
+  expect film.worst()?.rows == totals.first_where(rows => rows == most and rows > 0)
+  expect film.worst()?.frame == totals.find_where(rows => rows == most and rows > 0)
+
   for at, row in chart(film) {
     lost = model.map(frame => frame.own_rows_lost(sprites[at]))
     expect row.by_frame == lost.map(rows => rows.size)

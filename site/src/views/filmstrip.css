@@ -1,3 +1,5 @@
+.heading { display: flex; align-items: center; justify-content: space-between; gap: 0.5rem }
+
 .thumbnails { display: grid; grid-template-columns: repeat(auto-fill, minmax(6rem, 1fr)); gap: 8px; margin-block: 0.3rem }
 .thumbnails button { position: relative; display: block; padding: 0; border-radius: 0 }
 .thumbnails [aria-pressed="true"] { outline: 3px solid var(--beam) }

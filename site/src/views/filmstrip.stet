@@ -1,4 +1,5 @@
 // The frames of the cycle, and two of them side by side.
+import icons { Icon }
 import ../playback
 import ../rules/comparison { Change, compare }
 import ../rules/console { screen_height, screen_width }
@@ -12,7 +13,7 @@ import ./portrait { Portrait }
 
 pub view Filmstrip() {
   <section class="panel" aria-label="Frame by frame" tabindex="-1">
-    <h2>"Frame by frame"</h2>
+    <div class="heading"><h2>"Frame by frame"</h2><WorstFrame/></div>
     if playback.extent.frames == 1 {
       <OnlyFrame/>
     } else {
@@ -24,6 +25,19 @@ pub view Filmstrip() {
       <Comparison/>
     }
   </section>
+}
+
+view WorstFrame() {
+  live worst = workbench.film.worst()
+
+  <button
+    class="small worst"
+    disabled={@worst is none}
+    on.click={if @worst is some(found) { playback.go_to_frame(found.frame) }}
+  >
+    <Icon name={icons.crosshair}/>
+    "Worst frame: {(@worst?.rows else 0).with_noun("row", "rows")}"
+  </button>
 }
 
 fn describe_cycle(scene: Scene) -> Text {

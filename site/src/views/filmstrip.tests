@@ -1,5 +1,5 @@
 import test_tabs { BrowserTab, css, open_tab, role }
-import ../helpers { open_scene, readings, with_trip }
+import ../helpers { lost_rows, open_scene, readings, with_trip }
 
 with test_tabs
 
@@ -60,4 +60,31 @@ test "the panel says what repeats, and how often" {
   expect tab.is_visible(
     "The order repeats every 9 frames. It changes who loses rows, but never how many are lost."
   )
+}
+
+test "Worst frame goes to the earliest of the frames that lose the most" {
+  var dive = with_trip(:meadow, 10, 16)
+  dive.move_far_end(10, 91, 61)
+  tab = open_scene(dive)
+  tab.click("Go to frame 10")
+  expect lost_rows(tab) == 22
+  tab.click("Worst frame: 22 rows")
+  expect readings(tab)[2] == "Frame 8 of 16" and lost_rows(tab) == 22
+
+  tab.click("Dragon")
+  tab.click("Go to frame 4")
+  tab.click("Worst frame: 31 rows")
+  expect readings(tab)[2] == "Frame 1 of 9"
+
+  tab.click("Select Knight A")
+  tab.click("16 frames")
+  tab.click("Worst frame: 43 rows")
+  expect readings(tab)[2] == "Frame 7 of 144" and lost_rows(tab) == 43
+}
+
+test "Worst frame is disabled when nothing is lost" {
+  tab = open_tab("/")
+  expect tab.is_enabled("Worst frame: 18 rows")
+  tab.click("6 slots")
+  expect tab.is_disabled("Worst frame: 0 rows")
 }
