@@ -117,7 +117,8 @@ main {
 @media (width < 720px) {
   .bench { grid-template: "console" "search" "inspector" / minmax(0, 1fr) }
   .inspector { grid-template-columns: minmax(0, 1fr) }
-  .losses :is(th, td) { padding-inline: 4px; font-size: 0.75rem }
+  .losses :is(th, td) { padding-inline: 3px; font-size: 0.75rem }
+  .losses th button { flex-direction: column; gap: 0; margin-inline: 0; padding-inline: 0 }
 }
 
 /* This leaves room for the picture and its play buttons on a laptop. */

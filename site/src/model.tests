@@ -98,6 +98,25 @@ pub fn ModelFrame.own_rows_lost(self, sprite: Sprite) -> List<Int> {
   @lost(placed).map(line => line - placed.y)
 }
 
+// Waits for each row from each frame. It's none if the wait for some row never ends.
+pub fn model_gap(film: [ModelFrame], sprite: Sprite) -> Int? {
+  lost = film.map(frame => frame.own_rows_lost(sprite))
+  var longest = 0
+  for start, rows in lost {
+    for row in rows {
+      var wait = 0
+      while lost[(start + wait) % lost.size].has(row) {
+        wait += 1
+        if wait > lost.size { return none }
+      }
+
+      longest = max(longest, wait)
+    }
+  }
+
+  longest
+}
+
 // Paints the slots over the backdrop, from the back to the front.
 pub fn ModelFrame.color(self, x: Int, line: Int) -> Color {
   var color = @scene.setting.backdrop()[line][x]

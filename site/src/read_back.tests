@@ -3,7 +3,7 @@
 import random
 import test_tabs { BrowserTab, css, role }
 import ./helpers { click_pixel, lost_rows, open_scene, readings }
-import ./model { ModelFrame, drawing_at, lines_of, model_film }
+import ./model { ModelFrame, drawing_at, lines_of, model_film, model_gap }
 import ./rules/beam { Beam }
 import ./rules/cast { Kind }
 import ./rules/console { Color }
@@ -265,7 +265,10 @@ fn expect_chart(tab: BrowserTab, film: [ModelFrame], number: Size) {
     lost = film.map(frame => frame.lost(sprite).size)
     gone = lines_of(sprite).count(line => film.all(frame => frame.lost(sprite).has(line)))
     often = "{lost.count(count => count > 0)} of {film.size}"
-    rows.push("{sprite.name()} {often} {lost.sum()} {lost[number]} {gone.with_noun("row", "rows")}")
+    gap = model_gap(film, sprite).map(frames => "{frames}") else "always"
+    rows.push(
+      "{sprite.name()} {often} {lost.sum()} {lost[number]} {gap} {gone.with_noun("row", "rows")}"
+    )
     expect tab.is_visible(
       role(:img, "{sprite.name()} loses {lost.map(count => "{count}").join(", ")}")
     )

@@ -1,6 +1,7 @@
 // All the frames that a scene goes through before it repeats, and what they add up to.
 import ./console { max_sprites }
 import ./frame { Frame, total_excess }
+import ./gap { longest_gap }
 import ./priority { Priority, everyone_gets_a_turn }
 import ./scene { Scene }
 import ./sprite { Sprite }
@@ -112,6 +113,29 @@ pub fn Film.rows_never_drawn(self, sprite: Sprite) -> Int {
   }
 
   count
+}
+
+// Whether one of the sprite's rows is lost in this many frames running, round the cycle.
+pub spec fn Film.has_gap(self, sprite: Sprite, length: Int) -> Bool {
+  any row in 0..sprite.height() {
+    any start in 0..@size() {
+      every number in start..start + length { loses(@scene, sprite, row, number % @size()) }
+    }
+  }
+}
+
+// The most frames running in which one of the sprite's rows is lost, up to a whole cycle.
+pub fn Film.longest_gap_of(self, sprite: Sprite) -> Int {
+  require @scene.sprites.has(sprite)
+  claim 0 <= result <= @size() and @has_gap(sprite, result)
+  claim result == @size() or not @has_gap(sprite, result + 1)
+  claim (result == @size()) == @starves(sprite)
+
+  gaps = List.filled_by(sprite.height(), row => {
+    longest_gap(@tallies.map(tally => tally.lost[sprite.id][row]))
+  })
+
+  gaps.max() else never
 }
 
 pub data Worst { frame: Size, rows: Int }

@@ -1,4 +1,4 @@
-import ../model { model_film }
+import ../model { model_film, model_gap }
 import ./cast { Kind }
 import ./comparison { compare }
 import ./examples { example }
@@ -96,6 +96,7 @@ test "a moving scene's frames and figures agree with the model" (
     lost = model.map(frame => frame.own_rows_lost(sprites[at]))
     expect row.by_frame == lost.map(rows => rows.size)
     expect row.never_drawn == lost[0].count(own => lost.all(rows => rows.has(own)))
+    expect row.gap == (model_gap(model, sprites[at]) else model.size)
 
     middle = model.size / 2
     change = compare(film, 0, middle).came_back.first_where(it => it.sprite == sprites[at])

@@ -5,6 +5,7 @@ import ./film { Film }
 import ./sprite { Sprite }
 
 // `frames` counts the frames in which it loses anything, and `rows` adds up all that it loses.
+// `gap` is the whole cycle if a row is never drawn, so that it sorts as the longest.
 pub data Losses {
   name: Text,
   kind: Kind,
@@ -12,6 +13,7 @@ pub data Losses {
   by_frame: List<Int>,
   frames: Int,
   rows: Int,
+  gap: Int,
   never_drawn: Int,
 }
 
@@ -33,6 +35,9 @@ spec fn is_row_of(row: Losses, sprite: Sprite, film: Film) -> Bool {
     and (every number, rows in row.by_frame { rows == film.rows_missing(sprite, number) })
     and row.frames == row.by_frame.count(rows => rows > 0)
     and row.rows == row.by_frame.sum()
+    and film.has_gap(sprite, row.gap)
+    and (row.gap == film.size() or not film.has_gap(sprite, row.gap + 1))
+    and (row.gap == film.size()) == film.starves(sprite)
     and row.never_drawn
       == range_list(0, sprite.height()).count(own => film.never_draws(sprite, own))
 }
@@ -48,6 +53,7 @@ fn losses_of(sprite: Sprite, film: Film) -> Losses {
     height: sprite.height(),
     frames: by_frame.count(rows => rows > 0),
     rows: by_frame.sum(),
+    gap: film.longest_gap_of(sprite),
     never_drawn: film.rows_never_drawn(sprite),
     by_frame,
   }

@@ -3,22 +3,22 @@
 .often { width: 10ch }
 .total { width: 4ch }
 .never { color: var(--muted-foreground) }
-.never.some { color: var(--lost); font-weight: bold }
+.never.some, .always { color: var(--lost); font-weight: bold }
 
 .bar { display: block; background: var(--lost) }
-.track { flex: 1; min-width: 3rem; height: 14px; background: var(--well) }
+.track { flex: 1; min-width: 2rem; height: 14px; background: var(--well) }
 .track .bar { height: 100% }
 
-.by-frame { flex: 1; display: flex; gap: 2px; min-width: 7rem; height: 26px }
+.by-frame { flex: 1; display: flex; gap: 2px; min-width: 6rem; height: 26px }
 .frame { flex: 1; display: flex; align-items: end; background: var(--well) }
 .frame .bar { width: 100% }
 .frame.present:not(:only-child) { outline: 1px solid var(--beam) }
 
-@media (width < 620px) {
+@media (width < 720px) {
   .cell { flex-direction: column; align-items: stretch; gap: 1px; font-size: 0.75rem }
   .sprite { white-space: normal }
   .figure { width: auto }
-  .figure, .never { font-size: 0.7rem }
+  .figure, .never { font-size: 0.7rem; white-space: normal }
   .track { flex: none; min-width: 0 }
   .by-frame { flex: none; gap: 1px; min-width: 4rem }
 }

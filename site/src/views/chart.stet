@@ -14,6 +14,7 @@ pub view Chart() {
     data_table.column("frames", "Frames with a loss"),
     data_table.column("rows", "Rows lost, by frame"),
     data_table.column("present", "This frame", numeric: true, has_data: false),
+    data_table.column("gap", "Longest gap", numeric: true),
     data_table.column("never_drawn", "Never drawn", numeric: true),
   ]
   live table = data_table.table(@rows, row => row.name, @columns)
@@ -37,6 +38,9 @@ pub view Chart() {
           "frames" => <HowOften row={row}/>
           "rows" => <ByFrame row={row}/>
           "present" => <span class="figure">"{row.by_frame[playback.frame_number]}"</span>
+          "gap" => <span class="figure gap" class.always={row.never_drawn > 0}>
+            if row.never_drawn > 0 { "always" } else { "{row.gap}" }
+          </span>
           else => <span class="never" class.some={row.never_drawn > 0}>
             {row.never_drawn.with_noun("row", "rows")}
           </span>

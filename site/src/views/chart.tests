@@ -1,4 +1,5 @@
-import test_tabs { css, open_tab, role }
+import test_tabs { BrowserTab, css, open_tab, role }
+import ../helpers { lost_rows, open_scene, with_trip }
 
 with test_tabs
 
@@ -70,5 +71,61 @@ test "the keys can find how many rows a sprite loses in each frame" {
   tab.press("]")
   expect tab.attribute(css("tr:has([aria-label^='Dragon B']) .present"), "title")
     == "Frame 3: 5 of 14 rows"
-  expect tab.texts(css("tr:has([aria-label^='Dragon B'])")) == ["Dragon B 4 of 9 19 5 0 rows"]
+  expect tab.texts(css("tr:has([aria-label^='Dragon B'])")) == ["Dragon B 4 of 9 19 5 4 0 rows"]
+}
+
+// The sprite's frames with a loss, rows lost, longest gap and rows never drawn.
+fn figures(tab: BrowserTab, name: Str) -> List<Text> {
+  tab.texts(css("tr:has([aria-label^='{name} ']) :is(.often, .total, .gap, .never)"))
+}
+
+test "the longest gap tells apart two orders that have the same totals" {
+  tab = open_tab("/")
+  tab.click("Dragon")
+  expect figures(tab, "Coil E") == ["4 of 9", "40", "4", "0 rows"]
+  expect figures(tab, "Coil F") == ["5 of 9", "30", "5", "0 rows"]
+  tab.type("Rotate by", "4 places")
+  expect figures(tab, "Coil E") == ["4 of 9", "40", "1", "0 rows"]
+  expect figures(tab, "Coil F") == ["5 of 9", "30", "2", "0 rows"]
+}
+
+test "a knight's jump lets the mushroom back, but not all of the last slime" {
+  tab = open_scene(with_trip(:meadow, 0, 8))
+  expect figures(tab, "Mushroom E") == ["5 of 8", "16", "5", "0 rows"]
+  expect figures(tab, "Slime F") == ["8 of 8", "42", "always", "4 rows"]
+  expect figures(tab, "Knight A") == ["0 of 8", "0", "0", "0 rows"]
+
+  // Sorting puts "always" after every number.
+  tab.click("Longest gap")
+  expect tab.texts(css(".gap"))[8..] == ["5", "always", "always"]
+}
+
+test "a diving bat's figures go by its own rows" {
+  var dive = with_trip(:meadow, 10, 16)
+  dive.move_far_end(10, 91, 61)
+  expect figures(open_scene(dive), "Bat K") == ["8 of 16", "39", "5", "0 rows"]
+}
+
+test "one alien that moves is enough for every row to be drawn" {
+  tab = open_tab("/")
+  for button in ["Invaders", "Select Alien A", "8 frames"] { tab.click(button) }
+
+  expect tab.is_visible("Alien A's far end at 7, 30")
+  for lost in [40, 36, 32, 30, 30, 30, 32, 36] {
+    expect lost_rows(tab) == lost
+    tab.click("Next frame")
+  }
+
+  expect tab.is_visible(role(:img, "Alien D loses 10, 10, 2, 10, 0, 10, 2, 10"))
+  expect figures(tab, "Alien D") == ["7 of 8", "54", "7", "0 rows"]
+  expect tab.is_visible("7 sprites flicker, but every row is drawn in some frame.")
+}
+
+test "the figures cover the whole cycle, whichever frames the bars show" {
+  tab = open_scene(with_trip(:cave, 0, 16))
+  for _ in 0..2 {
+    expect figures(tab, "Knight A") == ["0 of 144", "0", "0", "0 rows"]
+    expect figures(tab, "Coil G") == ["93 of 144", "862", "6", "0 rows"]
+    tab.click("Later bars")
+  }
 }
