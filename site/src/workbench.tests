@@ -1,6 +1,6 @@
 import json
 import random
-import test_tabs { BrowserTab, css, open_blank_tab, open_tab }
+import test_tabs { BrowserTab, css, open_blank_tab, open_tab, role }
 import ./helpers { Change, lost_rows, make, open_dragon, open_saved }
 import ./rules/examples { example }
 import ./rules/scene { Setting }
@@ -277,4 +277,28 @@ test "the scene can still be changed when it can't be saved" {
   expect lost_rows(tab) == 0
   tab.click("Undo")
   expect lost_rows(tab) == 4
+}
+
+test "Haunted hall's ghost floats out of the crowd and back" {
+  tab = open_tab("/")
+  tab.click("Haunted hall")
+  expect tab.has_text(css(".tip"), "Ghost G") and tab.is_visible("Frame 1 of 16")
+  expect tab.is_visible(role(:img, "Ghost G loses 6, 4, 2, 0, 0, 0, 0, 0, 0, 0, 0, 0, 0, 0, 2, 4"))
+  expect tab.texts(css("tr:has([aria-label^='Ghost G ']) :is(.gap, .never)")) == ["5", "0 rows"]
+  for setting in [Setting.meadow, :cave, :space] {
+    expect example(setting).scene.sprites.all(sprite => sprite.path is none)
+  }
+}
+
+// This is what the page saved before sprites had paths, after a click on Haunted hall.
+const hall_without_paths = `{"setting":"hall","sprites":[{"id":0,"kind":"bubble","x":14,"y":42},{"id":1,"kind":"coin","x":18,"y":46},{"id":2,"kind":"ghost","x":53,"y":44},{"id":3,"kind":"knight","x":60,"y":52},{"id":4,"kind":"bubble","x":98,"y":40},{"id":5,"kind":"coin","x":102,"y":44},{"id":6,"kind":"ghost","x":78,"y":36}],"limit":4,"priority":{"method":"fixed","stride":1,"pinned":0},"others":[{"setting":"meadow","sprites":[{"id":0,"kind":"knight","x":10,"y":52},{"id":1,"kind":"slime","x":19,"y":56},{"id":2,"kind":"mushroom","x":44,"y":54},{"id":3,"kind":"slime","x":63,"y":50},{"id":4,"kind":"mushroom","x":83,"y":54},{"id":5,"kind":"slime","x":104,"y":56},{"id":6,"kind":"coin","x":30,"y":24},{"id":7,"kind":"coin","x":42,"y":20},{"id":8,"kind":"coin","x":54,"y":24},{"id":9,"kind":"bat","x":72,"y":20},{"id":10,"kind":"bat","x":104,"y":22}],"limit":4,"priority":{"method":"fixed","stride":1,"pinned":0}}]}`
+
+test "a scene that was saved before there were paths opens as it was, until Start over" {
+  tab = open_saved(hall_without_paths)
+  expect tab.is_visible("Ghost G at 78, 36") and tab.count(css(".toast")) == 0
+  expect tab.is_visible("Frame 1 of 1") and lost_rows(tab) == 14
+  tab.click("Start over")
+  tab.click("Select Ghost G")
+  expect tab.is_visible("Ghost G goes from 78, 36 to 78, 20 and back.")
+  expect tab.is_visible("Frame 1 of 16")
 }

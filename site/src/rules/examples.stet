@@ -67,11 +67,15 @@ fn haunted_hall() -> Example {
     (:bubble, 14, 42), (:coin, 18, 46), (:ghost, 53, 44), (:knight, 60, 52), (:bubble, 98, 40),
     (:coin, 102, 44), (:ghost, 78, 36),
   ])
+  var scene = Scene { setting: :hall, sprites, limit: 4, priority: Priority {} }
+  ghost = sprites[6].id
+  scene.set_trip(ghost, 16)
+  scene.move_far_end(ghost, 78, 20)
   Example {
-    scene: Scene { setting: :hall, sprites, limit: 4, priority: Priority {} },
+    scene,
     line: 49,
     x: 21,
-    tip: "A bubble is mostly transparent. It hides almost nothing, and still takes a whole slot.",
+    tip: "A bubble hides almost nothing, yet takes a whole slot. Play the frames, and Ghost G floats up.",
   }
 }
 

@@ -12,8 +12,9 @@ pub view Primer() {
     <div>
       <h2>"Why they flicker"</h2>
       <p>
-        "The console doesn't make them flicker. The game does, on purpose. By changing the order in "
+        "The console doesn't make them flicker. The game does, often on purpose. By changing the order in "
         "each frame it shares out the losses, so an enemy blinks where it would have been invisible. "
+        "Losses also come and go as sprites move in and out of a crowd. "
         "The fastest frame rates here flash, as the real thing did."
       </p>
     </div>
@@ -22,7 +23,8 @@ pub view Primer() {
       <p>
         "A row is lost when it gets no slot. One that has a slot and is covered by another sprite "
         "isn't lost. A transparent pixel never hides anything, but a row that's mostly transparent "
-        "still takes a whole slot."
+        "still takes a whole slot. Rows are counted from the sprite's top, so one that only moved "
+        "isn't lost."
       </p>
     </div>
   </section>

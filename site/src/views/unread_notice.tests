@@ -91,6 +91,8 @@ const damages: List<(Text, Text)> = [
   (`"knight"`, `"wizard"`),
   (`"id":1,`, `"id":0,`),
   (`"y":52`, `"y":79`),
+  (`"y":52`, `"y":52,"path":{"trip":12,"x":10,"y":36}`),
+  (`"y":52`, `"y":52,"path":{"trip":8,"x":10,"y":67}`),
 ]
 
 test "damage to any scene is reported, and a good save isn't" {
