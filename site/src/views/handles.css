@@ -59,6 +59,6 @@
   pointer-events: none;
 }
 
-.at-top .tag { top: calc(100% + 7px); bottom: auto }
+.tag-below .tag { top: calc(100% + 7px); bottom: auto }
 .handle:hover .tag, .selected .tag, .checking .tag { display: block }
 .checking .tag { background: var(--beam) }

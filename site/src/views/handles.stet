@@ -128,7 +128,7 @@ pub view Handles() {
     on.mousedown={event.prevent_default()}
   >
     for sprite in workbench.scene.sprites {
-      <Handle sprite={sprite.in_frame(playback.now.frame)}/>
+      <Handle sprite={sprite.in_frame(playback.now.frame)} rises={goes_up(sprite)}/>
       if workbench.selected == sprite.id and sprite.path is some(path) {
         <PathMark sprite={sprite} path={path}/>
         <FarEnd sprite={sprite} path={path}/>
@@ -137,13 +137,16 @@ pub view Handles() {
   </div>
 }
 
-view Handle(sprite: Sprite) {
+fn goes_up(sprite: Sprite) -> Bool { sprite.path is some(far) and far.y < sprite.y }
+
+// The tag goes below a sprite that rises, if there's room, where it doesn't cover the path.
+view Handle(sprite: Sprite, rises: Bool) {
   <button
     id="sprite-{sprite.id}"
     class="plain handle"
     class.selected={workbench.selected == sprite.id}
     class.checking={playback.being_checked == sprite.id}
-    class.at-top={sprite.y < 6}
+    class.tag-below={sprite.y < 6 or (rises and sprite.y + sprite.height() <= screen_height - 6)}
     aria-label="{sprite.name()} at {sprite.x}, {sprite.y}"
     style.left="{percent(sprite.x, screen_width)}%"
     style.top="{percent(sprite.y, screen_height)}%"

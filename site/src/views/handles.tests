@@ -4,6 +4,7 @@ import ../helpers {
   click_pixel, lost_rows, open_dragon, open_scene, place_of, point_at_pixel, readings, with_trip,
 }
 import ../rules/examples { example }
+import ../rules/scene { Setting }
 
 with test_tabs
 
@@ -306,4 +307,11 @@ test "a drag of the far end that's interrupted leaves no trace" {
   point_at_pixel(tab, 40, 30)
   tab.pointer_up()
   expect tab.is_visible("Bat K at 98, 41") and tab.stored(:local, "scene") == saved
+}
+
+test "a sprite's tag doesn't cover a new path" {
+  (setting, name) = each((Setting.meadow, "Knight A"), (Setting.space, "Alien A"))
+  tab = open_scene(with_trip(setting, 0, 8))
+  tab.click("Select {name}")
+  expect not tab.bounding_box(css(".selected .tag")).overlaps(tab.bounding_box(css("#far-end")))
 }
