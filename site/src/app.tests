@@ -1,4 +1,5 @@
-import test_tabs { css, open_tab }
+import test_tabs { BrowserTab, css, open_tab, wait }
+import ./helpers { point_at_pixel, readings }
 
 with test_tabs
 
@@ -26,6 +27,55 @@ test "the picture and its play buttons fit 1366 by 768 without scrolling" {
     buttons = tab.bounding_box(css(".steppers"))
     expect buttons.y + buttons.height <= 768.0
     expect tab.bounding_box(css(".masthead")).y == top
+  }
+}
+
+fn frame_shown(tab: BrowserTab) -> Int {
+  readings(tab)[2].words().list()[1].to_int() else panic("the frame isn't a number")
+}
+
+test "the longest cycle can be stepped round, played, dragged in and read" {
+  set_time_limit(120s)
+  tab = open_tab("/")
+  for _ in 0..5 { tab.click("Add Bat") }
+
+  tab.click("Rotate")
+  tab.type("Pin to the front", "The first sprite")
+  for id in 0..16 {
+    tab.focus(css("#sprite-{id}"))
+    tab.click("32 frames")
+  }
+
+  tab.click("Previous frame")
+  expect readings(tab)[2] == "Frame 480 of 480"
+  tab.click("Next frame")
+  expect readings(tab)[2] == "Frame 1 of 480"
+  expect tab.texts(css(".never")) == List.filled(16, "0 rows")
+  expect tab.texts(css(".losses tbody tr"))[0] == "Knight A 0 of 480 0 0 0 0 rows"
+
+  point_at_pixel(tab, 14, 58)
+  tab.pointer_down()
+  for step in 1..=3 {
+    point_at_pixel(tab, 14 + 10 * step, 58 - step)
+    expect tab.is_visible("Knight A at {10 + 10 * step}, {52 - step}")
+  }
+
+  tab.pointer_up()
+  tab.type("Frame rate", "60 a second")
+  tab.set_frame_rate(50)
+  tab.click("Play frames")
+  wait(110ms)
+  started = frame_shown(tab)
+  wait(1s)
+  expect frame_shown(tab) == started + 50
+  tab.click("Pause frames")
+
+  // This makes the figures as wide as they get.
+  tab.click("1 slot")
+  for width in [360, 620, 720, 1250] {
+    tab.resize(width, 800)
+    expect not tab.overflows_horizontally(css("html"))
+    expect not tab.overflows_horizontally(css(".losses"))
   }
 }
 

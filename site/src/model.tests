@@ -25,6 +25,12 @@ pub fn model_film(scene: Scene) -> List<ModelFrame> {
   }
 }
 
+// This frame and those before it, until an order would come up again.
+pub fn model_eye(film: [ModelFrame], number: Int) -> List<ModelFrame> {
+  count = model_orders(film[0].scene).size
+  List.filled_by(count, back => film[(number - back).floor_mod(film.size)])
+}
+
 // Rearranges the list as a game would after each frame, until it's back as it was.
 fn model_orders(scene: Scene) -> List<List<Sprite>> {
   pinned = min(scene.priority.pinned, scene.sprites.size)

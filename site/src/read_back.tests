@@ -3,11 +3,12 @@
 import random
 import test_tabs { BrowserTab, css, role }
 import ./helpers { click_pixel, lost_rows, open_scene, readings }
-import ./model { ModelFrame, drawing_at, lines_of, model_film, model_gap }
+import ./model { ModelFrame, drawing_at, lines_of, model_eye, model_film, model_gap }
 import ./rules/beam { Beam }
 import ./rules/cast { Kind }
 import ./rules/console { Color }
 import ./rules/frame { Frame }
+import ./rules/motion { Trip }
 import ./rules/narration { names, narrate }
 import ./rules/priority { Priority }
 import ./rules/scene { Scene, Setting }
@@ -15,26 +16,34 @@ import ./rules/sprite { Sprite }
 
 with test_tabs
 
-// How many sprites each scene has, and how their order changes. The first has the longest cycle.
-const plans: List<(Int, Priority)> = [
-  (16, Priority { method: :rotate }),
-  (13, Priority { method: :rotate, stride: 5, pinned: 2 }),
-  (12, Priority { method: :rotate, stride: 3 }),
-  (5, Priority { method: :rotate, stride: 7, pinned: 1 }),
-  (10, Priority { method: :flip, pinned: 1 }),
-  (7, Priority { method: :flip }),
-  (8, Priority { method: :fixed, pinned: 3 }),
+// How many sprites each scene has, how their order changes, and the trips of the first few.
+const plans: List<(Int, Priority, List<Trip>)> = [
+  (16, Priority { method: :rotate }, []),
+  (13, Priority { method: :rotate, stride: 5, pinned: 2 }, []),
+  (12, Priority { method: :rotate, stride: 3 }, []),
+  (5, Priority { method: :rotate, stride: 7, pinned: 1 }, []),
+  (10, Priority { method: :flip, pinned: 1 }, []),
+  (7, Priority { method: :flip }, []),
+  (8, Priority { method: :fixed, pinned: 3 }, []),
+  (6, Priority { method: :rotate, pinned: 1 }, [8, 8, 8, 8]),
+  (9, Priority { method: :rotate, stride: 3 }, [16, 8, 32, 16, 8]),
+  (7, Priority { method: :flip }, [8, 16, 16, 8, 16, 8, 16]),
+  (5, Priority { method: :fixed }, [32, 8, 16]),
 ]
 
 // The sprites stand close enough to overlap and compete, and their ids aren't in the list's order.
 fn crowded_scene(plan: Int, edit rng: random.Rng) -> Scene {
-  (count, priority) = plans[plan]
+  (count, priority, trips) = plans[plan]
   var ids = List.filled_by(16, id => id)
   rng.shuffle(edit ids)
   (left, top) = (rng.below(120) - 12, rng.below(70) - 8)
-  sprites = ids[..count].map(id => {
+  var sprites = ids[..count].map(id => {
     Sprite(id, Kind.all[rng.below(Kind.all.size)], left + rng.below(40), top + rng.below(20))
   })
+
+  for at, trip in trips {
+    sprites[at] = sprites[at].with_trip(trip).with_far_end(rng.below(128), top + rng.below(40) - 10)
+  }
 
   Scene {
     setting: Setting.all[rng.below(Setting.all.size)],
@@ -51,8 +60,17 @@ fn somewhere_in(sprites: [Sprite], edit rng: random.Rng) -> (Int, Int) {
   (sprite.x + rng.below(art.width), sprite.y + rng.below(art.rows.size))
 }
 
+fn page_with(number: Int, film: [ModelFrame]) -> List<Int> {
+  List.filled_by(film.size, other => other).filter(other => other / 16 == number / 16)
+}
+
 fn go_to_any_frame(tab: BrowserTab, film: [ModelFrame], edit rng: random.Rng) -> Size {
   number = rng.below(film.size)
+  if film.size > 16 {
+    page = page_with(number, film)
+    tab.type("Frames in the thumbnails", "Frames {page[0] + 1}–{page[0] + page.size}")
+  }
+
   if film.size > 1 { tab.click("Go to frame {number + 1}") }
   number
 }
@@ -69,7 +87,10 @@ test "the list, the slots and the close-up follow the model through any frame" {
   for _ in 0..2 {
     number = go_to_any_frame(tab, film, edit rng)
     frame = film[number]
-    (x, line) = somewhere_in(scene.sprites, edit rng)
+    placed = scene.sprites.map(sprite => frame.placed(sprite))
+    expect List.filled_by(placed.size, at => tab.name_of(css("#sprite-{placed[at].id}")))
+      == placed.map(sprite => "{sprite.name()} at {sprite.x}, {sprite.y}")
+    (x, line) = somewhere_in(placed, edit rng)
     click_pixel(tab, x, line)
     expect readings(tab)[1..] == ["Line {line}", "Frame {number + 1} of {film.size}"]
     expect_search(tab, frame, line)
@@ -82,7 +103,7 @@ test "the list, the slots and the close-up follow the model through any frame" {
     expect tab.texts(css(".checking .name")) == [frame.order[checked - 1].name()]
     expect_narration(tab, frame, Beam { frame: number, line, stage: :searching(checked) })
     expect tab.texts(css(".rank"))
-      == scene.sprites.filter_map(sprite => frame.order.find(sprite)).map(rank => "{rank + 1}")
+      == placed.filter_map(sprite => frame.order.find(sprite)).map(rank => "{rank + 1}")
   }
 }
 
@@ -90,15 +111,14 @@ fn names_of(sprites: [Sprite]) -> List<Text> { sprites.map(sprite => sprite.name
 
 fn expect_search(tab: BrowserTab, searched: ModelFrame, line: Int) {
   (kept, dropped) = (searched.kept(line), searched.dropped(line))
-  expect tab.texts(css(".verdict")) == searched.scene.sprites.map(sprite => {
+  expect tab.texts(css(".verdict")) == searched.scene.sprites.map(listed => {
+    sprite = searched.order.first_where(other => other.id == listed.id) else return "…"
     if kept.find(sprite) is some(slot) {
       "slot {slot + 1}"
     } else if dropped.has(sprite) {
       "dropped"
-    } else if searched.order.has(sprite) {
-      "not here"
     } else {
-      "…"
+      "not here"
     }
   })
 
@@ -170,7 +190,7 @@ test "the pictures, the outlines and the chart follow the model, before and afte
 
   moved = scene.sprites[rng.below(scene.sprites.size)]
   (key, down) = if moved.y < 40 { ("shift+down", 8) } else { ("shift+up", -8) }
-  tab.press_in("{moved.name()} at {moved.x}, {moved.y}", key)
+  tab.press_in(css("#sprite-{moved.id}"), key)
   scene.move(moved.id, moved.x, moved.y + down)
   expect_film(tab, model_film(scene), edit rng)
 }
@@ -185,16 +205,30 @@ fn expect_film(tab: BrowserTab, film: [ModelFrame], edit rng: random.Rng) {
   expect_chart(tab, film, number)
   if film.size > 1 {
     expect_comparison(tab, film[(number - 1).floor_mod(film.size)], frame, edit rng)
+    page = page_with(number, film)
+    thumbnail = page[rng.below(page.size)]
+    expect_picture(tab, "Frame {thumbnail + 1}", [film[thumbnail]], edit rng)
     other = rng.below(film.size)
-    expect_picture(tab, "Frame {other + 1}", [film[other]], edit rng)
     tab.type("Compare with", "Frame {other + 1}")
     expect_comparison(tab, film[other], frame, edit rng)
     tab.type("Compare with", "The frame before")
   }
 
   tab.click("What the eye sees")
-  expect_picture(tab, "The console's picture", film, edit rng)
+  expect_picture(tab, "The console's picture", model_eye(film, number), edit rng)
   tab.click("Whole frame")
+  expect_worst(tab, film)
+}
+
+fn expect_worst(tab: BrowserTab, film: [ModelFrame]) {
+  var worst = 0, most = 0
+  for number, frame in film {
+    rows = frame.order.sum(sprite => frame.lost(sprite).size)
+    if rows > most { (worst, most) = (number, rows) }
+  }
+
+  tab.click("Worst frame: {most.with_noun("row", "rows")}")
+  expect readings(tab)[2] == "Frame {worst + 1} of {film.size}"
 }
 
 // Reading a pixel is slow, so this tries one in each sprite's box.
@@ -260,19 +294,21 @@ fn expect_demand(tab: BrowserTab, frame: ModelFrame) {
 }
 
 fn expect_chart(tab: BrowserTab, film: [ModelFrame], number: Size) {
+  page = page_with(number, film)
+  frames = if film.size > 16 { " in frames {page[0] + 1} to {page[0] + page.size}" } else { "" }
   var rows = List<Text>(), flickering = 0, starved = 0
   for sprite in film[0].scene.sprites {
-    lost = film.map(frame => frame.lost(sprite).size)
-    gone = lines_of(sprite).count(line => film.all(frame => frame.lost(sprite).has(line)))
+    own_rows = film.map(frame => frame.own_rows_lost(sprite))
+    lost = own_rows.map(lost_then => lost_then.size)
+    gone = own_rows[0].count(row => own_rows.all(lost_then => lost_then.has(row)))
     often = "{lost.count(count => count > 0)} of {film.size}"
-    gap = model_gap(film, sprite).map(frames => "{frames}") else "always"
+    gap = model_gap(film, sprite).map(length => "{length}") else "always"
     rows.push(
       "{sprite.name()} {often} {lost.sum()} {lost[number]} {gap} {gone.with_noun("row", "rows")}"
     )
-    expect tab.is_visible(
-      role(:img, "{sprite.name()} loses {lost.map(count => "{count}").join(", ")}")
-    )
-    expect_bars(tab, sprite, lost)
+    counts = page.map(shown => "{lost[shown]}").join(", ")
+    expect tab.is_visible(role(:img, "{sprite.name()} loses {counts}{frames}"))
+    expect_bars(tab, sprite, lost, page)
     if gone > 0 { starved += 1 } else if lost.sum() > 0 { flickering += 1 }
   }
 
@@ -285,17 +321,17 @@ fn expect_chart(tab: BrowserTab, film: [ModelFrame], number: Size) {
 }
 
 // One bar is the share of the frames with a loss, and the others the share of the sprite in each.
-fn expect_bars(tab: BrowserTab, sprite: Sprite, lost: [Int]) {
+fn expect_bars(tab: BrowserTab, sprite: Sprite, lost: [Int], page: [Int]) {
   row = "tr:has([aria-label^='{sprite.name()} '])"
   often = 100 * lost.count(count => count > 0) / lost.size
   expect tab.attribute(css("{row} .track .bar"), "style") == "width: {often}%;"
 
-  bars = List.filled_by(lost.size, number => {
-    share = 100 * lost[number] / lines_of(sprite).size
-    ".frame:nth-child({number + 1}):has(.bar[style='height: {share}%;'])"
+  bars = List.filled_by(page.size, at => {
+    share = 100 * lost[page[at]] / lines_of(sprite).size
+    ".frame:nth-child({at + 1}):has(.bar[style='height: {share}%;'])"
   })
 
-  expect tab.count(css("{row} :is({bars.join(", ")})")) == lost.size
+  expect tab.count(css("{row} :is({bars.join(", ")})")) == page.size
 }
 
 fn expect_comparison(tab: BrowserTab, before: ModelFrame, after: ModelFrame, edit rng: random.Rng) {
@@ -310,7 +346,7 @@ fn expect_comparison(tab: BrowserTab, before: ModelFrame, after: ModelFrame, edi
 fn lost_only_in(frame: ModelFrame, other: ModelFrame) -> List<Text> {
   var items = List<Text>()
   for sprite in frame.scene.sprites {
-    rows = frame.lost(sprite).count(line => not other.lost(sprite).has(line))
+    rows = frame.own_rows_lost(sprite).count(row => not other.own_rows_lost(sprite).has(row))
     if rows > 0 {
       items.push("{sprite.name()} {rows.with_noun("row", "rows")}")
     }
