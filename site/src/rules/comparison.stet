@@ -45,6 +45,9 @@ fn rows_regained(film: Film, sprite: Sprite, from: Size, to: Size) -> Int {
   still_lost = film.lost_in(sprite, to)
   var rows = 0
   for row, was_lost in film.lost_in(sprite, from) {
+    invariant rows == range_list(0, row)
+      .count(own => not loses(film.scene, sprite, own, to) and loses(film.scene, sprite, own, from))
+
     if was_lost and not still_lost[row] { rows += 1 }
   }
 

@@ -1,11 +1,11 @@
 // All the frames that a scene goes through before it repeats, and what they add up to.
 import ./console { max_sprites }
-import ./frame { Frame, total_excess }
-import ./gap { longest_gap }
+import ./frame { Frame, order_never_changes_the_total, same_excess, total_excess }
+import ./gap { has_gap, longest_gap }
 import ./priority { Priority, everyone_gets_a_turn }
 import ./scene { Scene }
 import ./sprite { Sprite }
-import ./tally { Tally, misses_a_slot }
+import ./tally { Tally, counting_is_enough, misses_a_slot }
 
 // Whether a frame leaves out one of the sprite's own rows, whichever line that's on by then.
 pub spec fn loses(scene: Scene, sprite: Sprite, row: Int, number: Size) -> Bool {
@@ -54,8 +54,16 @@ pub fn Film.new(scene: Scene) -> Film {
   claim never panics
   claim result.scene == scene
 
-  tallies = List.filled_by(scene.cycle(), number => Tally(scene.order(number), scene.limit))
-  Film { scene, tallies }
+  Film { scene, tallies: List.filled_by(scene.cycle(), number => tally_of(scene, number)) }
+}
+
+fn tally_of(scene: Scene, number: Size) -> Tally {
+  claim is_tally_of(result, scene, number)
+
+  proof same_excess(scene.order(number), scene.sprites_in(number), scene.limit)
+  prove every sprite in scene.sprites { scene.order(number).has(sprite.in_frame(number)) }
+
+  Tally(scene.order(number), scene.limit)
 }
 
 // How many frames there are.
@@ -81,7 +89,9 @@ pub fn Film.frame(self, number: Size) -> Frame {
     }
   }
 
-  Frame.draw(@scene.order(number), @scene.limit, @scene.setting.backdrop())
+  frame = Frame.draw(@scene.order(number), @scene.limit, @scene.setting.backdrop())
+  proof order_never_changes_the_total(frame, @scene.sprites_in(number))
+  frame
 }
 
 // For each of the sprite's rows, from its top, whether this frame loses it.
@@ -109,19 +119,22 @@ pub fn Film.rows_never_drawn(self, sprite: Sprite) -> Int {
 
   var count = 0
   for row in 0..sprite.height() {
+    invariant count == range_list(0, row).count(above => @never_draws(sprite, above))
+
     if @tallies.all(tally => tally.lost[sprite.id][row]) { count += 1 }
   }
 
   count
 }
 
+// Whether each frame of the cycle loses this row of the sprite.
+pub spec fn Film.history(self, sprite: Sprite, row: Int) -> [Bool] {
+  range_list(0, @size()).map(number => loses(@scene, sprite, row, number))
+}
+
 // Whether one of the sprite's rows is lost in this many frames running, round the cycle.
 pub spec fn Film.has_gap(self, sprite: Sprite, length: Int) -> Bool {
-  any row in 0..sprite.height() {
-    any start in 0..@size() {
-      every number in start..start + length { loses(@scene, sprite, row, number % @size()) }
-    }
-  }
+  any row in 0..sprite.height() { has_gap(@history(sprite, row), length) }
 }
 
 // The most frames running in which one of the sprite's rows is lost, up to a whole cycle.
@@ -131,11 +144,20 @@ pub fn Film.longest_gap_of(self, sprite: Sprite) -> Int {
   claim result == @size() or not @has_gap(sprite, result + 1)
   claim (result == @size()) == @starves(sprite)
 
-  gaps = List.filled_by(sprite.height(), row => {
-    longest_gap(@tallies.map(tally => tally.lost[sprite.id][row]))
-  })
-
+  gaps = List.filled_by(sprite.height(), row => @longest_gap_in(sprite, row))
   gaps.max() else never
+}
+
+fn Film.longest_gap_in(self, sprite: Sprite, row: Int) -> Int {
+  proved require @scene.sprites.has(sprite), 0 <= row < sprite.height()
+  claim 0 <= result <= @size()
+  claim every length in 0..=@size() { has_gap(@history(sprite, row), length) == (length <= result) }
+  claim (result == @size()) == @never_draws(sprite, row)
+
+  lost = @tallies.map(tally => tally.lost[sprite.id][row])
+  prove lost == @history(sprite, row)
+
+  longest_gap(lost)
 }
 
 pub data Worst { frame: Size, rows: Int }
@@ -201,6 +223,9 @@ pub proof fn rotating_starves_nobody(scene: Scene, turn: Size, row: Size) {
   claim not Film(scene).never_draws(scene.sprites[turn], row)
 
   everyone_gets_a_turn(scene.sprites_in(turn), turn)
+  prove scene.order(turn)[0] == scene.sprites[turn].in_frame(turn)
+  counting_is_enough(scene.order(turn), scene.limit, 0, row)
+  prove turn < scene.cycle() and not loses(scene, scene.sprites[turn], row, turn)
 }
 
 // A pinned sprite is whole in every frame, unless it's further down the list than there are slots.
@@ -208,4 +233,22 @@ pub proof fn pinning_keeps_a_sprite_whole(scene: Scene, at: Size, row: Size) {
   require at < scene.priority.pinned, at < scene.limit, at < scene.sprites.size
   require row < scene.sprites[at].height()
   claim not Film(scene).ever_loses(scene.sprites[at], row)
+
+  prove every number in 0..scene.cycle() { not loses(scene, scene.sprites[at], row, number) } by {
+    prove scene.order(number)[at] == scene.sprites[at].in_frame(number)
+    counting_is_enough(scene.order(number), scene.limit, at, row)
+  }
+}
+
+// Moving costs a row nothing. Wherever it has got to, it's drawn if that line has a slot for each
+// of its sprites.
+pub proof fn only_a_crowd_loses_rows(scene: Scene, at: Size, row: Size, number: Size) {
+  require at < scene.sprites.size, row < scene.sprites[at].height()
+
+  spec line = scene.sprites[at].in_frame(number).y + row
+  claim if scene.sprites_in(number).count(sprite => sprite.is_on(line)) <= scene.limit {
+    not loses(scene, scene.sprites[at], row, number)
+  }
+
+  prove scene.order(number).has(scene.sprites[at].in_frame(number))
 }

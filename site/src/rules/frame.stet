@@ -86,6 +86,11 @@ pub spec fn total_excess(sprites: [Sprite], limit: Limit) -> Int {
   range_list(0, screen_height).sum(line => excess(sprites, line, limit))
 }
 
+pub proof fn same_excess(order: [Sprite], sprites: [Sprite], limit: Limit) {
+  require is_permutation(order, sprites)
+  claim total_excess(order, limit) == total_excess(sprites, limit)
+}
+
 // No order of the same sprites loses more rows than another, or fewer.
 pub proof fn order_never_changes_the_total(frame: Frame, sprites: [Sprite]) {
   require is_permutation(frame.order, sprites)

@@ -4,7 +4,7 @@ import ./backdrops
 import ./cast { Kind }
 import ./console { Limit, Picture, max_sprites, screen_height, screen_width }
 import ./motion { Trip }
-import ./priority { Priority }
+import ./priority { Priority, the_cycle_repeats }
 import ./sprite { Sprite, SpriteId, have_distinct_ids }
 
 pub table Setting | label: Str {
@@ -42,10 +42,12 @@ pub fn Scene.sprites_in(self, frame: Size) -> List<Sprite> {
 
 // The sprites as the console searches them in a frame.
 pub fn Scene.order(self, frame: Size) -> List<Sprite> {
-  claim have_distinct_ids(result)
+  claim have_distinct_ids(result) and is_permutation(result, @sprites_in(frame))
 
   @priority.order(@sprites_in(frame), frame)
 }
+
+pub fn Scene.is_still(self) -> Bool { @sprites.all(sprite => sprite.path is none) }
 
 // How many frames pass before the order comes round again.
 pub fn Scene.order_cycle(self) -> Int { @priority.cycle(@sprites.size) }
@@ -61,10 +63,66 @@ spec fn Scene.repeats_after(self, frames: Int) -> Bool {
 pub fn Scene.cycle(self) -> Int {
   claim 1 <= result <= 480 and @repeats_after(result)
   claim every fewer in 1..result { not @repeats_after(fewer) }
+  claim if @is_still() { result == @order_cycle() }
 
   // Each trip divides the longer ones.
-  longest = @sprites.map(sprite => sprite.path?.trip else 1).max() else 1
-  @order_cycle() / @order_cycle().gcd(longest) * longest
+  longest = @longest_trip()
+  prove every frames in 1..=480 {
+    @repeats_after(frames) == (frames % @order_cycle() == 0 and frames % longest == 0)
+  }
+
+  least_common_multiple(@order_cycle(), longest)
+}
+
+// This is 1 if nothing moves.
+fn Scene.longest_trip(self) -> Int {
+  claim result is 1 | 8 | 16 | 32
+  claim result == 1 or any sprite in @sprites { sprite.path?.trip == result }
+  claim every sprite in @sprites {
+    if sprite.path is some(path) { path.trip <= result }
+  }
+
+  @sprites.map(sprite => sprite.path?.trip else 1).max() else 1
+}
+
+fn least_common_multiple(orders: Int, trip: Int) -> Int {
+  proved require 1 <= orders <= max_sprites, trip is 1 | 8 | 16 | 32
+  claim orders <= result <= 480 and result % orders == 0 and result % trip == 0
+  claim every fewer in 1..result { fewer % orders != 0 or fewer % trip != 0 }
+
+  for rounds in 1..trip {
+    invariant every earlier in 1..rounds { earlier * orders % trip != 0 }
+
+    if rounds * orders % trip == 0 { return rounds * orders }
+  }
+
+  trip * orders
+}
+
+// A cycle leaves nothing out: however long the game runs, each frame repeats one of the cycle's.
+pub proof fn the_scene_repeats(scene: Scene, frame: Size) {
+  spec again = frame % scene.cycle()
+  claim scene.order(frame) == scene.order(again)
+
+  prove every sprite in scene.sprites { sprite.in_frame(frame) == sprite.in_frame(again) } by {
+    if sprite.path is some(path) { same_remainder(frame, scene.cycle(), path.trip) }
+  }
+
+  prove scene.sprites_in(frame) == scene.sprites_in(again)
+  same_remainder(frame, scene.cycle(), scene.order_cycle())
+  the_cycle_repeats(scene.priority, scene.sprites_in(frame), frame)
+  the_cycle_repeats(scene.priority, scene.sprites_in(frame), again)
+}
+
+proof fn same_remainder(frame: Size, cycle: Int, part: Int) {
+  require 1 <= part <= 32, cycle >= 1, cycle % part == 0
+  claim frame % cycle % part == frame % part
+}
+
+// With no paths, frames differ only in their order.
+pub proof fn a_still_scene_stays_put(scene: Scene, frame: Size) {
+  require scene.is_still()
+  claim scene.sprites_in(frame) == scene.sprites
 }
 
 // Moving a sprite's home changes nothing but where its path is, not even its place in the list.

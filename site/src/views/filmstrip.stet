@@ -42,7 +42,7 @@ view WorstFrame() {
 
 fn describe_cycle(scene: Scene) -> Text {
   orders = scene.order_cycle()
-  if scene.sprites.all(sprite => sprite.path is none) {
+  if scene.is_still() {
     return "The order repeats every {orders} frames. It changes who loses rows, but never how many are lost."
   }
 
