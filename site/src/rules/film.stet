@@ -75,7 +75,8 @@ pub fn Film.size(self) -> Int {
 
 pub fn Film.frame(self, number: Size) -> Frame {
   claim never panics
-  claim result.order == @scene.order(number) and result.limit == @scene.limit
+  claim result.order == @scene.priority.order(@scene.sprites_in(number), number)
+  claim result.limit == @scene.limit
   claim result.picture == Frame.draw(result.order, result.limit, @scene.setting.backdrop()).picture
 
   // How many rows a frame loses depends on where the sprites are, and not on the priority.
@@ -222,10 +223,11 @@ pub proof fn rotating_starves_nobody(scene: Scene, turn: Size, row: Size) {
   require turn < scene.sprites.size, row < scene.sprites[turn].height()
   claim not Film(scene).never_draws(scene.sprites[turn], row)
 
+  // The sprite is searched first in the frame that's its turn, wherever it is by then.
   everyone_gets_a_turn(scene.sprites_in(turn), turn)
   prove scene.order(turn)[0] == scene.sprites[turn].in_frame(turn)
+
   counting_is_enough(scene.order(turn), scene.limit, 0, row)
-  prove turn < scene.cycle() and not loses(scene, scene.sprites[turn], row, turn)
 }
 
 // A pinned sprite is whole in every frame, unless it's further down the list than there are slots.

@@ -24,6 +24,8 @@ pub fn longest_gap(lost: [Bool]) -> Int {
   for at in 0..2 * lost.size {
     invariant 0 <= running <= longest and running <= at and is_gap(lost, at - running, running)
     invariant running == at or not lost[(at - running - 1) % lost.size]
+
+    // The longest so far starts at `found_at`, and none is longer.
     invariant 0 <= found_at <= at - longest and is_gap(lost, found_at, longest)
     invariant every start in 0..at - longest { not is_gap(lost, start, longest + 1) }
 

@@ -37,6 +37,9 @@ pub fn Scene.sprite(self, id: SpriteId) -> Sprite? {
 
 // Where the sprites are in a frame, in the list's order. Frames are numbered from 0.
 pub fn Scene.sprites_in(self, frame: Size) -> List<Sprite> {
+  claim result.size == @sprites.size
+  claim every at, sprite in @sprites { result[at] == sprite.in_frame(frame) }
+
   @sprites.map(sprite => sprite.in_frame(frame))
 }
 
@@ -47,14 +50,18 @@ pub fn Scene.order(self, frame: Size) -> List<Sprite> {
   @priority.order(@sprites_in(frame), frame)
 }
 
-pub fn Scene.is_still(self) -> Bool { @sprites.all(sprite => sprite.path is none) }
+pub fn Scene.is_still(self) -> Bool {
+  claim result == every sprite in @sprites { sprite.path is none }
+
+  @sprites.all(sprite => sprite.path is none)
+}
 
 // How many frames pass before the order comes round again.
 pub fn Scene.order_cycle(self) -> Int { @priority.cycle(@sprites.size) }
 
 // Whether the order and every path have come round after this many frames.
 spec fn Scene.repeats_after(self, frames: Int) -> Bool {
-  frames % @order_cycle() == 0 and every sprite in @sprites {
+  frames % @priority.cycle(@sprites.size) == 0 and every sprite in @sprites {
     if sprite.path is some(path) { frames % path.trip == 0 }
   }
 }
@@ -63,15 +70,10 @@ spec fn Scene.repeats_after(self, frames: Int) -> Bool {
 pub fn Scene.cycle(self) -> Int {
   claim 1 <= result <= 480 and @repeats_after(result)
   claim every fewer in 1..result { not @repeats_after(fewer) }
-  claim if @is_still() { result == @order_cycle() }
+  claim if @is_still() { result == @priority.cycle(@sprites.size) }
 
   // Each trip divides the longer ones.
-  longest = @longest_trip()
-  prove every frames in 1..=480 {
-    @repeats_after(frames) == (frames % @order_cycle() == 0 and frames % longest == 0)
-  }
-
-  least_common_multiple(@order_cycle(), longest)
+  least_common_multiple(@order_cycle(), @longest_trip())
 }
 
 // This is 1 if nothing moves.
@@ -91,8 +93,6 @@ fn least_common_multiple(orders: Int, trip: Int) -> Int {
   claim every fewer in 1..result { fewer % orders != 0 or fewer % trip != 0 }
 
   for rounds in 1..trip {
-    invariant every earlier in 1..rounds { earlier * orders % trip != 0 }
-
     if rounds * orders % trip == 0 { return rounds * orders }
   }
 
@@ -121,7 +121,7 @@ proof fn same_remainder(frame: Size, cycle: Int, part: Int) {
 
 // With no paths, frames differ only in their order.
 pub proof fn a_still_scene_stays_put(scene: Scene, frame: Size) {
-  require scene.is_still()
+  require every sprite in scene.sprites { sprite.path is none }
   claim scene.sprites_in(frame) == scene.sprites
 }
 
