@@ -21,6 +21,13 @@ pub fn with_trip(setting: Setting, id: SpriteId, trip: Trip) -> Scene {
   scene
 }
 
+// Parade, with Bat K diving from 104, 22 to 91, 61.
+pub fn dive() -> Scene {
+  var scene = with_trip(:meadow, 10, 16)
+  scene.move_far_end(10, 91, 61)
+  scene
+}
+
 // Moves the pointer to the middle of one of the console's pixels.
 pub fn point_at_pixel(tab: BrowserTab, x: Int, line: Int) {
   (left, top) = place_of(tab, x, line)

@@ -1,5 +1,5 @@
 import test_tabs { BrowserTab, css, open_tab, role }
-import ../helpers { lost_rows, open_scene, with_trip }
+import ../helpers { dive, lost_rows, open_scene, with_trip }
 
 with test_tabs
 
@@ -101,9 +101,7 @@ test "a knight's jump lets the mushroom back, but not all of the last slime" {
 }
 
 test "a diving bat's figures go by its own rows" {
-  var dive = with_trip(:meadow, 10, 16)
-  dive.move_far_end(10, 91, 61)
-  expect figures(open_scene(dive), "Bat K") == ["8 of 16", "39", "5", "0 rows"]
+  expect figures(open_scene(dive()), "Bat K") == ["8 of 16", "39", "5", "0 rows"]
 }
 
 test "one alien that moves is enough for every row to be drawn" {

@@ -1,5 +1,5 @@
 import test_tabs { BrowserTab, css, open_tab, role }
-import ../helpers { lost_rows, open_scene, readings, with_trip }
+import ../helpers { dive, lost_rows, open_scene, readings, with_trip }
 
 with test_tabs
 
@@ -63,9 +63,7 @@ test "the panel says what repeats, and how often" {
 }
 
 test "Worst frame goes to the earliest of the frames that lose the most" {
-  var dive = with_trip(:meadow, 10, 16)
-  dive.move_far_end(10, 91, 61)
-  tab = open_scene(dive)
+  tab = open_scene(dive())
   tab.click("Go to frame 10")
   expect lost_rows(tab) == 22
   tab.click("Worst frame: 22 rows")

@@ -1,7 +1,8 @@
 import json
 import test_tabs { BrowserTab, css, open_blank_tab, open_tab, wait }
 import ../helpers {
-  click_pixel, lost_rows, open_dragon, open_scene, place_of, point_at_pixel, readings, with_trip,
+  click_pixel, dive, lost_rows, open_dragon, open_scene, place_of, point_at_pixel, readings,
+  with_trip,
 }
 import ../rules/examples { example }
 import ../rules/scene { Setting }
@@ -144,11 +145,9 @@ test "a change in the middle of a drag does just what it would have after a clic
   expect dragged.is_enabled("Redo") == clicked.is_enabled("Redo")
 }
 
-// Bat K dives from 104, 22 to 91, 61, and is at 98, 41 in frame 5.
+// Opens frame 5, where Bat K is at 98, 41.
 fn open_dive() -> BrowserTab {
-  var scene = with_trip(:meadow, 10, 16)
-  scene.move_far_end(10, 91, 61)
-  tab = open_scene(scene)
+  tab = open_scene(dive())
   for _ in 0..4 { tab.click("Next frame") }
 
   tab
@@ -287,11 +286,18 @@ test "the knob takes the far end into each corner, and is then still over the pi
   }
 }
 
-test "a sprite under the far end's box can still be pressed" {
-  tab = open_dive()
-  tab.click("Select Bat K")
-  click_pixel(tab, 92, 62)
-  expect tab.is_focused("Mushroom E at 83, 54")
+// The press selects the mushroom, so the box that the finger landed on is gone at once.
+test "a sprite under the far end's box can still be dragged" {
+  tab = open_blank_tab()
+  tab.add_touch_screen()
+  tab.store(:local, "scene", json.encode(dive()))
+  tab.visit("/")
+  tab.tap("Select Bat K")
+  (from, to) = (place_of(tab, 92, 62), place_of(tab, 72, 42))
+  tab.finger_down(css("#handles"), from.0, from.1)
+  tab.finger_move(css("#handles"), to.0, to.1)
+  tab.finger_up()
+  expect tab.is_focused("Mushroom E at 63, 34") and tab.is_enabled("Undo")
 }
 
 test "a drag of the far end that's interrupted leaves no trace" {
