@@ -15,9 +15,10 @@ test "the page fits a phone, a tablet and a laptop" {
   }
 }
 
+// A scroll bar takes 15 pixels of the width.
 test "the picture and its play buttons fit 1366 by 768 without scrolling" {
   tab = open_tab("/")
-  tab.resize(1366, 768)
+  tab.resize(each(1366, 1351), 768)
   top = tab.bounding_box(css(".masthead")).y
   tab.click(css(".segmented button", text: each("Parade", "Dragon", "Invaders", "Haunted hall")))
   tab.focus(css("#sprite-3"))
