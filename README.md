@@ -11,10 +11,14 @@ It's written in Stet, and runs in the browser with no server. Stet's pages are e
 
 ## Using it
 - **Drag a sprite,** or click it and use the arrow keys. A click anywhere on the picture aims the beam at that pixel. Escape leaves no sprite selected.
+- **Trip** gives the selected sprite a path, which is marked over the picture. Dragging the sprite shifts the whole path. Drag the far end by its knob, or by any part of its dashed box that has no sprite in it. `T` goes to Trip, and `F` to the far end, which the arrow keys then move.
 - **Delete** on a row of the list removes that row's sprite, and no more if it's held down. The focus goes to the next row, or else the one before, or else the panel. Anywhere else, Delete removes the selected sprite.
 - **Watch this line** plays one scanline: the list is searched, the slots fill, and each pixel's winner is picked. You can also go forward or back by a step, a line or a frame.
 - **Drag the list's rows** to reorder the sprites, or choose **Rotate** or **Flip** to change their order between frames. Pinned sprites stay at the front.
 - **Frame by frame** compares any two frames, and **Who loses rows** charts each sprite over a whole cycle of them, with its figure for the present frame.
+- Both show sixteen frames at a time, which are those that the present frame is among. So choosing another sixteen goes to the first of them.
+- **Worst frame** and the chart's **Longest gap** show where the flicker is worst.
+- At the two faster frame rates, the picture plays with its count of lost rows, its bars and its sprites' handles, and the panels wait.
 - Press `?` for the keys. The two faster frame rates make the picture flash.
 
 Each of the four scenes is kept in the browser as you left it. **Start over** puts the open one back to its example, which Undo takes back until the page is reloaded.
@@ -56,21 +60,30 @@ The picture:
 - The bytes that are made for a canvas from one frame are that frame's picture, fully opaque. From several, they're the average of them all, rounded down.
 - Working out a scene's frames never panics.
 
+The paths:
+- **A sprite is wholly on the screen in every frame,** at the place that the rules above give for its path and that frame's number. With no path it's always at home.
+- A new path, another trip and Still do what those rules say. Moving the far end changes nothing else, and it stops at the edges. Moving the sprite shifts both ends alike, as far as was asked or until one meets an edge.
+- The cycle is the least common multiple of the order's cycle and every trip, and is at most 480 frames. With no paths, it's the order's cycle.
+- **A row that only moved is never lost.** It's drawn in any frame where its line has a slot for each sprite.
+
 The order:
 - Each frame's order has every sprite once, with the pinned ones still in front. Rotate starts the others further on by its stride in each frame, and Flip reverses them in every second frame.
-- A cycle leaves no order out: every later frame has the order of one of the cycle's, in turn.
-- **The order never changes how many rows a frame loses,** for any arrangement of the sprites and any limit.
+- A cycle leaves nothing out: every later frame has the order and the places of one of the cycle's, in turn.
+- **The order never changes how many rows a given frame loses,** for any arrangement of the sprites, any paths and any limit.
 - Rotating by one place with nothing pinned puts each sprite first in some frame, and draws every row in some frame.
 - A pinned sprite is whole in every frame, unless it's further down the list than there are slots.
 
-The figures that people choose an order by:
+The figures that people choose an order by, which all go by a sprite's own rows:
+- The rows that they count as lost in a frame are just those that its picture leaves out.
 - **Never drawn** counts the sprite's rows that no frame of the cycle draws. The chart has a row for each sprite, and its other figures are the rows that it loses in each frame, their sum, and the frames in which it loses any.
+- **Longest gap** is a run of frames in which one of the sprite's rows is lost, and no row has a longer one. It's the whole cycle just when a row is never drawn.
+- **Worst frame** is the earliest of those that lose the most rows, with how many. There's none just when no frame loses any.
 - **The sentence above the chart** gets two counts: the sprites that have a row that's never drawn, and the others that lose a row in some frame. Both are zero just when every sprite is whole in every frame.
 - **Came back** lists just the sprites with rows that the present frame draws and the other doesn't, each with how many. **Vanished** is the same the other way round.
 
 The saved scenes:
 - **Choosing a scene changes none that has been kept,** and putting in an edited scene changes no other.
-- Moving a sprite changes only its place, which is the one that was asked for if it fits there. Adding one leaves the others as they were. That there's room for sixteen is only tested.
+- Moving a sprite, moving its far end or choosing its trip changes nothing else in the scene. A still sprite goes to the place that was asked for if it fits there. Adding one leaves the others as they were. That there's room for sixteen is only tested.
 
 The beam:
 - A step forward skips no sprite, pixel, line or frame, and starts again only after the last of them.
@@ -85,31 +98,37 @@ The beam:
 ## What's checked as it runs
 - The saved scenes are checked as they're read. If one breaks the console's rules, the page says that they couldn't be read, and starts again from the examples.
 - The list is checked after each change, for at most 16 sprites and no letter twice.
-- A frame is only asked about the lost rows of its own sprites, and two frames are only compared if both have the sprites that are asked about.
+- A frame or a cycle is only asked about the lost rows of its own sprites, and two frames are only compared if both are in the cycle.
 
 ## What's only tested
-- All that the page shows. site/src/read_back.tests opens 14 crowded scenes in Chromium, with cycles of up to 16 frames, and goes to random frames, lines and steps. It compares the list, the slots, the close-up, the outlines, the bars, the chart and the comparison with a separate, plain model. The seeds are fixed, so every run tries the same scenes.
+- All that the page shows. site/src/read_back.tests opens 22 crowded scenes in Chromium, 8 of them with paths and cycles of up to 96 frames, and goes to random frames, lines and steps. It compares the list, the slots, the close-up, the outlines, the bars, the chart, the comparison and the worst frame with a separate, plain model. The seeds are fixed, so every run tries the same scenes.
 - That the pixels reach the canvases. All of the console's picture is read for one frame and one blend, and the four edges of each kind of picture on each backdrop. In the crowded scenes, only a sample is read.
 - The wording of the narration and of the sentence above the chart, on examples that were worked out by hand. What's said of each pixel is also compared with the model, on generated scenes.
-- That a cycle has no order twice, and which sprite a press picks.
-- All that the page does: playing, dragging, interrupted drags, adding a sprite, Start over, saving, and two tabs at once.
+- That the order's cycle has no order twice, and which sprite or far end a press picks.
+- That the eye is given the right frames to blend, and that the thumbnails and the bars show the right sixteen.
+- That a scene with no paths shows what it did before there were any, and that a save from then opens as it was.
+- That the page fits a phone, and that the picture and its play buttons fit 1366 by 768.
+- All that the page does: playing, dragging, interrupted drags, editing a path, adding a sprite, Start over, saving, and two tabs at once.
 - That Delete on a row removes that row's sprite and no other, and where the focus goes.
 - That the page says so when the examples stand in for scenes that it couldn't read. The sentence is marked as an alert, but no screen reader has been tried.
 - That nothing done in one scene loses the work in another. All four are compared after each kind of change, after Undo and Redo, and in a tab that has missed a save in any of them.
 
-Whole frames are also compared with a separate painter, on generated scenes, in case a claim itself is wrong.
+Whole frames are also compared with a separate painter, and the figures of moving scenes with the model, on generated scenes, in case a claim itself is wrong.
+
+Speed is only measured by hand, with `stet profile`. With sixteen moving sprites and 480 frames, and no GPU, playing took 6 to 9 ms a frame, and each move of a drag about 30 ms.
 
 ## The code
 | In site/src | What it has |
 |-|-|
-| rules/ | The console, with no page in it. Start at scanline.stet, and then read frame.stet and film.stet. losses.stet and comparison.stet have the figures that are shown |
+| rules/ | The console, with no page in it. Start at scanline.stet, and then read frame.stet and film.stet. motion.stet and sprite.stet have the paths, and tally.stet finds a frame's losses without drawing it. losses.stet, gap.stet and comparison.stet have the figures that are shown |
 | workbench.stet | The scene that's being edited, with its saving and Undo. What's saved is the Album in rules/album.stet |
 | playback.stet | Where the beam is, and playing |
 | commands.stet | The keyboard's shortcuts. Delete on a row is in views/sprite_list.stet |
 | views/ | A file for each part of the page, with its styles and tests |
-| model.tests | The plain console that read_back.tests and narration.tests compare with. Keep it apart from the rules |
+| model.tests | The plain console that the other tests compare with. Keep it apart from the rules |
 
 It uses Stet's look, icons, sortable list, data table, undo, tabs, dialog, toasts, tooltips and shortcuts. It leaves out these parts:
 - extra/sortable/dragging, for the sprites on the screen. That waits for the pointer to travel before it lifts anything, and reports places in the window. Here a press aims the beam at once, and a sprite has to move by one of the console's pixels.
+- extra/data_table/pagination, for the sixteen frames at a time. It numbers the pages, and people here look for a frame's number.
 - extra/zoomable, since a drag on the picture moves a sprite or the beam, and the close-up already magnifies it.
 - extra/panes, since the columns rearrange themselves for the window, and the picture has a fixed shape.
