@@ -48,6 +48,12 @@ Paths:
 - **Worst frame** is the earliest of the frames that lose the most rows.
 - A sprite's **Longest gap** is the most consecutive frames in which any one of its rows is lost, counting round the end of the cycle. It's "always" if a row is never drawn.
 
+Swapping a picture:
+- The new picture's bottom left corner is where the old one's was, at home and at the far end, whichever frame is showing.
+- A sprite still has to be wholly on the screen. So an end where the new picture would cross the top or the right edge moves down or left, just far enough to fit. An end that fits stays where it is. Swapping back doesn't take that move back, but Undo does.
+- The sprite keeps its letter, its place in the list and its trip, and its name follows the picture. No other sprite or setting changes, and nor does the present frame.
+- A swap is saved, and is one step to undo. Choosing the picture that it already has changes nothing, and adds no step.
+
 ## What's proved
 These hold for every scene, of the code in site/src/rules.
 
