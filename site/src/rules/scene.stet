@@ -159,6 +159,17 @@ pub fn Scene.set_trip(edit self, id: SpriteId, trip: Trip?) {
   @sprites[at] = @sprites[at].with_trip(trip)
 }
 
+pub fn Scene.set_kind(edit self, id: SpriteId, kind: Kind) {
+  claim @setting == old @setting and @limit == old @limit and @priority == old @priority
+  claim @sprites.size == old @sprites.size
+  claim every at, sprite in old @sprites {
+    @sprites[at] == if sprite.id == id { sprite.with_kind(kind) } else { sprite }
+  }
+
+  at = @sprites.find_where(sprite => sprite.id == id) else return
+  @sprites[at] = @sprites[at].with_kind(kind)
+}
+
 // Adds a sprite at the end of the list, across `line`, where there's most room. Returns none if the
 // list is full.
 pub fn Scene.add(edit self, kind: Kind, line: Int) -> SpriteId? {

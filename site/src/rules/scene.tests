@@ -32,13 +32,23 @@ test "the list holds sixteen, and a removed sprite's letter is used again" {
   expect scene.add(:bat, 10) == 5 and scene.sprites[15].name() == "Bat F"
 }
 
-test "moving or removing a sprite that has gone changes nothing" {
+test "changing or removing a sprite that has gone changes nothing" {
   var scene = example(:space).scene
   scene.move(15, 1, 1)
   scene.move_far_end(15, 1, 1)
   scene.set_trip(15, 8)
+  scene.set_kind(15, :coin)
   scene.remove(15)
   expect scene == example(:space).scene
+}
+
+test "a swap goes by the sprite's letter, and keeps its place in the list" {
+  var scene = example(:cave).scene
+  scene.sprites = scene.sprites.reversed()
+  var expected = copy scene
+  expected.sprites[9] = Sprite(0, :bubble, 8, 50)
+  scene.set_kind(0, :bubble)
+  expect scene == expected
 }
 
 test "each example reads back as it was saved" (setting: Setting) {

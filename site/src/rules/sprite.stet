@@ -140,6 +140,46 @@ pub fn Sprite.with_trip(self, trip: Trip?) -> Sprite {
   Sprite { ..self, path: SpritePath { trip: frames, x: @x, y } }
 }
 
+// The new picture stands where the old one stood, at each end of the path. An end where it would
+// cross an edge moves in just far enough to fit.
+pub fn Sprite.with_kind(self, kind: Kind) -> Sprite {
+  claim result.id == @id and result.kind == kind and result.path?.trip == @path?.trip
+  claim stands_in(@kind, @x, @y, kind, result.x, result.y)
+  claim if @path is some(far) {
+    result.path is some(moved) and stands_in(@kind, far.x, far.y, kind, moved.x, moved.y)
+  }
+
+  claim if kind == @kind { result == self }
+
+  down = @height() - kind.art().rows.size
+  home = Sprite(@id, kind, @x, @y + down)
+  far = @path else return home
+  place = Sprite(@id, kind, far.x, far.y + down)
+  Sprite { ..home, path: SpritePath { ..far, x: place.x, y: place.y } }
+}
+
+// Whether the two pictures have the same bottom left corner, but for where an edge is in the way.
+spec fn stands_in(kind: Kind, x: Int, y: Int, new_kind: Kind, new_x: Int, new_y: Int) -> Bool {
+  bottom = y + kind.art().rows.size
+  new_bottom = new_y + new_kind.art().rows.size
+  (new_x == x or (new_x < x and new_x + new_kind.art().width == screen_width))
+    and (new_bottom == bottom or (new_bottom > bottom and new_y == 0))
+}
+
+// If there's room for the new picture at both ends, the sprite doesn't jump in any frame, and
+// swapping back leaves no trace.
+pub proof fn a_swap_that_fits_stays_put(sprite: Sprite, kind: Kind, frame: Size) {
+  spec art = kind.art()
+
+  require max(sprite.x, sprite.path?.x else sprite.x) + art.width <= screen_width
+  require min(sprite.y, sprite.path?.y else sprite.y) + sprite.height() >= art.rows.size
+
+  spec before = sprite.in_frame(frame)
+  spec after = sprite.with_kind(kind).in_frame(frame)
+  claim after.x == before.x and after.y + after.height() == before.y + before.height()
+  claim sprite.with_kind(kind).with_kind(sprite.kind) == sprite
+}
+
 // Sprites go by letters, since numbers are used for their order.
 pub fn Sprite.name(self) -> Text { "{@kind.label} {Char(u8('A') + u8(@id))}" }
 

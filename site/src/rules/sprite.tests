@@ -63,3 +63,25 @@ test "a far end stops at the edges, and can be at home" {
   expect bat.with_far_end(-5, 500).path == SpritePath { trip: 16, x: 0, y: 72 }
   expect places(bat.with_far_end(104, 22), 16) == List.filled(16, (104, 22))
 }
+
+test "a new picture has the old one's bottom left corner, at both ends" {
+  expect Sprite(0, :knight, 10, 52).with_kind(:coin) == Sprite(0, :coin, 10, 58)
+  expect Sprite(0, :coin, 0, 72).with_kind(:bubble) == Sprite(0, :bubble, 0, 64)
+  expect bat.with_kind(:ghost) == Sprite(10, :ghost, 104, 16).with_trip(16).with_far_end(91, 55)
+}
+
+test "an end where a new picture doesn't fit moves in just far enough, and the other stays" {
+  for (x, y, new_x, new_y) in [
+    (111, 9, 111, 1), (113, 9, 112, 1), (111, 7, 111, 0), (120, 0, 112, 0),
+  ] {
+    expect Sprite(0, :coin, x, y).with_trip(8).with_far_end(30, 40).with_kind(:bubble)
+      == Sprite(0, :bubble, new_x, new_y).with_trip(8).with_far_end(30, 32)
+    expect Sprite(0, :coin, 30, 40).with_trip(8).with_far_end(x, y).with_kind(:bubble)
+      == Sprite(0, :bubble, 30, 32).with_trip(8).with_far_end(new_x, new_y)
+  }
+}
+
+test "a path from corner to corner still has room for a bigger picture" {
+  coin = Sprite(0, :coin, 0, 72).with_trip(32).with_far_end(120, 0)
+  expect coin.with_kind(:bubble) == Sprite(0, :bubble, 0, 64).with_trip(32).with_far_end(112, 0)
+}
