@@ -1,5 +1,5 @@
 import json
-import test_tabs { BrowserTab, css, open_blank_tab, open_tab }
+import test_tabs { BrowserTab, css, open_blank_tab, open_tab, role }
 import ./rules/examples { example }
 import ./rules/motion { Trip }
 import ./rules/scene { Scene, Setting }
@@ -59,11 +59,18 @@ pub fn lost_rows(tab: BrowserTab) -> Int {
 
 pub fn readings(tab: BrowserTab) -> List<Text> { tab.texts(css(".reading")) }
 
+// Gives the selected sprite this picture.
+pub fn choose_picture(tab: BrowserTab, label: Str) {
+  tab.click("Picture")
+  tab.click(role(:menuitemradio, label))
+}
+
 // Each way that a person can change the scene.
 pub type Change =
   | drag
   | nudge
   | trip
+  | picture
   | add
   | remove
   | reorder
@@ -97,6 +104,11 @@ pub fn make(change: Change, tab: BrowserTab) {
     :trip => {
       tab.click("Select Knight A")
       tab.click("8 frames")
+    }
+
+    :picture => {
+      tab.click("Select Knight A")
+      choose_picture(tab, "Coin")
     }
 
     :add => tab.click("Add Bat")

@@ -115,6 +115,8 @@ pub fn set_pinned(pinned: Pinned) { change(it => it.priority.pinned = pinned) }
 
 pub fn set_trip(id: SpriteId, trip: Trip?) { change(it => it.set_trip(id, trip)) }
 
+pub fn set_kind(id: SpriteId, kind: Kind) { change(it => it.set_kind(id, kind)) }
+
 pub fn add(kind: Kind, line: Int) {
   var added: SpriteId? = none
   change(it => added = it.add(kind, line))

@@ -216,12 +216,13 @@ test "a tab that slept on one scene doesn't overwrite the work in another" {
 }
 
 // Each way in which two saves of a scene can differ.
-type Difference = place | trip | order | count | limit | method | stride | pinned
+type Difference = place | trip | picture | order | count | limit | method | stride | pinned
 
 fn differ(edit arranged: Scene, difference: Difference) {
   match difference {
     :place => arranged.move(1, 51, 5)
     :trip => arranged.set_trip(1, 16)
+    :picture => arranged.set_kind(1, :rocket)
     :order => arranged.sprites = arranged.sprites.reversed()
     :count => arranged.remove(6)
     :limit => arranged.limit = 1

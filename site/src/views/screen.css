@@ -30,6 +30,8 @@
 .legend .kept { color: var(--kept) }
 .legend .lost { color: var(--lost) }
 
+.selection { grid-column: 1 / -1; display: flex; flex-wrap: wrap; align-items: start; gap: 0.25rem 0.75rem }
+
 .glass, .gutter { position: relative }
 .overlay { position: absolute; inset: 0; width: 100%; height: 100% }
 

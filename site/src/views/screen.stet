@@ -9,6 +9,7 @@ import ./bitmap { Bitmap }
 import ./demand { Demand }
 import ./ghosts { Ghosts }
 import ./handles { Handles }
+import ./picture { PictureControl }
 import ./trip { TripControl }
 
 pub view Screen() {
@@ -73,7 +74,7 @@ pub view Screen() {
           " ↑"
         </span>
       </div>
-      <TripControl/>
+      <div class="selection"><PictureControl/><TripControl/></div>
     </div>
   </tabs.Panel>
 }

@@ -13,7 +13,8 @@ pub view TripControl() {
     <span class="whose">
       if workbench.selected_sprite is some(sprite) {
         if sprite.path is some(path) {
-          "{sprite.name()} goes from {sprite.x}, {sprite.y} to {path.x}, {path.y} and back."
+          "{sprite.name()} goes from " <span class="place">"{sprite.x}, {sprite.y}"</span>
+          " to " <span class="place">"{path.x}, {path.y}"</span> " and back."
         } else {
           "{sprite.name()} is still."
         }
