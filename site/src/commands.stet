@@ -1,4 +1,5 @@
 // The keyboard's shortcuts.
+import widgets/menus
 import widgets/shortcuts { Command }
 import ./playback { Unit }
 import ./workbench
@@ -9,6 +10,7 @@ pub type Action =
   | watch_line
   | play_frames
   | rewind
+  | swap_picture
   | go_to_trip
   | go_to_far_end
   | deselect
@@ -27,6 +29,7 @@ pub const commands: List<Command<Action>> = [
   Command { id: :watch_line, label: "Watch this line", keys: "w" },
   Command { id: :play_frames, label: "Play or pause the frames", keys: "p" },
   Command { id: :rewind, label: "Rewind", keys: "r" },
+  Command { id: :swap_picture, label: "Swap the selected sprite's picture", keys: "s" },
   Command { id: :go_to_trip, label: "Go to the selected sprite's trip", keys: "t" },
   Command { id: :go_to_far_end, label: "Go to the far end of its path", keys: "f" },
   Command { id: :deselect, label: "Select no sprite", keys: "escape" },
@@ -51,6 +54,7 @@ pub fn press(event: KeyEvent) {
     :watch_line => playback.watch_line()
     :play_frames => playback.play_or_pause(:frame)
     :rewind => playback.rewind()
+    :swap_picture => menus.open_menu("picture")
     :go_to_trip => Window.focus("trip")
     :go_to_far_end => Window.focus("far-end")
     :deselect => workbench.select(none)

@@ -118,7 +118,7 @@ pub view Handles() {
     class.carrying={workbench.is_carrying}
     tabindex="-1"
     role="group"
-    aria-label="Sprites on the screen. The arrow keys move them, and T goes to the selected one's trip."
+    aria-label="Sprites on the screen. The arrow keys move them, S swaps the selected one's picture, and T goes to its trip."
     on.pointerdown={begin(event)}
     on.pointermove={follow(event)}
     on.pointerup={finish(event)}

@@ -164,3 +164,31 @@ test "a finger can reach the first picture and the last on a phone" {
     expect tab.is_visible(expected)
   }
 }
+
+// Tabbing to Picture would select each of the later sprites on the way.
+test "the keys alone can swap a sprite in the middle of a full list" {
+  tab = open_tab("/")
+  for _ in 0..5 { tab.click("Add Bat") }
+
+  expect tab.is_visible("The list is full, at 16")
+  tab.press_in("Select Coin G", "enter")
+  tab.press("s")
+  expect tab.is_focused(role(:menuitemradio, "Coin"))
+
+  // In the menu, F is the start of a name and not the key for the far end.
+  for key in each(["f"][..], ["down"; 5][..]) { tab.press(key) }
+
+  tab.press("enter")
+  expect tab.is_visible("Fireball G at 30, 25")
+    and tab.texts(css(".selected .name")) == ["Fireball G"]
+  expect tab.texts(css(".name"))[6] == "Fireball G" and tab.count(css(".name")) == 16
+  expect tab.is_focused("Fireball G at 30, 25")
+}
+
+test "S does nothing until a sprite is selected" {
+  tab = open_tab("/")
+  tab.press("s")
+  expect not tab.is_visible(role(:menu))
+  tab.press_in("Knight A at 10, 52", "s")
+  expect tab.is_visible(role(:menu)) and tab.is_disabled("Undo")
+}
