@@ -1,5 +1,5 @@
 import test_tabs { BrowserTab, css, open_tab, wait }
-import ./helpers { point_at_pixel, readings }
+import ./helpers { choose_picture, point_at_pixel, readings }
 
 with test_tabs
 
@@ -29,6 +29,22 @@ test "the picture and its play buttons fit 1366 by 768 without scrolling" {
     expect buttons.y + buttons.height <= 768.0
     expect tab.bounding_box(css(".masthead")).y == top
   }
+}
+
+// Mushroom is the longest name, and it's in both the tip and the sentence about the trip.
+test "they still fit after a swap, wherever the path is" {
+  tab = open_tab("/")
+  tab.resize(each(1366, 1351), 768)
+  top = tab.bounding_box(css(".masthead")).y
+  for button in ["Haunted hall", "Rotate", "Select Ghost G"] { tab.click(button) }
+
+  choose_picture(tab, "Mushroom")
+  for _ in 0..4 { tab.press_in(css("#sprite-6"), "shift+right") }
+
+  expect tab.is_visible("Mushroom G goes from 110, 38 to 110, 22 and back.")
+  buttons = tab.bounding_box(css(".steppers"))
+  expect buttons.y + buttons.height <= 768.0
+  expect tab.bounding_box(css(".masthead")).y == top
 }
 
 fn frame_shown(tab: BrowserTab) -> Int {

@@ -17,6 +17,17 @@ pub fn example(setting: Setting) -> Example {
   }
 }
 
+// The example's tip, with any sprite that it names going by its present name.
+pub fn tip_for(scene: Scene) -> Text {
+  start = example(scene.setting)
+  var tip = start.tip
+  for sprite in start.scene.sprites {
+    if scene.sprite(sprite.id) is some(now) { tip = tip.replace(sprite.name(), now.name()) }
+  }
+
+  tip
+}
+
 fn parade() -> Example {
   sprites = line_up([
     (:knight, 10, 52), (:slime, 19, 56), (:mushroom, 44, 54), (:slime, 63, 50),

@@ -60,6 +60,7 @@ test "a swap in the middle of a trip moves both ends, and stays on that frame" {
   expect readings(tab)[2] == "Frame 5 of 16" and tab.is_visible("Bat G at 78, 34")
   expect tab.is_visible("Bat G goes from 78, 42 to 78, 26 and back.")
   expect tab.texts(css(".trip [aria-pressed=true]")) == ["16 frames"]
+  expect tab.has_text(css(".tip"), "and Bat G floats up.") and not tab.screen().contains("Ghost G")
 }
 
 test "a jumping knight becomes a jumping coin, and one Undo brings him back with his path" {

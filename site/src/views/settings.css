@@ -2,5 +2,5 @@
 .setting { display: grid; gap: 0.25rem; justify-items: start }
 .setting select { min-width: 7.5rem }
 
-.tip { flex: 1 1 15rem; display: flex; align-items: center; gap: 0.5rem; margin: 0; font-size: 0.9rem; line-height: 1.3 }
+.tip { flex: 1 1 15rem; display: flex; align-items: center; gap: 0.5rem; margin: 0; font-size: 0.85rem; line-height: 1.3 }
 .tip :global(svg) { flex: none; color: var(--beam) }
