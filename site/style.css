@@ -119,6 +119,9 @@ main {
   .inspector { grid-template-columns: minmax(0, 1fr) }
   .losses :is(th, td) { padding-inline: 3px; font-size: 0.75rem }
   .losses th button { flex-direction: column; gap: 0; margin-inline: 0; padding-inline: 0 }
+
+  /* There's little room between the last columns, and a 2 beside "0 rows" would read as "20 rows". */
+  .losses :is(th, td):nth-last-child(-n + 3) { border-inline-start: 1px solid #5a5290; text-align: center }
 }
 
 /* This leaves room for the picture and its play buttons on a laptop. */

@@ -127,3 +127,14 @@ test "the figures cover the whole cycle, whichever frames the bars show" {
     tab.click("Later bars")
   }
 }
+
+test "on a phone, a Longest gap of 2 is well apart from the 0 rows beside it" {
+  tab = open_tab("/")
+  tab.resize(each(360, 390), 800)
+  for button in ["Haunted hall", "Rotate"] { tab.click(button) }
+
+  expect figures(tab, "Bubble A")[2..] == ["2", "0 rows"]
+  row = "tr:has([aria-label^='Bubble A '])"
+  (gap, never_drawn) = (tab.bounding_box(css("{row} .gap")), tab.bounding_box(css("{row} .never")))
+  expect never_drawn.x - (gap.x + gap.width) >= 20.0
+}
