@@ -1,6 +1,8 @@
 // A slow, plain console, for tests to compare the page with. It's written from the brief and the
 // README, and takes nothing from the rules but their types, drawings and backdrops.
+import ./rules/cast { Kind }
 import ./rules/console { Color }
+import ./rules/motion { SpritePath }
 import ./rules/scene { Scene }
 import ./rules/sprite { Sprite }
 
@@ -67,6 +69,28 @@ fn walk(home: Int, far: Int, k: Int, half: Int) -> Int {
   while (pixels + 1) * half <= k * (far - home).abs() { pixels += 1 }
 
   if far < home { home - pixels } else { home + pixels }
+}
+
+// Stands the new picture on the old one's last line, at each end.
+pub fn model_swap(sprite: Sprite, kind: Kind) -> Sprite {
+  below_top = lines_of(sprite).size - 1
+  (x, y) = stand(kind, sprite.x, sprite.y + below_top)
+  path = sprite.path.map(far => {
+    (far_x, far_y) = stand(kind, far.x, far.y + below_top)
+    SpritePath { trip: far.trip, x: far_x, y: far_y }
+  })
+
+  Sprite { id: sprite.id, kind, x, y, path }
+}
+
+// Pushes the picture a pixel at a time until it's all on the screen, and gives its top left corner.
+fn stand(kind: Kind, left: Int, last_line: Int) -> (Int, Int) {
+  var x = left, y = last_line - (kind.art().rows.size - 1)
+  while x + kind.art().width > 128 { x -= 1 }
+
+  while y < 0 { y += 1 }
+
+  (x, y)
 }
 
 pub fn lines_of(sprite: Sprite) -> List<Int> {

@@ -1,9 +1,10 @@
 // Opens the page on random crowded scenes, goes to random moments of them, and compares what each
 // part shows with the model.
+import json
 import random
 import test_tabs { BrowserTab, css, role }
-import ./helpers { click_pixel, lost_rows, open_scene, readings }
-import ./model { ModelFrame, drawing_at, lines_of, model_eye, model_film, model_gap }
+import ./helpers { choose_picture, click_pixel, lost_rows, open_scene, readings }
+import ./model { ModelFrame, drawing_at, lines_of, model_eye, model_film, model_gap, model_swap }
 import ./rules/beam { Beam }
 import ./rules/cast { Kind }
 import ./rules/console { Color }
@@ -193,6 +194,38 @@ test "the pictures, the outlines and the chart follow the model, before and afte
   tab.press_in(css("#sprite-{moved.id}"), key)
   scene.move(moved.id, moved.x, moved.y + down)
   expect_film(tab, model_film(scene), edit rng)
+}
+
+// Nothing is pressed between the swap and the first readings, so they have to follow at once.
+test "every part follows a swap, in whichever frame and line it's made" {
+  set_time_limit(120s)
+  plan = each(0, 4, 7, 8, 10)
+  var rng = random.new(200 + plan)
+  var scene = crowded_scene(plan, edit rng)
+  tab = open_scene(scene)
+  before = model_film(scene)
+  number = go_to_any_frame(tab, before, edit rng)
+  at = rng.below(3)
+  swapped = copy scene.sprites[at]
+  (x, line) = somewhere_in([before[number].placed(swapped)], edit rng)
+  click_pixel(tab, x, line)
+  tab.focus(css("#sprite-{swapped.id}"))
+  kind = Kind.all.filter(other => other != swapped.kind)[rng.below(11)]
+  choose_picture(tab, kind.label)
+
+  scene.sprites[at] = model_swap(swapped, kind)
+  film = model_film(scene)
+  frame = film[number]
+  expect json.decode<Scene>(tab.stored(:local, "scene") else panic("a swap is saved")) == scene
+  expect readings(tab)[1..] == ["Line {line}", "Frame {number + 1} of {before.size}"]
+  expect tab.texts(css(".name")) == names_of(scene.sprites)
+  expect lost_rows(tab) == frame.order.sum(sprite => frame.lost(sprite).size)
+  expect_picture(tab, "The console's picture", [frame], edit rng)
+  expect_outlines(tab, ".glass", frame)
+  expect_search(tab, frame, line)
+  expect_close_up(tab, frame, x, line)
+  expect_chart(tab, film, number)
+  expect_film(tab, film, edit rng)
 }
 
 fn expect_film(tab: BrowserTab, film: [ModelFrame], edit rng: random.Rng) {

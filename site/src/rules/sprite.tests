@@ -1,3 +1,5 @@
+import ../model { model_swap }
+
 test "a sprite is on just the lines that it has rows for" {
   coin = Sprite(0, :coin, 30, 10)
   expect not coin.is_on(9) and coin.is_on(10) and coin.is_on(17) and not coin.is_on(18)
@@ -84,4 +86,17 @@ test "an end where a new picture doesn't fit moves in just far enough, and the o
 test "a path from corner to corner still has room for a bigger picture" {
   coin = Sprite(0, :coin, 0, 72).with_trip(32).with_far_end(120, 0)
   expect coin.with_kind(:bubble) == Sprite(0, :bubble, 0, 64).with_trip(32).with_far_end(112, 0)
+}
+
+test "each swap matches the model's, in the middle, at the edges and near them" {
+  places = [0, 60, 112, 115, 127].flat_map(x => [0, 3, 9, 79].map(y => (x, y)))
+  for from in Kind.all {
+    for at, (x, y) in places {
+      (far_x, far_y) = places[(at * 7 + Int(from)) % places.size]
+      still = Sprite(3, from, x, y)
+      for sprite in [still, still.with_trip(16).with_far_end(far_x, far_y)] {
+        expect Kind.all.all(kind => sprite.with_kind(kind) == model_swap(sprite, kind))
+      }
+    }
+  }
 }
