@@ -11,6 +11,7 @@ It's written in Stet, and runs in the browser with no server. Stet's pages are e
 
 ## Using it
 - **Drag a sprite,** or click it and use the arrow keys. A click anywhere on the picture aims the beam at that pixel. Escape leaves no sprite selected.
+- **Picture** swaps the selected sprite's picture for any of the twelve. The new one stands where the old one stood, and keeps its letter, its place in the list and its trip. `S` opens the menu. There the arrow keys or a name's first letters find a picture, and Enter chooses it.
 - **Trip** gives the selected sprite a path, which is marked over the picture. Dragging the sprite shifts the whole path. Drag the far end by its knob, or by any part of its dashed box that has no sprite in it. `T` goes to Trip, and `F` to the far end, which the arrow keys then move.
 - **Delete** on a row of the list removes that row's sprite, and no more if it's held down. The focus goes to the next row, or else the one before, or else the panel. Anywhere else, Delete removes the selected sprite.
 - **Watch this line** plays one scanline: the list is searched, the slots fill, and each pixel's winner is picked. You can also go forward or back by a step, a line or a frame.
@@ -51,7 +52,7 @@ Paths:
 Swapping a picture:
 - The new picture's bottom left corner is where the old one's was, at home and at the far end, whichever frame is showing.
 - A sprite still has to be wholly on the screen. So an end where the new picture would cross the top or the right edge moves down or left, just far enough to fit. An end that fits stays where it is. Swapping back doesn't take that move back, but Undo does.
-- The sprite keeps its letter, its place in the list and its trip, and its name follows the picture. No other sprite or setting changes, and nor does the present frame.
+- The sprite keeps its letter, its place in the list and its trip, and its name follows the picture, in the scene's tip too. No other sprite or setting changes, and nor does the present frame.
 - A swap is saved, and is one step to undo. Choosing the picture that it already has changes nothing, and adds no step.
 
 ## What's proved
@@ -71,6 +72,11 @@ The paths:
 - A new path, another trip and Still do what those rules say. Moving the far end changes nothing else, and it stops at the edges. Moving the sprite shifts both ends alike, as far as was asked or until one meets an edge.
 - The cycle is the least common multiple of the order's cycle and every trip, and is at most 480 frames. With no paths, it's the order's cycle.
 - **A row that only moved is never lost.** It's drawn in any frame where its line has a slot for each sprite.
+
+Swapping a picture:
+- **Each end keeps its bottom left corner,** unless the new picture would cross the top or the right edge there. Then that end moves in just far enough. The letter and the trip are kept, and the same picture changes nothing.
+- If the new picture fits at both ends, its bottom left corner is the old one's in every frame, and swapping back gives just the sprite that there was.
+- **A swap changes no other sprite,** no setting and no place in the list. That Undo takes it back is only tested.
 
 The order:
 - Each frame's order has every sprite once, with the pinned ones still in front. Rotate starts the others further on by its stride in each frame, and Flip reverses them in every second frame.
@@ -107,14 +113,15 @@ The beam:
 - A frame or a cycle is only asked about the lost rows of its own sprites, and two frames are only compared if both are in the cycle.
 
 ## What's only tested
-- All that the page shows. site/src/read_back.tests opens 22 crowded scenes in Chromium, 8 of them with paths and cycles of up to 96 frames, and goes to random frames, lines and steps. It compares the list, the slots, the close-up, the outlines, the bars, the chart, the comparison and the worst frame with a separate, plain model. The seeds are fixed, so every run tries the same scenes.
+- All that the page shows. site/src/read_back.tests opens 22 crowded scenes in Chromium, 8 of them with paths and cycles of up to 96 frames, and goes to random frames, lines and steps. It compares the list, the slots, the close-up, the outlines, the bars, the chart, the comparison and the worst frame with a separate, plain model. Five more are compared after a swap. The seeds are fixed, so every run tries the same scenes.
 - That the pixels reach the canvases. All of the console's picture is read for one frame and one blend, and the four edges of each kind of picture on each backdrop. In the crowded scenes, only a sample is read.
 - The wording of the narration and of the sentence above the chart, on examples that were worked out by hand. What's said of each pixel is also compared with the model, on generated scenes.
 - That the order's cycle has no order twice, and which sprite or far end a press picks.
 - That the eye is given the right frames to blend, and that the thumbnails and the bars show the right sixteen.
 - That a scene with no paths shows what it did before there were any, and that a save from then opens as it was.
-- That the page fits a phone, and that the picture and its play buttons fit 1366 by 768.
-- All that the page does: playing, dragging, interrupted drags, editing a path, adding a sprite, Start over, saving, and two tabs at once.
+- That the page fits a phone, with the chart's last two figures apart, and that the picture and its play buttons fit 1366 by 768.
+- All that the page does: playing, dragging, interrupted drags, editing a path, choosing a picture by pointer, touch or keys, adding a sprite, Start over, saving, and two tabs at once.
+- That a swap is saved, is one step to undo and stays on the present frame, and that the sprite's name follows it.
 - That Delete on a row removes that row's sprite and no other, and where the focus goes.
 - That the page says so when the examples stand in for scenes that it couldn't read. The sentence is marked as an alert, but no screen reader has been tried.
 - That nothing done in one scene loses the work in another. All four are compared after each kind of change, after Undo and Redo, and in a tab that has missed a save in any of them.
@@ -126,15 +133,16 @@ Speed is only measured by hand, with `stet profile`. With sixteen moving sprites
 ## The code
 | In site/src | What it has |
 |-|-|
-| rules/ | The console, with no page in it. Start at scanline.stet, and then read frame.stet and film.stet. motion.stet and sprite.stet have the paths, and tally.stet finds a frame's losses without drawing it. losses.stet, gap.stet and comparison.stet have the figures that are shown |
+| rules/ | The console, with no page in it. Start at scanline.stet, and then read frame.stet and film.stet. motion.stet and sprite.stet have the paths and the swap, and tally.stet finds a frame's losses without drawing it. losses.stet, gap.stet and comparison.stet have the figures that are shown |
 | workbench.stet | The scene that's being edited, with its saving and Undo. What's saved is the Album in rules/album.stet |
 | playback.stet | Where the beam is, and playing |
 | commands.stet | The keyboard's shortcuts. Delete on a row is in views/sprite_list.stet |
 | views/ | A file for each part of the page, with its styles and tests |
 | model.tests | The plain console that the other tests compare with. Keep it apart from the rules |
 
-It uses Stet's look, icons, sortable list, data table, undo, tabs, dialog, toasts, tooltips and shortcuts. It leaves out these parts:
+It uses Stet's look, icons, sortable list, data table, undo, tabs, menus, dialog, toasts, tooltips and shortcuts. It leaves out these parts:
 - extra/sortable/dragging, for the sprites on the screen. That waits for the pointer to travel before it lifts anything, and reports places in the window. Here a press aims the beam at once, and a sprite has to move by one of the console's pixels.
+- The menus' Select, for Picture, which is a Menu. A Select that has the focus takes the letter keys even when it's closed, so the shortcuts would stop working after a swap.
 - extra/data_table/pagination, for the sixteen frames at a time. It numbers the pages, and people here look for a frame's number.
 - extra/zoomable, since a drag on the picture moves a sprite or the beam, and the close-up already magnifies it.
 - extra/panes, since the columns rearrange themselves for the window, and the picture has a fixed shape.
