@@ -56,22 +56,22 @@ Swapping a picture:
 - A swap is saved, and is one step to undo. Choosing the picture that it already has changes nothing, and adds no step.
 
 ## What's proved
-These hold for every scene, of the code in site/src/rules.
+These hold for every scene. They're about the code in site/src/rules, and not the page that shows its answers.
 
 The picture:
 - **No line draws more sprites than the limit.** Each pixel of a frame comes from the backdrop or from a sprite in one of that line's slots.
 - **Slots go to the first eligible sprites in that frame's order,** and nothing is dropped while a slot is empty.
 - **Transparent pixels never hide anything.** A pixel has the color of the first slot that has one there, or else the backdrop's. Where a sprite is transparent, the pixel is what it would be if that slot were empty.
-- **The count of lost rows is exact.** A frame's total, and each sprite's count in each frame, are just the rows that were on a line and weren't in the slots that it was drawn from. Outside those rows, the picture is what a console with no limit would draw.
+- **The count of lost rows is exact.** A frame's total and each sprite's own count are just the rows that got no slot. Outside those rows, the picture is what a console with no limit would draw.
 - A sprite has its drawing's pixels at its own place, and is eligible on just the lines where it has a color.
-- The bytes that are made for a canvas from one frame are that frame's picture, fully opaque. From several, they're the average of them all, rounded down.
+- The image that's made from one frame is exactly that frame's picture. A blend of several is their average, rounded down.
 - Working out a scene's frames never panics.
 
 The paths:
 - **A sprite is wholly on the screen in every frame,** at the place that the rules above give for its path and that frame's number. With no path it's always at home.
 - A new path, another trip and Still do what those rules say. Moving the far end changes nothing else, and it stops at the edges. Moving the sprite shifts both ends alike, as far as was asked or until one meets an edge.
 - The cycle is the least common multiple of the order's cycle and every trip, and is at most 480 frames. With no paths, it's the order's cycle.
-- **A row that only moved is never lost.** It's drawn in any frame where its line has a slot for each sprite.
+- **Moving alone never loses a row.** A row is always drawn if its line has enough slots for all the sprites on it.
 
 Swapping a picture:
 - **Each end keeps its bottom left corner,** unless the new picture would cross the top or the right edge there. Then that end moves in just far enough. The letter and the trip are kept, and the same picture changes nothing.
@@ -79,30 +79,34 @@ Swapping a picture:
 - **A swap changes no other sprite,** no setting and no place in the list. That Undo takes it back is only tested.
 
 The order:
-- Each frame's order has every sprite once, with the pinned ones still in front. Rotate starts the others further on by its stride in each frame, and Flip reverses them in every second frame.
-- A cycle leaves nothing out: every later frame has the order and the places of one of the cycle's, in turn.
+- Each frame's order has every sprite once, with the pinned ones still in front. Rotate starts the others the chosen number of places further on in each frame, and Flip reverses them in every second frame.
+- A cycle leaves nothing out: the frames after it repeat it exactly. That the order doesn't repeat sooner is only tested.
 - **The order never changes how many rows a given frame loses,** for any arrangement of the sprites, any paths and any limit.
 - Rotating by one place with nothing pinned puts each sprite first in some frame, and draws every row in some frame.
 - A pinned sprite is whole in every frame, unless it's further down the list than there are slots.
 
 The figures that people choose an order by, which all go by a sprite's own rows:
 - The rows that they count as lost in a frame are just those that its picture leaves out.
-- **Never drawn** counts the sprite's rows that no frame of the cycle draws. The chart has a row for each sprite, and its other figures are the rows that it loses in each frame, their sum, and the frames in which it loses any.
-- **Longest gap** is a run of frames in which one of the sprite's rows is lost, and no row has a longer one. It's the whole cycle just when a row is never drawn.
+- **Never drawn** counts the sprite's rows that no frame of the cycle draws.
+- The chart lists every sprite, with the rows that it loses in each frame, their sum, and how many frames it loses any in.
+- **Longest gap** is the longest run of frames in which any one of the sprite's rows stays lost. It's the whole cycle just when a row is never drawn.
 - **Worst frame** is the earliest of those that lose the most rows, with how many. There's none just when no frame loses any.
 - **The sentence above the chart** gets two counts: the sprites that have a row that's never drawn, and the others that lose a row in some frame. Both are zero just when every sprite is whole in every frame.
 - **Came back** lists just the sprites with rows that the present frame draws and the other doesn't, each with how many. **Vanished** is the same the other way round.
 
-The saved scenes:
-- **Choosing a scene changes none that has been kept,** and putting in an edited scene changes no other.
-- Moving a sprite, moving its far end or choosing its trip changes nothing else in the scene. A still sprite goes to the place that was asked for if it fits there. Adding one leaves the others as they were. That there's room for sixteen is only tested.
+Editing and choosing scenes:
+- **Choosing a scene changes none of the four, and editing one changes no other.** This relies on looking up each kept scene, which is only tested.
+- Moving a sprite, moving its far end or choosing its trip changes nothing else in the scene. A still sprite goes to the place that was asked for if it fits there.
+- Adding a sprite leaves the other sprites as they were. Its picture, where it stands and that there's room for sixteen are only tested.
 
 The beam:
 - A step forward skips no sprite, pixel, line or frame, and starts again only after the last of them.
-- A step back undoes a step forward, and the other way round, across lines and frames too.
+- A step back undoes a step forward, and the other way round, even where it crosses into another line or frame.
+- How much of the search and of the line is shown at each step is only tested.
 
 ## Where the proofs stop
-- They end at the values that the rules give the views. No claim says that a view asks about the right frame, or shows the answer in the right place, or that the bytes reach the canvas.
+- They end at the values that the rules give the views. No claim says that a view asks about the right frame, or shows the answer in the right place, or that the image reaches the canvas.
+- No claim covers dragging the list's rows, or says that a press or a key changes the sprite that you meant.
 - No claim says that the page saves what the rules give it, or that Undo and a second tab leave it alone. Two tabs that save within a few milliseconds can still lose one change.
 - They take the drawings, the backdrops and the palette as given.
 - Apart from the one about panics, a claim says nothing about a call that panics or never ends.
