@@ -111,3 +111,28 @@ test "the keys can get to wherever a click on the picture does" {
   shown = css(".reading, .narration, .selected")
   expect keys.texts(shown) == mouse.texts(shown)
 }
+
+test "P pauses the flashing straight after its rate is chosen" {
+  tab = open_tab("/")
+  for button in ["Dragon", "Play frames"] { tab.click(button) }
+
+  tab.type("Frame rate", "60 a second")
+  expect tab.is_focused("Frame rate") and tab.is_visible("Pause frames")
+  tab.press("p")
+  expect tab.is_visible("Play frames") and tab.value("Frame rate") == "full"
+  tab.press("?")
+  expect tab.is_visible(role(:dialog, "Keyboard shortcuts"))
+}
+
+test "T and F leave a drop-down as it was, though its options begin with those letters" {
+  tab = open_tab("/")
+  for button in ["Dragon", "Select Coil C"] { tab.click(button) }
+
+  tab.press_in("Pin to the front", "down")
+  tab.press("t")
+  expect tab.is_focused(css("#trip")) and tab.value("Pin to the front") == "2"
+  expect readings(tab)[2] == "Frame 1 of 8"
+  tab.click("32 frames")
+  tab.press_in("Frames in the bars", "f")
+  expect tab.is_focused("Coil C's far end at 65, 23") and readings(tab)[2] == "Frame 1 of 32"
+}
