@@ -136,3 +136,87 @@ test "T and F leave a drop-down as it was, though its options begin with those l
   tab.press_in("Frames in the bars", "f")
   expect tab.is_focused("Coil C's far end at 65, 23") and readings(tab)[2] == "Frame 1 of 32"
 }
+
+const selects = [
+  "Rotate by",
+  "Pin to the front",
+  "Frame rate",
+  "Frames in the thumbnails",
+  "Compare with",
+  "Frames in the bars",
+]
+
+// Every drop-down is there and enabled, even once the third sprite has been removed.
+fn open_drop_downs(browser: Str = "tab") -> BrowserTab {
+  tab = open_tab("/", browser: browser)
+  for button in ["Haunted hall", "Rotate", "Select Ghost C", "8 frames"] { tab.click(button) }
+
+  expect tab.texts(css("select")).size == selects.size
+  tab
+}
+
+// Presses a shortcut on this control, with the third sprite selected. Gives all that the page then
+// shows, and the name of whatever took the focus.
+fn outcome(tab: BrowserTab, control: Str, keys: Str) -> (Text, Text) {
+  tab.click(css(".sprite-list > li:nth-child(3) .who"))
+  tab.press_in(control, keys.replace("mod", "ctrl"))
+
+  // Picture can't keep the focus once no sprite is selected.
+  has_stayed = tab.is_focused(control) or tab.is_disabled(control)
+  seen = (tab.screen(), if has_stayed { "" } else { tab.name_of(css(":focus")) })
+  if tab.is_visible(css("dialog, [role=menu]")) { tab.press("escape") }
+  seen
+}
+
+test "each shortcut does on a closed drop-down just what it does on a button" {
+  set_time_limit(120s)
+  drop_down = each(selects[..] + ["Picture"][..])
+  (tab, plain) = (open_drop_downs(), open_drop_downs(browser: "plain"))
+  for command in commands {
+    expect outcome(tab, drop_down, command.keys) == outcome(plain, "Parade", command.keys)
+  }
+}
+
+// With nothing selected, these two leave the focus where it is, and so go on reaching it.
+test "a shortcut that has nothing to do leaves a drop-down alone, even if it's held down" {
+  set_time_limit(120s)
+  tab = open_drop_downs()
+  tab.press("escape")
+  before = tab.screen()
+  for select in selects {
+    tab.focus(select)
+    for key in ["t", "f"] {
+      tab.key_down(key)
+      tab.key_repeat(key)
+      tab.key_up(key)
+      expect tab.screen() == before and tab.is_focused(select)
+    }
+  }
+}
+
+test "the keys alone can work each drop-down, closed or open" {
+  set_time_limit(120s)
+  tab = open_drop_downs()
+  for select in selects {
+    tab.press_in(select, "home")
+    first = tab.value(select)
+    tab.press("down")
+    expect tab.value(select) != first
+    for key in ["space", "up", "enter"] { tab.press(key) }
+
+    expect tab.value(select) == first and tab.is_focused(select)
+  }
+}
+
+test "Undo takes back a drop-down's choice, and P works once Undo has disabled it" {
+  tab = open_tab("/")
+  for button in ["Rotate", "Play frames"] { tab.click(button) }
+
+  tab.press_in("Rotate by", "down")
+  tab.press("ctrl+z")
+  expect tab.value("Rotate by") == "1"
+  tab.press("ctrl+z")
+  expect tab.is_disabled("Rotate by")
+  tab.press("p")
+  expect tab.is_visible("Play frames")
+}
