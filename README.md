@@ -20,7 +20,8 @@ It's written in Stet, and runs in the browser with no server. Stet's pages are e
 - Both show sixteen frames at a time, which are those that the present frame is among. So choosing another sixteen goes to the first of them.
 - **Worst frame** and the chart's **Longest gap** show where the flicker is worst.
 - At the two faster frame rates, the picture plays with its count of lost rows, its bars and its sprites' handles, and the panels wait.
-- Press `?` for the keys. The two faster frame rates make the picture flash.
+- Press `?` for the keys. They work while a closed drop-down has the focus too, and there the arrow keys choose, or Space opens it.
+- The two faster frame rates make the picture flash, and `P` pauses it.
 
 Each of the four scenes is kept in the browser as you left it. **Start over** puts the open one back to its example, which Undo takes back until the page is reloaded.
 
@@ -126,6 +127,7 @@ The beam:
 - That the page fits a phone, with the chart's last two figures apart, and that the picture and its play buttons fit 1366 by 768.
 - All that the page does: playing, dragging, interrupted drags, editing a path, choosing a picture by pointer, touch or keys, adding a sprite, Start over, saving, and two tabs at once.
 - That a swap is saved, is one step to undo and stays on the present frame, and that the sprite's name follows it.
+- That each shortcut does on each closed drop-down just what it does on a button, and that the keys alone can work them all.
 - That Delete on a row removes that row's sprite and no other, and where the focus goes.
 - That the page says so when the examples stand in for scenes that it couldn't read. The sentence is marked as an alert, but no screen reader has been tried.
 - That nothing done in one scene loses the work in another. All four are compared after each kind of change, after Undo and Redo, and in a tab that has missed a save in any of them.

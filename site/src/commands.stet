@@ -47,7 +47,9 @@ var listener = shortcuts.Listener()
 pub var shows_help = false
 
 pub fn press(event: KeyEvent) {
-  chosen = @listener.press(event, commands) else return
+  // Nothing here is typed into. A <select> counts as a text field, and would keep the letters to
+  // find its options by. One that's open still does, since the page doesn't hear those keys.
+  chosen = @listener.press(KeyEvent { ..event, in_text_field: false }, commands) else return
   match chosen {
     :forward(unit) => playback.forward(unit)
     :back(unit) => playback.back(unit)
