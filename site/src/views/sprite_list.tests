@@ -238,3 +238,55 @@ test "the focus stays on its row when Delete is dropped for a save that the tab 
   tab.press("delete")
   expect names(tab) == before.filter(name => name != "Bat J")
 }
+
+// Drags a row to the top of the list with the mouse, and doesn't let go.
+fn hold_at_top(tab: BrowserTab, name: Str) {
+  tab.hover("Select {name}")
+  tab.pointer_down()
+  for y in [50.0, 5.0] { tab.point_at(css(".sprite-list"), 100.0, y) }
+
+  wait(100ms)
+}
+
+test "a row that's held through an Undo of the scene's choice doesn't reorder the other scene" {
+  tab = open_tab("/")
+  tab.click("Dragon")
+  if each("mouse", "keys") == "mouse" {
+    hold_at_top(tab, "Coil C")
+    tab.press("ctrl+z")
+    tab.pointer_up()
+  } else {
+    tab.focus("Move Coil C")
+    for key in ["space", "up", "up", "ctrl+z", "space"] { tab.press(key) }
+  }
+
+  expect names(tab)[..3] == ["Knight A", "Slime B", "Mushroom C"] and tab.is_disabled("Start over")
+  tab.click("Redo")
+  expect names(tab)[..3] == ["Knight A", "Dragon B", "Coil C"]
+}
+
+test "a row that's lifted by its handle isn't dropped in a scene that another tab chose" {
+  (first, second) = (open_tab("/"), open_tab("/"))
+  first.click("Move Mushroom C")
+  second.click("Invaders")
+  first.click("Select Alien A")
+  for tab in [first, second] {
+    expect names(tab)[..3] == ["Alien A", "Alien B", "Alien C"]
+    tab.reload()
+    expect names(tab)[..3] == ["Alien A", "Alien B", "Alien C"]
+  }
+}
+
+test "an Undo within the scene ends a row's drag too, and the next drag works" {
+  tab = open_tab("/")
+  tab.click("2 slots")
+  hold_at_top(tab, "Mushroom C")
+  tab.press("ctrl+z")
+  tab.pointer_up()
+  expect names(tab)[..3] == ["Knight A", "Slime B", "Mushroom C"] and lost_rows(tab) == 18
+  tab.click("Redo")
+  expect tab.attribute("2 slots", "aria-pressed") == "true"
+  hold_at_top(tab, "Mushroom C")
+  tab.pointer_up()
+  expect names(tab)[..3] == ["Mushroom C", "Knight A", "Slime B"]
+}
