@@ -1,7 +1,7 @@
 import json
 import random
 import test_tabs { BrowserTab, css, open_tab, role, wait }
-import ../helpers { click_pixel, lost_rows, open_scene }
+import ../helpers { click_pixel, lost_rows, open_scene, with_trip }
 import ../rules/examples { example }
 import ../rules/scene { Scene }
 
@@ -289,4 +289,144 @@ test "an Undo within the scene ends a row's drag too, and the next drag works" {
   hold_at_top(tab, "Mushroom C")
   tab.pointer_up()
   expect names(tab)[..3] == ["Mushroom C", "Knight A", "Slime B"]
+}
+
+// Each way to take hold of a row. A `press` hasn't yet moved far enough to lift it.
+type Grip = mouse | press | finger | keys | click | tap
+
+// Takes hold of the third row.
+fn take_hold(tab: BrowserTab, grip: Grip) {
+  name = names(tab)[2]
+  match grip {
+    :mouse => hold_at_top(tab, name)
+    :press => {
+      tab.hover("Select {name}")
+      tab.pointer_down()
+    }
+
+    :finger => {
+      tab.finger_down("Select {name}", 10.0, 10.0)
+      wait(1s)
+      tab.finger_move(css(".sprite-list"), 100.0, 50.0)
+    }
+
+    :keys => {
+      tab.press_in("Move {name}", "space")
+      tab.press("up")
+    }
+
+    :click => tab.click("Move {name}")
+    :tap => tab.tap("Move {name}")
+  }
+}
+
+// Goes on to the top of the list, and lets go there.
+fn let_go_at_top(tab: BrowserTab, grip: Grip) {
+  match grip {
+    :mouse | :press => {
+      for y in [20.0, 5.0] { tab.point_at(css(".sprite-list"), 100.0, y) }
+
+      wait(100ms)
+      tab.pointer_up()
+    }
+
+    :finger => {
+      tab.finger_move(css(".sprite-list"), 100.0, 5.0)
+      wait(100ms)
+      tab.finger_up()
+    }
+
+    :keys => for key in ["up", "space"] { tab.press(key) }
+    :click => tab.click("Select {names(tab)[0]}")
+    :tap => tab.tap("Select {names(tab)[0]}")
+  }
+}
+
+// What can change the scene while a row is held. After `undo_and_redo` it's just as it was.
+type Interruption =
+  | undo
+  | redo
+  | undo_and_redo
+  | undo_to_parade
+  | other_tab_edits
+  | other_tab_chooses
+
+fn interrupt(tab: BrowserTab, interruption: Interruption) {
+  match interruption {
+    :undo => tab.press("ctrl+z")
+    :redo => tab.press("ctrl+shift+z")
+    :undo_and_redo => for key in ["ctrl+z", "ctrl+shift+z"] { tab.press(key) }
+    :undo_to_parade => for _ in 0..2 { tab.press("ctrl+z") }
+    :other_tab_edits => tab.store(:local, "scene", json.encode(with_trip(:cave, 0, 8)))
+    :other_tab_chooses => tab.store(:local, "scene", json.encode(example(:space).scene))
+  }
+}
+
+fn work(tab: BrowserTab) -> (Text?, List<Text>, Bool, Bool) {
+  (tab.stored(:local, "scene"), names(tab), tab.is_enabled("Undo"), tab.is_enabled("Redo"))
+}
+
+test "any change ends any drag of a row, so that letting go changes nothing" {
+  set_time_limit(120s)
+  grip = each(Grip.all)
+  tab = open_tab("/")
+  for interruption in Interruption.all {
+    for button in ["Parade", "Dragon", "3 slots", "5 slots", "Undo"] { tab.click(button) }
+
+    take_hold(tab, grip)
+    interrupt(tab, interruption)
+    expect tab.count(css(".sprite-list .lifted")) == 0
+    before = work(tab)
+    let_go_at_top(tab, grip)
+    wait(300ms)
+    expect work(tab) == before and tab.count(css(".sprite-list .lifted")) == 0
+
+    // The same steps do move the row when nothing comes between them.
+    third = names(tab)[2]
+    take_hold(tab, grip)
+    let_go_at_top(tab, grip)
+    expect names(tab)[0] == third
+  }
+}
+
+test "a finger that lifts a row and never moves doesn't tap what's under it after a change" {
+  part = each("Move", "Select", "Remove")
+  tab = open_tab("/")
+  tab.click("Dragon")
+  tab.finger_down("{part} Coil C", 10.0, 10.0)
+  wait(1s)
+  interrupt(tab, :undo_to_parade)
+  before = work(tab)
+  tab.finger_up()
+  wait(1s)
+  expect work(tab) == before and tab.count(css(".sprite-list :is(.lifted, .selected)")) == 0
+  tab.tap("Remove Mushroom C")
+  expect not names(tab).has("Mushroom C")
+}
+
+test "a row's drag outlasts whatever leaves the scene as it was" {
+  set_time_limit(120s)
+  grip = each(Grip.mouse, :keys)
+  tab = open_tab("/")
+  for button in ["Dragon", "Play frames"] { tab.click(button) }
+
+  take_hold(tab, grip)
+  tab.press("ctrl+shift+z")
+  wait(600ms)
+  tab.press("j")
+  let_go_at_top(tab, grip)
+  expect names(tab)[0] == "Coil C"
+}
+
+test "the focus stays in its row after a drop, and after a drag that's ended Space does nothing" {
+  tab = open_tab("/")
+  take_hold(tab, :keys)
+  let_go_at_top(tab, :keys)
+  expect tab.is_focused("Move Mushroom C")
+  take_hold(tab, :keys)
+  tab.press("ctrl+z")
+  list = tab.bounding_box(css(".sprite-list"))
+  tab.press("space")
+  wait(500ms)
+  expect focused_row(tab) == ["Slime B"] and tab.bounding_box(css(".sprite-list")) == list
 }
