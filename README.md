@@ -25,7 +25,7 @@ It's written in Stet, and runs in the browser with no server. Stet's pages are e
 
 Each of the four scenes is kept in the browser as you left it. **Start over** puts the open one back to its example, which Undo takes back until the page is reloaded.
 
-Tabs share the scenes, and a change in one clears Undo in the others. A tab that slept through such a change drops its own next one, and shows the newer scene. Any change to the scene ends a drag.
+Tabs share the scenes, and a change in one clears Undo in the others. A tab that slept through such a change drops its own next one, and shows the newer scene. Any change to the scene ends a drag, on the picture or in the list, and letting go then does nothing.
 
 If the saved scenes can't be read, the page shows the examples and says so, until that's dismissed or a change is made. That change's save keeps the unread text in the browser's storage, under "scene.unread". A tab that already has your scenes goes on showing them, and so says nothing.
 
@@ -128,6 +128,7 @@ The beam:
 - All that the page does: playing, dragging, interrupted drags, editing a path, choosing a picture by pointer, touch or keys, adding a sprite, Start over, saving, and two tabs at once.
 - That a swap is saved, is one step to undo and stays on the present frame, and that the sprite's name follows it.
 - That each shortcut does on each closed drop-down just what it does on a button, and that the keys alone can work them all.
+- That a change from this tab or another ends a row's drag, whether the mouse, a finger or the keys began it.
 - That Delete on a row removes that row's sprite and no other, and where the focus goes.
 - That the page says so when the examples stand in for scenes that it couldn't read. The sentence is marked as an alert, but no screen reader has been tried.
 - That nothing done in one scene loses the work in another. All four are compared after each kind of change, after Undo and Redo, and in a tab that has missed a save in any of them.

@@ -1,6 +1,7 @@
 // The list of sprites, which shows the search as it goes and can be put in another order.
+import browser
 import icons { Icon }
-import extra/sortable { Sortable }
+import extra/sortable
 import widgets/shortcuts
 import ../playback
 import ../rules/cast { Kind }
@@ -19,19 +20,59 @@ pub view SpriteList() {
     if workbench.scene.sprites.is_empty() {
       <p class="hint">"There are no sprites. Add one below."</p>
     }
-    <Sortable
-      class="sprite-list"
-      items={workbench.scene.sprites}
-      id={sprite => sprite.id}
-      name={sprite => sprite.name()}
-      label="Sprites"
-      on.move={workbench.reorder(value)}
-      on.keydown={if shortcuts.keys_of(event) == "delete" { remove_focused_row(event) }}
-    >
-      view row(sprite) { <Row sprite={sprite}/> }
-    </Sortable>
+    <Rows key={@ended_drags} on.stale={end_drag()}/>
     <CastPicker/>
   </section>
+}
+
+// extra/sortable can't be told to end a drag, so the rows are drawn afresh without it.
+var ended_drags = 0
+var is_letting_go = false
+
+fn end_drag() {
+  @ended_drags += 1
+  @is_letting_go = true
+
+  // The row itself takes the focus. On its handle, the Space that's meant to let go would lift it.
+  [(row, _)] = Window.find(".sprite-list > li:focus-within .sprite-row", "id") else return
+  Window.focus(row)
+}
+
+// A finger that hasn't moved makes a tap as it lets go, on whatever is under it by then. The clicks
+// that keys make have no `detail`.
+task ignore_letting_go {
+  run while @is_letting_go
+
+  document.on_click(click => if click.detail > 0 { click.stop_propagation() }, capture: true)
+  document.on_pointerdown(_ => @is_letting_go = false, capture: true)
+}
+
+// Calls `on.stale` if the scene changes while a row is held, or pressed and not yet lifted.
+view Rows(on.stale) {
+  live board = sortable.board(
+    [workbench.scene.sprites],
+    sprite => sprite.id,
+    sprite => sprite.name(),
+    on.move: workbench.reorder(value),
+  )
+
+  task watch_scene {
+    run while @board.is_pressed or @board.holding is not none
+
+    picked_from = copy workbench.scene
+    await until workbench.scene != picked_from
+    on.stale()
+  }
+
+  <sortable.Column
+    class="sprite-list"
+    board={@board}
+    index={0}
+    label="Sprites"
+    on.keydown={if shortcuts.keys_of(event) == "delete" { remove_focused_row(event) }}
+  >
+    view row(sprite) { <Row sprite={sprite}/> }
+  </sortable.Column>
 }
 
 // The focus goes on to the same part of a neighboring row.
@@ -42,7 +83,7 @@ fn remove_focused_row(event: KeyEvent) {
   // A key that's held down would follow the focus, and empty the list.
   if event.repeat { return }
 
-  // Sortable draws each row's handle outside Row, so only the <li> has all of its parts.
+  // The Column draws each row's handle outside Row, so only the <li> has all of its parts.
   row = ".sprite-list > li:focus-within"
   parts = ":is(button, .sprite-row)"
   [(name, _)] = Window.find("{row} .name", "") else return
@@ -67,12 +108,15 @@ view Row(sprite: Sprite) {
   verdict = playback.search_so_far.verdicts.get(rank)
 
   <div
+    id="row-{sprite.id}"
     class="sprite-row"
     class.checking={playback.being_checked == sprite.id}
     class.selected={workbench.selected == sprite.id}
     class.elsewhere={verdict == Verdict.elsewhere}
     // A press between the buttons gives the row the focus too, so that Delete means this sprite.
     tabindex="-1"
+    // The Space that would have ended a drag mustn't scroll the page instead.
+    on.keydown.space={if event.target_is_self { event.prevent_default() }}
   >
     <span class="rank" class.pinned={priority.method != :fixed and rank < priority.pinned}>
       "{rank + 1}"
