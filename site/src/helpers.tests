@@ -14,6 +14,17 @@ pub fn open_saved(text: Str) -> BrowserTab {
 
 pub fn open_scene(scene: Scene) -> BrowserTab { open_saved(json.encode(scene)) }
 
+// What the page is used with. A touch screen makes its text and its controls larger.
+pub type Device = mouse | touch
+
+pub fn open_on(device: Device, width: Int, height: Int) -> BrowserTab {
+  tab = open_blank_tab()
+  if device == :touch { tab.add_touch_screen() }
+  tab.resize(width, height)
+  tab.visit("/")
+  tab
+}
+
 // An example in which one sprite has been given a trip.
 pub fn with_trip(setting: Setting, id: SpriteId, trip: Trip) -> Scene {
   var scene = example(setting).scene

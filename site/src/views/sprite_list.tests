@@ -1,7 +1,7 @@
 import json
 import random
 import test_tabs { BrowserTab, css, open_tab, role, wait }
-import ../helpers { click_pixel, lost_rows, open_scene, with_trip }
+import ../helpers { Device, click_pixel, lost_rows, open_on, open_scene, with_trip }
 import ../rules/examples { example }
 import ../rules/scene { Scene }
 
@@ -429,4 +429,56 @@ test "the focus stays in its row after a drop, and after a drag that's ended Spa
   tab.press("space")
   wait(500ms)
   expect focused_row(tab) == ["Slime B"] and tab.bounding_box(css(".sprite-list")) == list
+}
+
+// In the window.
+fn middle_of(tab: BrowserTab, target: Str) -> (F64, F64) {
+  box = tab.bounding_box(target)
+  (box.x + box.width / 2.0, box.y + box.height / 2.0)
+}
+
+fn scroll_to(tab: BrowserTab, target: Str, y: F64) {
+  tab.hover(target)
+  tab.scroll_by(target, 0.0, middle_of(tab, target).1 - y)
+  wait(500ms)
+}
+
+// Presses a spot of the window, whatever is there.
+fn press_spot(tab: BrowserTab, device: Device, spot: (F64, F64)) {
+  page = tab.bounding_box(css("html"))
+  (x, y) = (spot.0 - page.x, spot.1 - page.y)
+  if device == :touch {
+    tab.finger_down(css("html"), x, y)
+    tab.finger_up()
+  } else {
+    tab.point_at(css("html"), x, y)
+    tab.pointer_down()
+    tab.pointer_up()
+  }
+}
+
+test "six taps on the spot where Add Ghost is add five ghosts, which fills the list" {
+  tab = open_on(:touch, 390, 800)
+  parade = names(tab)
+  scroll_to(tab, "Add Ghost", 400.0)
+  spot = middle_of(tab, "Add Ghost")
+  for _ in 0..6 {
+    press_spot(tab, :touch, spot)
+    wait(1s)
+  }
+
+  expect names(tab) == parade + ["Ghost L", "Ghost M", "Ghost N", "Ghost O", "Ghost P"]
+}
+
+test "two clicks on the spot where Add Rocket is add two rockets, and the picture stays in view" {
+  tab = open_on(:mouse, 1366, 768)
+  spot = middle_of(tab, "Add Rocket")
+  for _ in 0..2 {
+    press_spot(tab, :mouse, spot)
+    wait(700ms)
+  }
+
+  expect names(tab)[11..] == ["Rocket L", "Rocket M"]
+  buttons = tab.bounding_box(css(".steppers"))
+  expect tab.bounding_box(css("html")).y == 0.0 and buttons.y + buttons.height <= 768.0
 }
