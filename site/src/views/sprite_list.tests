@@ -482,3 +482,35 @@ test "two clicks on the spot where Add Rocket is add two rockets, and the pictur
   buttons = tab.bounding_box(css(".steppers"))
   expect tab.bounding_box(css("html")).y == 0.0 and buttons.y + buttons.height <= 768.0
 }
+
+// An add changes more than the list. It takes away the hint of an empty one, and rewrites the
+// sentences under the picture, which are above the buttons on a narrow screen.
+test "an Add button stays put until the list is full, and then its spot does nothing" {
+  set_time_limit(120s)
+  (device, width, kind) = each(
+    (Device.touch, 375, Kind.rocket),
+    (Device.touch, 545, Kind.mushroom),
+    (Device.mouse, 760, Kind.bubble),
+    (Device.mouse, 1366, Kind.alien),
+  )
+  tab = open_on(device, width, 800)
+  for button in ["Haunted hall", "Rotate", "8 slots", "Select Ghost G", "What the eye sees"] {
+    tab.click(button)
+  }
+
+  if each(false, true) {
+    for name in names(tab) { tab.click("Remove {name}") }
+  }
+
+  button = "Add {kind.label}"
+  scroll_to(tab, button, 600.0)
+  spot = middle_of(tab, button)
+  var expected = names(tab)
+  for id in expected.size..18 {
+    press_spot(tab, device, spot)
+    wait(600ms)
+    if id < 16 { expected.push("{kind.label} {Char(u8('A') + u8(id))}") }
+    (x, y) = middle_of(tab, button)
+    expect names(tab) == expected and (x - spot.0).abs() < 2.0 and (y - spot.1).abs() < 2.0
+  }
+}
