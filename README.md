@@ -11,6 +11,7 @@ It's written in Stet, and runs in the browser with no server. Stet's pages are e
 
 ## Using it
 - **Drag a sprite,** or click it and use the arrow keys. A click anywhere on the picture aims the beam at that pixel. Escape leaves no sprite selected.
+- **The Add buttons** are above the list, and stay under the pointer, so each press on one adds another of its sprite until there are sixteen.
 - **Picture** swaps the selected sprite's picture for any of the twelve. The new one stands where the old one stood, and keeps its letter, its place in the list and its trip. `S` opens the menu. There the arrow keys or a name's first letters find a picture, and Enter chooses it.
 - **Trip** gives the selected sprite a path, which is marked over the picture. Dragging the sprite shifts the whole path. Drag the far end by its knob, or by any part of its dashed box that has no sprite in it. `T` goes to Trip, and `F` to the far end, which the arrow keys then move.
 - **Delete** on a row of the list removes that row's sprite, and no more if it's held down. The focus goes to the next row, or else the one before, or else the panel. Anywhere else, Delete removes the selected sprite.
@@ -129,6 +130,7 @@ The beam:
 - That a swap is saved, is one step to undo and stays on the present frame, and that the sprite's name follows it.
 - That each shortcut does on each closed drop-down just what it does on a button, and that the keys alone can work them all.
 - That a change from this tab or another ends a row's drag, whether the mouse, a finger or the keys began it.
+- That an Add button stays where it is from an empty list to a full one.
 - That Delete on a row removes that row's sprite and no other, and where the focus goes.
 - That the page says so when the examples stand in for scenes that it couldn't read. The sentence is marked as an alert, but no screen reader has been tried.
 - That nothing done in one scene loses the work in another. All four are compared after each kind of change, after Undo and Redo, and in a tab that has missed a save in any of them.

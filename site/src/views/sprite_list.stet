@@ -1,6 +1,7 @@
 // The list of sprites, which shows the search as it goes and can be put in another order.
 import browser
 import icons { Icon }
+import page
 import extra/sortable
 import widgets/shortcuts
 import ../playback
@@ -14,14 +15,14 @@ import ./portrait { Portrait }
 pub view SpriteList() {
   <section id="search" class="panel search" aria-label="Search the list" tabindex="-1">
     <h2><span class="number-badge">"1"</span>"Search the list"</h2>
+    <CastPicker/>
     <p class="hint">
       "The rows are in frame 1's order, which dragging changes. The numbers are this frame's order."
     </p>
     if workbench.scene.sprites.is_empty() {
-      <p class="hint">"There are no sprites. Add one below."</p>
+      <p class="hint">"There are no sprites. Add one above."</p>
     }
     <Rows key={@ended_drags} on.stale={end_drag()}/>
-    <CastPicker/>
   </section>
 }
 
@@ -145,6 +146,22 @@ view Row(sprite: Sprite) {
   </div>
 }
 
+// What's above the buttons may take more or fewer lines after an add. The page scrolls by as much,
+// so that the button is still under the pointer.
+action add_in_place(kind: Kind) {
+  overlap if running
+
+  before = top_of_buttons()
+  workbench.add(kind, playback.beam.line)
+  await next_draw()
+  window.scroll_by(top: top_of_buttons() - before, behavior: :instant)
+}
+
+fn top_of_buttons() -> F64 {
+  page.rect(".cast button")?.y else panic("they're always on the page")
+}
+
+// It comes before the rows, so that a new row doesn't move it.
 view CastPicker() {
   live is_full = workbench.scene.sprites.size == max_sprites
 
@@ -162,7 +179,7 @@ view CastPicker() {
         aria-label="Add {kind.label}"
         data-tip={kind.label}
         disabled={@is_full}
-        on.click={workbench.add(kind, playback.beam.line)}
+        on.click={add_in_place(kind)}
       >
         <Portrait kind={kind}/>
       </button>

@@ -83,7 +83,7 @@ test "the console goes on working with no sprites" {
   tab.type("Step of this line", "7")
   for name in names(tab) { tab.click("Remove {name}") }
 
-  expect tab.is_visible("There are no sprites. Add one below.") and lost_rows(tab) == 0
+  expect tab.is_visible("There are no sprites. Add one above.") and lost_rows(tab) == 0
   tab.click("Next step")
   expect tab.is_visible("Step 1 of 128")
 }
