@@ -1,5 +1,5 @@
 import test_tabs { BrowserTab, css, open_tab, wait }
-import ./helpers { choose_picture, point_at_pixel, readings }
+import ./helpers { Device, choose_picture, open_on, point_at_pixel, readings }
 
 with test_tabs
 
@@ -12,6 +12,23 @@ test "the page fits a phone, a tablet and a laptop" {
     tab.resize(width, 800)
     expect not tab.overflows_horizontally(css("html"))
     expect not tab.overflows_horizontally(css(".losses"))
+  }
+}
+
+fn is_within(tab: BrowserTab, target: Str, width: Int) -> Bool {
+  tab.bounding_boxes(target).all(box => box.x >= 0.0 and box.x + box.width <= F64(width))
+}
+
+test "with a touch screen nothing runs off the edge, and the mushrooms' names are whole" {
+  (width, height) = each((360, 740), (932, 430), (1024, 768), (1280, 800))
+  tab = open_on(:touch, width, height)
+  for control in ["Haunted hall", "What the eye sees", "Rewind", "Next line", "Frame rate"] {
+    expect is_within(tab, control, width)
+  }
+
+  expect not tab.overflows_horizontally(css("html"))
+  for name in ["Mushroom C", "Mushroom E"] {
+    expect not tab.overflows_horizontally(css(".name", text: name))
   }
 }
 
