@@ -1,5 +1,9 @@
+import json
 import test_tabs { BrowserTab, css, open_tab, wait }
 import ./helpers { Device, choose_picture, open_on, point_at_pixel, readings }
+import ./rules/priority { Priority }
+import ./rules/scene { Scene }
+import ./rules/sprite { Sprite }
 
 with test_tabs
 
@@ -30,6 +34,52 @@ test "with a touch screen nothing runs off the edge, and the mushrooms' names ar
   for name in ["Mushroom C", "Mushroom E"] {
     expect not tab.overflows_horizontally(css(".name", text: name))
   }
+}
+
+// The longest names and the widest figures, with a tag and a knob at the picture's right edge.
+fn widest_scene() -> Scene {
+  var scene = Scene {
+    setting: :hall,
+    sprites: List.filled_by(16, id => Sprite(id, :mushroom, 128 - 7 * id, 44)),
+    limit: 1,
+    priority: Priority { method: :rotate, pinned: 1 },
+  }
+
+  scene.set_trip(0, 32)
+  scene
+}
+
+// Each layout is tightest just where it begins.
+test "at any width, by mouse or touch, every control is in the window and every name is whole" {
+  set_time_limit(120s)
+  device = each(Device.all)
+  tab = open_on(device, 360, 800)
+  tab.store(:local, "scene", json.encode(widest_scene()))
+  tab.click("Select Mushroom A")
+  edges = [619, 620, 719, 720, 919, 920, 1249, 1250, 1920]
+  var faults = List<Text>()
+  for width in edges[..] + List.filled_by(36, step => 360 + 30 * step) {
+    tab.resize(width, 800)
+    for part in ["html", ".losses", "[role=tablist]", ".sprite-row", ".name"] {
+      if tab.overflows_horizontally(css(part)) { faults.push("{part} overflows at {width}") }
+    }
+
+    if not is_within(tab, css("button, select, input"), width) {
+      faults.push("a control is cut off at {width}")
+    }
+  }
+
+  expect faults == []
+
+  // This is what a scroll bar leaves of 360.
+  tab.resize(345, 800)
+  expect not tab.overflows_horizontally(css("html, .name"))
+}
+
+// A window that's far too narrow leaves a name as little room as a wide font would.
+test "a name that hasn't room for one line is still whole" {
+  tab = open_on(:touch, each(280, 300, 320), 800)
+  expect not tab.overflows_horizontally(css(".name, .who"))
 }
 
 // A scroll bar takes 15 pixels of the width.
