@@ -125,7 +125,8 @@ The beam:
 - That the order's cycle has no order twice, and which sprite or far end a press picks.
 - That the eye is given the right frames to blend, and that the thumbnails and the bars show the right sixteen.
 - That a scene with no paths shows what it did before there were any, and that a save from then opens as it was.
-- That the page fits a phone, with the chart's last two figures apart, and that the picture and its play buttons fit 1366 by 768.
+- That the page fits windows from 360 pixels wide, with a mouse or a touch screen, and that the list's names are whole. One that hasn't room takes a second line. The widths are tried 30 pixels apart, in one font.
+- That a phone has the chart's last two figures apart, and that the picture and its play buttons fit 1366 by 768.
 - All that the page does: playing, dragging, interrupted drags, editing a path, choosing a picture by pointer, touch or keys, adding a sprite, Start over, saving, and two tabs at once.
 - That a swap is saved, is one step to undo and stays on the present frame, and that the sprite's name follows it.
 - That each shortcut does on each closed drop-down just what it does on a button, and that the keys alone can work them all.

@@ -53,7 +53,7 @@ main {
 
 .bitmap { display: block; width: 100%; image-rendering: pixelated }
 
-.segmented { background: var(--well); box-shadow: inset 0 0 0 1px var(--edge) }
+.segmented { flex-wrap: wrap; background: var(--well); box-shadow: inset 0 0 0 1px var(--edge) }
 .segmented [aria-pressed="true"] { background: #3d3568; color: #fff }
 
 .bench {
@@ -100,9 +100,10 @@ main {
 .losses th button { height: auto }
 
 .console { grid-area: console; display: grid; gap: 0.6rem; align-content: start; min-width: 0 }
+.console [role="tablist"] { flex-wrap: wrap; row-gap: 0 }
 .console [role="tabpanel"] { margin: 0; padding: 0 }
 
-.results { display: grid; grid-template-columns: minmax(0, 5fr) minmax(0, 6fr); gap: 1rem }
+.results { display: grid; grid-template-columns: minmax(0, 5fr) minmax(680px, 6fr); gap: 1rem }
 
 @media (width < 1250px) {
   .results { grid-template-columns: minmax(0, 1fr) }
@@ -122,6 +123,11 @@ main {
 
   /* There's little room between the last columns, and a 2 beside "0 rows" would read as "20 rows". */
   .losses :is(th, td):nth-last-child(-n + 3) { border-inline-start: 1px solid #5a5290; text-align: center }
+}
+
+/* In a touch screen's larger text, the scenes and the tabs would each take two lines. */
+@media (width < 390px) {
+  [aria-label="Scene"] button, .console [role="tab"] { font-size: 0.875rem }
 }
 
 /* This leaves room for the picture and its play buttons on a laptop. */

@@ -16,7 +16,9 @@
 .rank { flex: none; width: 2.4ch; text-align: center; color: var(--beam); font: 0.8rem var(--font-pixel) }
 .rank.pinned { border-radius: 3px; background: var(--beam); color: var(--night) }
 .who { flex: 1; display: flex; align-items: center; justify-content: start; gap: 0.5rem; min-width: 0 }
-.name { overflow: hidden; text-overflow: ellipsis; white-space: nowrap }
+
+/* A name that hasn't room takes another line, since only its letter tells two of a kind apart. */
+.name { line-height: 1.15; overflow-wrap: anywhere; text-align: start; white-space: normal }
 .elsewhere .name { color: var(--muted-foreground) }
 
 .verdict {
@@ -32,6 +34,12 @@
 .verdict.kept { background: var(--kept); color: var(--night); font-weight: bold }
 .verdict.lost { background: var(--lost); color: var(--night); font-weight: bold }
 .remove { color: var(--muted-foreground) }
+
+/* A touch screen's text and buttons are larger, and this keeps the longest name to one line. */
+@media (pointer: coarse) {
+  .sprite-row, .who { gap: 0.25rem }
+  .verdict { width: 4.1rem }
+}
 
 .cast { display: grid; grid-template-columns: repeat(6, 1fr); gap: 0.35rem; justify-items: center; margin-bottom: 0.2rem }
 .cast .caption { grid-column: 1 / -1; justify-self: start }
