@@ -1,5 +1,5 @@
-import test_tabs { css, open_tab }
-import ../helpers { lost_rows, readings }
+import test_tabs { BrowserTab, css, open_tab }
+import ../helpers { Device, lost_rows, open_on, point_at_pixel, readings }
 
 with test_tabs
 
@@ -40,4 +40,29 @@ test "choosing the present scene again changes nothing" {
   tab.click("8 slots")
   tab.click("Parade")
   expect lost_rows(tab) == 0
+}
+
+fn tip(tab: BrowserTab) -> Text { tab.texts(css(".tip"))[0] }
+
+test "Haunted hall's tip stops saying that G floats up when it's sent down, removed or still" {
+  bubble = "A bubble hides almost nothing, yet takes a whole slot."
+  tab = open_on(each(Device.all), 390, 800)
+  for button in ["Haunted hall", "Select Ghost G"] { tab.click(button) }
+
+  point_at_pixel(tab, 82, 24)
+  picture = tab.bounding_box(css(".glass"))
+  tab.pointer_down()
+  point_at_pixel(tab, 82, 56)
+  expect tab.bounding_box(css(".glass")) == picture
+  tab.pointer_up()
+  expect tab.is_visible("Ghost G's far end at 78, 52") and tip(tab) == bubble
+  tab.click("Undo")
+  expect tip(tab) == "{bubble} Play the frames, and Ghost G floats up."
+  for button in ["Remove Ghost G", "Add Rocket"] {
+    tab.click(button)
+    expect tip(tab) == bubble
+  }
+
+  tab.click("8 frames")
+  expect tip(tab) == "{bubble} Play the frames, and Rocket G floats up."
 }
