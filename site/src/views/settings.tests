@@ -1,5 +1,5 @@
 import test_tabs { BrowserTab, css, open_tab }
-import ../helpers { Device, lost_rows, open_on, point_at_pixel, readings }
+import ../helpers { Device, choose_picture, lost_rows, open_on, point_at_pixel, readings }
 
 with test_tabs
 
@@ -65,4 +65,24 @@ test "Haunted hall's tip stops saying that G floats up when it's sent down, remo
 
   tab.click("8 frames")
   expect tip(tab) == "{bubble} Play the frames, and Rocket G floats up."
+}
+
+test "the picture stays put as a drag changes the tip, whatever the width and the name" {
+  set_time_limit(120s)
+  tab = open_on(each(Device.all), 360, 1000)
+  for button in ["Haunted hall", "Select Ghost G"] { tab.click(button) }
+
+  choose_picture(tab, each("Bat", "Mushroom"))
+  for width in 360..=1440 by 90 {
+    tab.resize(width, 1000)
+    point_at_pixel(tab, 82, 30)
+    picture = tab.bounding_box(css(".glass"))
+    tab.pointer_down()
+    for (line, floats) in [(62, false), (30, true)] {
+      point_at_pixel(tab, 82, line)
+      expect tip(tab).contains("floats up") == floats and tab.bounding_box(css(".glass")) == picture
+    }
+
+    tab.pointer_up()
+  }
 }
