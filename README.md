@@ -21,6 +21,7 @@ It's written in Stet, and runs in the browser with no server. Stet's pages are e
 - Both show sixteen frames at a time, which are those that the present frame is among. So choosing another sixteen goes to the first of them.
 - **Worst frame** and the chart's **Longest gap** show where the flicker is worst.
 - At the two faster frame rates, the picture plays with its count of lost rows, its bars and its sprites' handles, and the panels wait.
+- Haunted hall's tip says that G floats up only while there's a sprite G whose far end is higher than its home.
 - Press `?` for the keys. They work while a closed drop-down has the focus too, and there the arrow keys choose, or Space opens it.
 - The two faster frame rates make the picture flash, and `P` pauses it.
 
@@ -132,6 +133,7 @@ The beam:
 - That each shortcut does on each closed drop-down just what it does on a button, and that the keys alone can work them all.
 - That a change from this tab or another ends a row's drag, whether the mouse, a finger or the keys began it.
 - That an Add button stays where it is from an empty list to a full one.
+- That Haunted hall's tip says that G floats up just when the frames show it, on generated edits, and that the picture stays put as the tip changes.
 - That Delete on a row removes that row's sprite and no other, and where the focus goes.
 - That the page says so when the examples stand in for scenes that it couldn't read. The sentence is marked as an alert, but no screen reader has been tried.
 - That nothing done in one scene loses the work in another. All four are compared after each kind of change, after Undo and Redo, and in a tab that has missed a save in any of them.

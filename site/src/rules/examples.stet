@@ -3,7 +3,7 @@ import ./cast { Kind }
 import ./console { Column, Line }
 import ./priority { Priority }
 import ./scene { Scene, Setting }
-import ./sprite { Sprite }
+import ./sprite { Sprite, SpriteId }
 
 // `line` and `x` are a pixel that's worth a close look, and the beam starts there.
 pub data Example { scene: Scene, line: Line, x: Column, tip: Text }
@@ -17,15 +17,24 @@ pub fn example(setting: Setting) -> Example {
   }
 }
 
-// The example's tip, with any sprite that it names going by its present name.
+// Haunted hall's Ghost G, and any sprite that later has its letter.
+const floater: SpriteId = 6
+
+// The example's tip. Haunted hall's goes on to say that G floats up, for as long as it does.
 pub fn tip_for(scene: Scene) -> Text {
-  start = example(scene.setting)
-  var tip = start.tip
-  for sprite in start.scene.sprites {
-    if scene.sprite(sprite.id) is some(now) { tip = tip.replace(sprite.name(), now.name()) }
+  tip = example(scene.setting).tip
+  if scene.setting == :hall and scene.sprite(floater) is some(sprite) and sprite.goes_up() {
+    return "{tip} Play the frames, and {sprite.name()} floats up."
   }
 
   tip
+}
+
+// The most that a setting's tip can come to. No picture has a longer name than the mushroom.
+pub fn longest_tip(setting: Setting) -> Text {
+  var scene = example(setting).scene
+  scene.set_kind(floater, :mushroom)
+  tip_for(scene)
 }
 
 fn parade() -> Example {
@@ -79,15 +88,9 @@ fn haunted_hall() -> Example {
     (:coin, 102, 44), (:ghost, 78, 36),
   ])
   var scene = Scene { setting: :hall, sprites, limit: 4, priority: Priority {} }
-  ghost = sprites[6].id
-  scene.set_trip(ghost, 16)
-  scene.move_far_end(ghost, 78, 20)
-  Example {
-    scene,
-    line: 49,
-    x: 21,
-    tip: "A bubble hides almost nothing, yet takes a whole slot. Play the frames, and Ghost G floats up.",
-  }
+  scene.set_trip(floater, 16)
+  scene.move_far_end(floater, 78, 20)
+  Example { scene, line: 49, x: 21, tip: "A bubble hides almost nothing, yet takes a whole slot." }
 }
 
 fn line_up(places: [(Kind, Int, Int)]) -> List<Sprite> {

@@ -58,3 +58,11 @@ test "the other tips never change" (steps: List<Edit>) {
     expect tip_for(scene) == start.tip
   }
 }
+
+test "no tip is longer than the one that room is kept for" (steps: List<Edit>) {
+  var scene = example(each(Setting.all)).scene
+  for step in steps {
+    apply(edit scene, step)
+    expect tip_for(scene).size <= longest_tip(scene.setting).size
+  }
+}

@@ -128,7 +128,7 @@ pub view Handles() {
     on.mousedown={event.prevent_default()}
   >
     for sprite in workbench.scene.sprites {
-      <Handle sprite={sprite.in_frame(playback.now.frame)} rises={goes_up(sprite)}/>
+      <Handle sprite={sprite.in_frame(playback.now.frame)} rises={sprite.goes_up()}/>
       if workbench.selected == sprite.id and sprite.path is some(path) {
         <PathMark sprite={sprite} path={path}/>
         <FarEnd sprite={sprite} path={path}/>
@@ -136,8 +136,6 @@ pub view Handles() {
     }
   </div>
 }
-
-fn goes_up(sprite: Sprite) -> Bool { sprite.path is some(far) and far.y < sprite.y }
 
 // The tag goes below a sprite that rises, if there's room, where it doesn't cover the path.
 view Handle(sprite: Sprite, rises: Bool) {

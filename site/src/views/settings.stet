@@ -2,7 +2,7 @@
 import icons { Icon }
 import ../playback
 import ../rules/console { Limit, max_slots }
-import ../rules/examples { tip_for }
+import ../rules/examples { longest_tip, tip_for }
 import ../rules/priority { Method, Priority }
 import ../rules/scene { Setting }
 import ../workbench
@@ -40,7 +40,12 @@ pub view Settings() {
       }
     </Choice>
     <Tuning priority={@scene.priority} sprite_count={@scene.sprites.size}/>
-    <p class="tip"><Icon name={icons.lightbulb}/>{tip_for(@scene)}</p>
+    <p class="tip">
+      <Icon name={icons.lightbulb}/>
+      <span class="room" data-longest={longest_tip(@scene.setting)}>
+        <span>{tip_for(@scene)}</span>
+      </span>
+    </p>
   </div>
 }
 
