@@ -25,7 +25,7 @@ It's written in Stet, and runs in the browser with no server. Stet's pages are e
 - Press `?` for the keys. They work while a closed drop-down has the focus too, and there the arrow keys choose, or Space opens it.
 - The two faster frame rates make the picture flash, and `P` pauses it.
 
-Each of the four scenes is kept in the browser as you left it. **Start over** puts the open one back to its example, which Undo takes back until the page is reloaded.
+Each of the four scenes is kept in the browser as you left it. **Start over** puts the open one back to its example, and is one step to undo. Reloading the page clears Undo.
 
 Tabs share the scenes, and a change in one clears Undo in the others. A tab that slept through such a change drops its own next one, and shows the newer scene. Any change to the scene ends a drag, on the picture or in the list, and letting go then does nothing.
 
@@ -34,6 +34,9 @@ If the saved scenes can't be read, the page shows the examples and says so, unti
 ## Limits
 - **The fastest frame rate follows the display.** Each frame is held for a whole number of the display's, so that the flicker is even. "60 a second" is about 75 on a 75 Hz display, and 45 on a 90 Hz one.
 - **A crash of the browser may lose the last minute's saves.**
+- **Undo goes back 1,000 steps,** and Start over is one of them. After that many more, the scene that it replaced can't be got back.
+- **Contrast themes aren't catered for.** With forced colors, the chart's bars and part of the title can't be seen.
+- **The shortcuts may not all work on other keyboard layouts,** such as where a key needs Option, or the letters aren't Latin.
 
 ## The console's rules
 The brief leaves these open, so they're this page's choices.
@@ -74,6 +77,7 @@ The paths:
 - **A sprite is wholly on the screen in every frame,** at the place that the rules above give for its path and that frame's number. With no path it's always at home.
 - A new path, another trip and Still do what those rules say. Moving the far end changes nothing else, and it stops at the edges. Moving the sprite shifts both ends alike, as far as was asked or until one meets an edge.
 - The cycle is the least common multiple of the order's cycle and every trip, and is at most 480 frames. With no paths, it's the order's cycle.
+- A sprite counts as going up just when some frame has it above its home. That Haunted hall's tip asks this of the right sprite is only tested.
 - **Moving alone never loses a row.** A row is always drawn if its line has enough slots for all the sprites on it.
 
 Swapping a picture:
