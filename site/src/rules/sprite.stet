@@ -64,7 +64,9 @@ pub fn Sprite.in_frame(self, frame: Size) -> Sprite {
 // Whether its far end is higher than its home.
 pub fn Sprite.goes_up(self) -> Bool {
   claim if result { @path is some(far) and @in_frame(far.trip / 2).y < @y }
-  claim if not result { every frame: Size { @in_frame(frame).y >= @y } }
+  claim if not result {
+    every frame: Size { @in_frame(frame).y >= @y }
+  }
 
   @path is some(far) and far.y < @y
 }
