@@ -1,11 +1,26 @@
 import json
 import test_tabs { BrowserTab, css, open_tab, wait }
-import ./helpers { Device, choose_picture, open_on, point_at_pixel, readings }
+import ./helpers {
+  Device, choose_picture, frame_shown, lost_rows, open_on, point_at_pixel, readings,
+}
 import ./rules/priority { Priority }
 import ./rules/scene { Scene }
 import ./rules/sprite { Sprite }
 
 with test_tabs
+
+// This is README.md's example.
+test "rotating Parade loses as many rows, but none of them for good" {
+  tab = open_tab("/")
+  expect lost_rows(tab) == 18 and readings(tab)[1] == "Line 58"
+  expect tab.is_visible("No room for Mushroom E and Slime F.")
+  expect tab.is_visible("3 sprites have rows that are never drawn.")
+  tab.click("Rotate")
+  expect readings(tab)[2] == "Frame 1 of 11" and lost_rows(tab) == 18
+  expect tab.is_visible("11 sprites flicker, but every row is drawn in some frame.")
+  tab.click("Next frame")
+  expect lost_rows(tab) == 18 and tab.is_visible("No room for Slime F and Knight A.")
+}
 
 test "the page fits a phone, a tablet and a laptop" {
   tab = open_tab("/")
@@ -112,10 +127,6 @@ test "they still fit after a swap, wherever the path is" {
   buttons = tab.bounding_box(css(".steppers"))
   expect buttons.y + buttons.height <= 768.0
   expect tab.bounding_box(css(".masthead")).y == top
-}
-
-fn frame_shown(tab: BrowserTab) -> Int {
-  readings(tab)[2].words().list()[1].to_int() else panic("the frame isn't a number")
 }
 
 test "the longest cycle can be stepped round, played, dragged in and read" {

@@ -70,6 +70,10 @@ pub fn lost_rows(tab: BrowserTab) -> Int {
 
 pub fn readings(tab: BrowserTab) -> List<Text> { tab.texts(css(".reading")) }
 
+pub fn frame_shown(tab: BrowserTab) -> Int {
+  readings(tab)[2].words().list()[1].to_int() else panic("the frame isn't a number")
+}
+
 // Gives the selected sprite this picture.
 pub fn choose_picture(tab: BrowserTab, label: Str) {
   tab.click("Picture")

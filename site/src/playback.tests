@@ -1,5 +1,5 @@
 import test_tabs { css, open_tab, wait }
-import ./helpers { click_pixel, pixel, readings }
+import ./helpers { click_pixel, frame_shown, pixel, readings }
 
 with test_tabs
 
@@ -62,6 +62,31 @@ test "frames play at the chosen rate until they're paused" {
   tab.click("Play frames")
   wait(470ms)
   expect readings(tab)[2] == "Frame 7 of 9"
+}
+
+test "on a 90 Hz display, the fastest rate holds each frame for two of the display's" {
+  tab = open_tab("/")
+  tab.set_frame_rate(90)
+  for button in ["Dragon", "Select Knight A", "16 frames"] { tab.click(button) }
+
+  tab.type("Frame rate", "60 a second")
+  tab.click("Play frames")
+  wait(110ms)
+  started = frame_shown(tab)
+  wait(1s)
+  expect frame_shown(tab) == started + 45
+}
+
+test "choosing a scene stops the playing, and goes to that scene's opening" {
+  tab = open_tab("/")
+  for button in ["Select Knight A", "What the eye sees", "Play lines"] { tab.click(button) }
+
+  wait(200ms)
+  tab.click("Haunted hall")
+  wait(1s)
+  expect tab.is_visible("Play lines") and tab.count(css(".playing, .selected")) == 0
+  expect tab.attribute("Whole frame", "aria-selected") == "true"
+  expect readings(tab) == ["Step 29 of 135", "Line 49", "Frame 1 of 16"]
 }
 
 test "a step by hand stops whatever was playing" {

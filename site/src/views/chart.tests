@@ -104,6 +104,17 @@ test "a diving bat's figures go by its own rows" {
   expect figures(open_scene(dive()), "Bat K") == ["8 of 16", "39", "5", "0 rows"]
 }
 
+test "Haunted hall's ghost is whole at the top of the list, and the tip still follows it" {
+  tab = open_tab("/")
+  tab.click("Haunted hall")
+  tab.drag("Select Ghost G", "Select Bubble A")
+  expect tab.texts(css(".tip"))[0].ends_with("Play the frames, and Ghost G floats up.")
+  expect figures(tab, "Ghost G") == ["0 of 16", "0", "0", "0 rows"]
+  expect figures(tab, "Bubble E")[1..] == ["40", "always", "2 rows"]
+  expect figures(tab, "Coin F")[1..] == ["106", "always", "6 rows"]
+  expect tab.is_visible("Worst frame: 14 rows")
+}
+
 test "one alien that moves is enough for every row to be drawn" {
   tab = open_tab("/")
   for button in ["Invaders", "Select Alien A", "8 frames"] { tab.click(button) }

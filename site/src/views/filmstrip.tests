@@ -24,6 +24,21 @@ test "a fixed order has nothing to compare, until it's rotated" {
   expect tab.texts(css(".vanished li")) == ["Knight A 10 rows"]
 }
 
+test "rotating by as many places as there are sprites has one frame, and the panel says why" {
+  tab = open_tab("/")
+  for button in ["Invaders", "Rotate"] { tab.click(button) }
+
+  tab.type("Rotate by", "7 places")
+  expect readings(tab)[2] == "Frame 1 of 8"
+  tab.click("Remove Rocket H")
+  expect tab.value("Rotate by") == "7" and readings(tab)[2] == "Frame 1 of 1"
+  expect tab.is_visible("4 sprites have rows that are never drawn.")
+  expect not tab.is_visible("Rotate the order")
+  expect tab.is_visible(
+    "To change the order, leave at least two sprites unpinned, and rotate by fewer places than there are of those."
+  )
+}
+
 test "each picture shows its own frame" {
   tab = open_tab("/")
   tab.click("Invaders")

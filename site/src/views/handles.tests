@@ -79,6 +79,27 @@ test "the arrow keys move the sprite that was clicked, even inside another's box
   expect tab.is_focused("Coin B at 19, 38")
 }
 
+test "a right click selects nothing, and doesn't aim the beam" {
+  tab = open_tab("/")
+  tab.right_click("Bat K at 104, 22")
+  expect tab.count(css(".selected")) == 0 and readings(tab)[1] == "Line 58"
+}
+
+test "an arrow key does nothing with Alt or Ctrl, and adds no step at an edge" {
+  tab = open_tab("/")
+  tab.click("Select Knight A")
+  for key in ["alt+left", "ctrl+left"] { tab.press(key) }
+
+  expect tab.is_focused("Knight A at 10, 52") and tab.is_disabled("Undo")
+  for key in ["shift+left", "shift+left", "left"] { tab.press(key) }
+
+  expect tab.is_focused("Knight A at 0, 52")
+  tab.click("Undo")
+  expect tab.is_visible("Knight A at 2, 52")
+  tab.click("Undo")
+  expect tab.is_visible("Knight A at 10, 52") and tab.is_disabled("Undo")
+}
+
 test "where two sprites overlap, a press takes the one that's in front in this frame" {
   tab = open_tab("/")
   tab.click("Rotate")

@@ -1,4 +1,4 @@
-import test_tabs { BrowserTab, css, open_tab }
+import test_tabs { BrowserTab, css, open_tab, role }
 import ../helpers { Device, choose_picture, lost_rows, open_on, point_at_pixel, readings }
 
 with test_tabs
@@ -25,6 +25,15 @@ test "rotating starts each frame's search further down the list, after the pinne
   tab.type("Pin to the front", "The first sprite")
   expect tab.texts(css(".rank")) == ["1", "7", "8", "2", "3", "4", "5", "6"]
   expect readings(tab)[2] == "Frame 2 of 7" and tab.texts(css(".pinned")) == ["1"]
+}
+
+test "the pin is a count, so it passes to the next sprite when the first is removed" {
+  tab = open_tab("/")
+  for button in ["Dragon", "Remove Knight A"] { tab.click(button) }
+
+  expect tab.texts(css(".sprite-row:has(.pinned) .name")) == ["Dragon B"]
+  expect tab.is_visible(role(:img, "Dragon B loses 0, 0, 0, 0, 0, 0, 0, 0"))
+  expect readings(tab)[2] == "Frame 1 of 8" and lost_rows(tab) == 29
 }
 
 test "fixing the order in a late frame goes back to the only frame" {

@@ -121,6 +121,18 @@ test "with nothing selected, Delete goes down the list, and back up from its end
   expect not names(tab).has("Bat K") and focused_row(tab) == ["Bat J"]
 }
 
+test "Delete finds a sprite whose letter and picture were another's, at the end of the list" {
+  tab = open_tab("/")
+  tab.click("Remove Slime B")
+  others = names(tab)
+  tab.click("Add Slime")
+  expect tab.is_visible("Slime B at 27, 53") and lost_rows(tab) == 17
+  expect names(tab) == others + ["Slime B"]
+  tab.press_in("Select Slime B", "delete")
+  expect names(tab) == others and others[..2] == ["Knight A", "Mushroom C"]
+  expect tab.is_focused("Select Bat K") and lost_rows(tab) == 8
+}
+
 test "outside the rows, Delete removes the selected sprite" {
   tab = open_tab("/")
   tab.click("Knight A at 10, 52")
