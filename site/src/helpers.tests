@@ -17,8 +17,10 @@ pub fn open_scene(scene: Scene) -> BrowserTab { open_saved(json.encode(scene)) }
 // What the page is used with. A touch screen makes its text and its controls larger.
 pub type Device = mouse | touch
 
-pub fn open_on(device: Device, width: Int, height: Int) -> BrowserTab {
+// With no scene, it's a first visit.
+pub fn open_on(device: Device, width: Int, height: Int, scene: Scene? = none) -> BrowserTab {
   tab = open_blank_tab()
+  if scene is some(saved) { tab.store(:local, "scene", json.encode(saved)) }
   if device == :touch { tab.add_touch_screen() }
   tab.resize(width, height)
   tab.visit("/")
@@ -72,6 +74,11 @@ pub fn readings(tab: BrowserTab) -> List<Text> { tab.texts(css(".reading")) }
 
 pub fn frame_shown(tab: BrowserTab) -> Int {
   readings(tab)[2].words().list()[1].to_int() else panic("the frame isn't a number")
+}
+
+// The sprite's frames with a loss, rows lost, longest gap and rows never drawn, in the chart.
+pub fn figures(tab: BrowserTab, name: Str) -> List<Text> {
+  tab.texts(css("tr:has([aria-label^='{name} ']) :is(.often, .total, .gap, .never)"))
 }
 
 // Gives the selected sprite this picture.

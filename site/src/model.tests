@@ -119,6 +119,8 @@ pub fn ModelFrame.lost(self, sprite: Sprite) -> List<Int> {
   lines_of(sprite).filter(line => not @kept(line).has(sprite))
 }
 
+pub fn ModelFrame.lost_rows(self) -> Int { @order.sum(sprite => @lost(sprite).size) }
+
 pub fn ModelFrame.placed(self, sprite: Sprite) -> Sprite {
   @order.first_where(other => other.id == sprite.id) else panic("every sprite is in every frame")
 }

@@ -219,7 +219,7 @@ test "every part follows a swap, in whichever frame and line it's made" {
   expect json.decode<Scene>(tab.stored(:local, "scene") else panic("a swap is saved")) == scene
   expect readings(tab)[1..] == ["Line {line}", "Frame {number + 1} of {before.size}"]
   expect tab.texts(css(".name")) == names_of(scene.sprites)
-  expect lost_rows(tab) == frame.order.sum(sprite => frame.lost(sprite).size)
+  expect lost_rows(tab) == frame.lost_rows()
   expect_picture(tab, "The console's picture", [frame], edit rng)
   expect_outlines(tab, ".glass", frame)
   expect_search(tab, frame, line)
@@ -231,7 +231,7 @@ test "every part follows a swap, in whichever frame and line it's made" {
 fn expect_film(tab: BrowserTab, film: [ModelFrame], edit rng: random.Rng) {
   number = go_to_any_frame(tab, film, edit rng)
   frame = film[number]
-  expect lost_rows(tab) == frame.order.sum(sprite => frame.lost(sprite).size)
+  expect lost_rows(tab) == frame.lost_rows()
   expect_picture(tab, "The console's picture", [frame], edit rng)
   expect_outlines(tab, ".glass", frame)
   expect_demand(tab, frame)
@@ -256,7 +256,7 @@ fn expect_film(tab: BrowserTab, film: [ModelFrame], edit rng: random.Rng) {
 fn expect_worst(tab: BrowserTab, film: [ModelFrame]) {
   var worst = 0, most = 0
   for number, frame in film {
-    rows = frame.order.sum(sprite => frame.lost(sprite).size)
+    rows = frame.lost_rows()
     if rows > most { (worst, most) = (number, rows) }
   }
 

@@ -87,7 +87,7 @@ test "a moving scene's frames and figures agree with the model" (
   expect film.size() == model.size
   for number, frame in model { expect scene.order(number) == frame.order }
 
-  totals = model.map(frame => frame.order.sum(sprite => frame.lost(sprite).size))
+  totals = model.map(frame => frame.lost_rows())
   most = totals.max() else 0
   expect film.worst()?.rows == totals.first_where(rows => rows == most and rows > 0)
   expect film.worst()?.frame == totals.find_where(rows => rows == most and rows > 0)

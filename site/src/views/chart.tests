@@ -1,5 +1,5 @@
 import test_tabs { BrowserTab, css, open_tab, role }
-import ../helpers { dive, lost_rows, open_scene, with_trip }
+import ../helpers { dive, figures, lost_rows, open_scene, with_trip }
 
 with test_tabs
 
@@ -72,11 +72,6 @@ test "the keys can find how many rows a sprite loses in each frame" {
   expect tab.attribute(css("tr:has([aria-label^='Dragon B']) .present"), "title")
     == "Frame 3: 5 of 14 rows"
   expect tab.texts(css("tr:has([aria-label^='Dragon B'])")) == ["Dragon B 4 of 9 19 5 4 0 rows"]
-}
-
-// The sprite's frames with a loss, rows lost, longest gap and rows never drawn.
-fn figures(tab: BrowserTab, name: Str) -> List<Text> {
-  tab.texts(css("tr:has([aria-label^='{name} ']) :is(.often, .total, .gap, .never)"))
 }
 
 test "the longest gap tells apart two orders that have the same totals" {

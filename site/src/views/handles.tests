@@ -1,8 +1,8 @@
 import json
-import test_tabs { BrowserTab, css, open_blank_tab, open_tab, wait }
+import test_tabs { BrowserTab, css, open_tab, wait }
 import ../helpers {
-  click_pixel, dive, lost_rows, open_dragon, open_scene, place_of, point_at_pixel, readings,
-  with_trip,
+  click_pixel, dive, lost_rows, open_dragon, open_on, open_scene, place_of, point_at_pixel,
+  readings, with_trip,
 }
 import ../rules/examples { example }
 import ../rules/scene { Setting }
@@ -41,9 +41,7 @@ test "Escape puts a dragged sprite back" {
 }
 
 test "a second finger is ignored, and an interrupted touch puts the sprite back" {
-  tab = open_blank_tab()
-  tab.add_touch_screen()
-  tab.visit("/")
+  tab = open_on(:touch, 1280, 800)
   (slime, sky, knight) = (place_of(tab, 110, 60), place_of(tab, 90, 40), place_of(tab, 14, 58))
   tab.finger_down(css("#handles"), slime.0, slime.1)
   tab.finger_move(css("#handles"), sky.0, sky.1)
@@ -272,13 +270,9 @@ test "on a phone, a sprite and a far end that's right on top of it can each be d
   var scene = example(:meadow).scene
   (x, y, across, down) = each((42, 20, 12, 9), (0, 0, 12, 9), (120, 72, -12, -9))
   scene.move(7, x, y)
-  tab = open_blank_tab()
-  tab.add_touch_screen()
-  tab.resize(360, 900)
   scene.set_trip(7, 8)
   scene.move_far_end(7, x, y)
-  tab.store(:local, "scene", json.encode(scene))
-  tab.visit("/")
+  tab = open_on(:touch, 360, 900, scene: scene)
   tab.tap(css("#sprite-7"))
   swipe(tab, "#sprite-7", across, down)
   (to_x, to_y) = (x + across, y + down)
@@ -309,10 +303,7 @@ test "the knob takes the far end into each corner, and is then still over the pi
 
 // The press selects the mushroom, so the box that the finger landed on is gone at once.
 test "a sprite under the far end's box can still be dragged" {
-  tab = open_blank_tab()
-  tab.add_touch_screen()
-  tab.store(:local, "scene", json.encode(dive()))
-  tab.visit("/")
+  tab = open_on(:touch, 1280, 800, scene: dive())
   tab.tap("Select Bat K")
   (from, to) = (place_of(tab, 92, 62), place_of(tab, 72, 42))
   tab.finger_down(css("#handles"), from.0, from.1)

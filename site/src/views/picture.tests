@@ -1,16 +1,13 @@
-import test_tabs { BrowserTab, css, open_blank_tab, open_tab, role }
-import ../helpers { choose_picture, click_pixel, lost_rows, open_scene, readings, with_trip }
+import test_tabs { BrowserTab, css, open_tab, role }
+import ../helpers {
+  choose_picture, click_pixel, figures, lost_rows, open_on, open_scene, readings, with_trip,
+}
 
 with test_tabs
 
 fn swap(tab: BrowserTab, name: Str, label: Str) {
   tab.click("Select {name}")
   choose_picture(tab, label)
-}
-
-// The sprite's rows lost in the cycle, and its rows never drawn.
-fn figures(tab: BrowserTab, name: Str) -> List<Text> {
-  tab.texts(css("tr:has([aria-label^='{name} ']) :is(.total, .never)"))
 }
 
 test "a knight who becomes a coin gives up his top lines, and can become a knight again" {
@@ -20,7 +17,7 @@ test "a knight who becomes a coin gives up his top lines, and can become a knigh
   expect tab.is_visible("Coin A at 10, 58") and tab.texts(css(".name"))[0] == "Coin A"
   expect tab.texts(css(".selected .name")) == ["Coin A"] and tab.is_visible("Move Coin A")
   expect not tab.screen().contains("Knight A")
-  expect lost_rows(tab) == 16 and figures(tab, "Mushroom E") == ["2", "2 rows"]
+  expect lost_rows(tab) == 16 and figures(tab, "Mushroom E") == ["1 of 1", "2", "always", "2 rows"]
   expect readings(tab)[1] == "Line 57"
   expect tab.texts(css(".holder")) == [
     "Slime B row 2 of 10",
@@ -42,7 +39,7 @@ test "a knight who becomes a coin gives up his top lines, and can become a knigh
 test "a swap can be undone and redone, and is saved" {
   tab = open_tab("/")
   swap(tab, "Slime F", "Ghost")
-  expect tab.is_visible("Ghost F at 104, 52") and figures(tab, "Ghost F")[1] == "12 rows"
+  expect tab.is_visible("Ghost F at 104, 52") and figures(tab, "Ghost F")[3] == "12 rows"
   expect lost_rows(tab) == 20
   tab.click("Undo")
   expect tab.is_visible("Slime F at 104, 56") and tab.is_disabled("Undo")
@@ -81,7 +78,8 @@ test "a pinned sprite stays pinned" {
   tab = open_tab("/")
   tab.click("Dragon")
   swap(tab, "Knight A", "Bubble")
-  expect tab.is_visible("Bubble A at 8, 50") and figures(tab, "Bubble A") == ["0", "0 rows"]
+  expect tab.is_visible("Bubble A at 8, 50")
+    and figures(tab, "Bubble A") == ["0 of 9", "0", "0", "0 rows"]
   for number in 1..=9 {
     expect readings(tab)[2] == "Frame {number} of 9" and lost_rows(tab) == 33
     expect tab.texts(css(".sprite-row:has(.pinned) .name")) == ["Bubble A"]
@@ -150,10 +148,7 @@ test "frames go on playing through a swap, and the page's keys work after it" {
 }
 
 test "a finger can reach the first picture and the last on a phone" {
-  tab = open_blank_tab()
-  tab.add_touch_screen()
-  tab.resize(each(360, 390), 800)
-  tab.visit("/")
+  tab = open_on(:touch, each(360, 390), 800)
   for button in ["Haunted hall", "Rotate", css("#sprite-6")] { tab.tap(button) }
 
   for (label, expected) in [("Rocket", "Rocket G at 78, 38"), ("Knight", "Knight G at 78, 36")] {
