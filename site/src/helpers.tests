@@ -87,7 +87,7 @@ pub fn choose_picture(tab: BrowserTab, label: Str) {
   tab.click(role(:menuitemradio, label))
 }
 
-// Each way that a person can change the scene.
+// Each way that the scene can change. `arrow` and `delete` go to whatever has the focus.
 pub type Change =
   | drag
   | nudge
@@ -104,6 +104,20 @@ pub type Change =
   | start_over
   | undo
   | redo
+  | arrow
+  | delete
+  | other_tab_edits
+  | other_tab_chooses
+
+// Those that this tab can make with no sprite selected.
+pub const own_changes =
+  Change.all.filter(change => change is not :arrow | :delete | :other_tab_edits | :other_tab_chooses)
+
+// What can happen while the pointer or the keys are busy with any kind of drag. After open_dragon,
+// an Undo and a Redo leave the scene just as it was, and two Undos go back to Parade.
+pub const interruptions: List<List<Change>> = [
+  [:undo], [:redo], [:undo, :redo], [:undo, :undo], [:other_tab_edits], [:other_tab_chooses],
+]
 
 // Opens the Dragon scene with a step to undo and one to redo, so that every Change does something.
 pub fn open_dragon(browser: Str = "tab") -> BrowserTab {
@@ -144,5 +158,9 @@ pub fn make(change: Change, tab: BrowserTab) {
     :start_over => tab.click("Start over")
     :undo => tab.press("ctrl+z")
     :redo => tab.press("ctrl+shift+z")
+    :arrow => tab.press("left")
+    :delete => tab.press("delete")
+    :other_tab_edits => tab.store(:local, "scene", json.encode(with_trip(:cave, 0, 8)))
+    :other_tab_chooses => tab.store(:local, "scene", json.encode(example(:space).scene))
   }
 }

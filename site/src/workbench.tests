@@ -1,7 +1,7 @@
 import json
 import random
 import test_tabs { BrowserTab, css, open_blank_tab, open_tab, role }
-import ./helpers { Change, lost_rows, make, open_dragon, open_saved }
+import ./helpers { lost_rows, make, open_dragon, open_saved, own_changes }
 import ./rules/examples { example }
 import ./rules/scene { Setting }
 
@@ -120,7 +120,7 @@ test "no change touches another scene, and Undo and Redo change just what it did
   set_time_limit(120s)
   tab = open_worked_album()
   before = saved_album(tab)
-  for change in Change.all.filter(change => change is not :undo | :redo) {
+  for change in own_changes.filter(change => change is not :undo | :redo) {
     make(change, tab)
     after = saved_album(tab)
     expect after != before and scenes_apart_from(:cave, after) == scenes_apart_from(:cave, before)
@@ -187,7 +187,7 @@ test "a tab that slept through another's save doesn't overwrite it" {
 
 test "no change is made to a scene that the person hasn't seen" {
   set_time_limit(120s)
-  change = each(Change.all)
+  change = each(own_changes)
   tab = open_dragon()
   var newer = example(:cave).scene
   newer.move(9, 50, 5)
@@ -241,7 +241,7 @@ test "no change overwrites a missed save, whichever scene it's in and however sm
   setting = each(Setting.all)
   tab = open_worked_album()
   start = tab.stored(:local, "scene")
-  for number, change in Change.all {
+  for number, change in own_changes {
     tab.store(:local, "scene", start)
     if change is :undo | :redo { make(:limit, tab) }
     if change == :redo { make(:undo, tab) }

@@ -1,8 +1,7 @@
-import json
 import test_tabs { BrowserTab, css, open_tab, wait }
 import ../helpers {
-  click_pixel, dive, lost_rows, open_dragon, open_on, open_scene, place_of, point_at_pixel,
-  readings, with_trip,
+  click_pixel, dive, interruptions, lost_rows, make, open_dragon, open_on, open_scene, place_of,
+  point_at_pixel, readings, with_trip,
 }
 import ../rules/examples { example }
 import ../rules/scene { Setting }
@@ -133,31 +132,19 @@ test "Undo in the middle of a drag doesn't hand over another scene's sprite" {
   expect tab.is_visible("Slime B at 19, 56") and tab.is_enabled("Redo")
 }
 
-// All that can change the scene while the pointer is busy with a drag.
-type Interruption = arrow | delete | undo | redo | other_tab
-
-fn interrupt(tab: BrowserTab, interruption: Interruption) {
-  match interruption {
-    :arrow => tab.press("left")
-    :delete => tab.press("delete")
-    :undo => tab.press("ctrl+z")
-    :redo => tab.press("ctrl+shift+z")
-    :other_tab => tab.store(:local, "scene", json.encode(example(:space).scene))
-  }
-}
-
 test "a change in the middle of a drag does just what it would have after a click" {
   set_time_limit(120s)
-  interruption = each(Interruption.all)
+  changes = each(interruptions + [[:arrow], [:delete]])
   clicked = open_dragon(browser: "clicked")
   click_pixel(clicked, 58, 39)
-  interrupt(clicked, interruption)
+  for change in changes { make(change, clicked) }
 
   dragged = open_dragon(browser: "dragged")
   point_at_pixel(dragged, 58, 39)
   dragged.pointer_down()
   point_at_pixel(dragged, 58, 20)
-  interrupt(dragged, interruption)
+  for change in changes { make(change, dragged) }
+
   point_at_pixel(dragged, 40, 10)
   dragged.pointer_up()
   expect dragged.stored(:local, "scene") == clicked.stored(:local, "scene")

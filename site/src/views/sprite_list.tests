@@ -1,7 +1,7 @@
 import json
 import random
 import test_tabs { BrowserTab, css, open_tab, role, wait }
-import ../helpers { Device, click_pixel, lost_rows, open_on, open_scene, with_trip }
+import ../helpers { Device, click_pixel, interruptions, lost_rows, make, open_on, open_scene }
 import ../rules/examples { example }
 import ../rules/scene { Scene }
 
@@ -354,26 +354,6 @@ fn let_go_at_top(tab: BrowserTab, grip: Grip) {
   }
 }
 
-// What can change the scene while a row is held. After `undo_and_redo` it's just as it was.
-type Interruption =
-  | undo
-  | redo
-  | undo_and_redo
-  | undo_to_parade
-  | other_tab_edits
-  | other_tab_chooses
-
-fn interrupt(tab: BrowserTab, interruption: Interruption) {
-  match interruption {
-    :undo => tab.press("ctrl+z")
-    :redo => tab.press("ctrl+shift+z")
-    :undo_and_redo => for key in ["ctrl+z", "ctrl+shift+z"] { tab.press(key) }
-    :undo_to_parade => for _ in 0..2 { tab.press("ctrl+z") }
-    :other_tab_edits => tab.store(:local, "scene", json.encode(with_trip(:cave, 0, 8)))
-    :other_tab_chooses => tab.store(:local, "scene", json.encode(example(:space).scene))
-  }
-}
-
 fn work(tab: BrowserTab) -> (Text?, List<Text>, Bool, Bool) {
   (tab.stored(:local, "scene"), names(tab), tab.is_enabled("Undo"), tab.is_enabled("Redo"))
 }
@@ -382,11 +362,12 @@ test "any change ends any drag of a row, so that letting go changes nothing" {
   set_time_limit(120s)
   grip = each(Grip.all)
   tab = open_tab("/")
-  for interruption in Interruption.all {
+  for changes in interruptions {
     for button in ["Parade", "Dragon", "3 slots", "5 slots", "Undo"] { tab.click(button) }
 
     take_hold(tab, grip)
-    interrupt(tab, interruption)
+    for change in changes { make(change, tab) }
+
     expect tab.count(css(".sprite-list .lifted")) == 0
     before = work(tab)
     let_go_at_top(tab, grip)
@@ -407,7 +388,8 @@ test "a finger that lifts a row and never moves doesn't tap what's under it afte
   tab.click("Dragon")
   tab.finger_down("{part} Coil C", 10.0, 10.0)
   wait(1s)
-  interrupt(tab, :undo_to_parade)
+  for _ in 0..2 { make(:undo, tab) }
+
   before = work(tab)
   tab.finger_up()
   wait(1s)
