@@ -1,8 +1,9 @@
-import json
 import test_tabs { BrowserTab, css, open_tab, wait }
 import ./helpers {
-  Device, choose_picture, frame_shown, lost_rows, open_on, point_at_pixel, readings,
+  Device, choose_picture, expect_play_buttons_to_fit, frame_shown, lost_rows, open_on,
+  point_at_pixel, readings,
 }
+import ./rules/examples { example }
 import ./rules/priority { Priority }
 import ./rules/scene { Scene }
 import ./rules/sprite { Sprite }
@@ -22,35 +23,6 @@ test "rotating Parade loses as many rows, but none of them for good" {
   expect lost_rows(tab) == 18 and tab.is_visible("No room for Slime F and Knight A.")
 }
 
-test "the page fits a phone, a tablet and a laptop" {
-  tab = open_tab("/")
-  tab.click("Rotate")
-  for _ in 0..each(0, 5) { tab.click("Add Mushroom") }
-
-  for width in [360, 760, 1000, 1250, 1280] {
-    tab.resize(width, 800)
-    expect not tab.overflows_horizontally(css("html"))
-    expect not tab.overflows_horizontally(css(".losses"))
-  }
-}
-
-fn is_within(tab: BrowserTab, target: Str, width: Int) -> Bool {
-  tab.bounding_boxes(target).all(box => box.x >= 0.0 and box.x + box.width <= F64(width))
-}
-
-test "with a touch screen nothing runs off the edge, and the mushrooms' names are whole" {
-  (width, height) = each((360, 740), (932, 430), (1024, 768), (1280, 800))
-  tab = open_on(:touch, width, height)
-  for control in ["Haunted hall", "What the eye sees", "Rewind", "Next line", "Frame rate"] {
-    expect is_within(tab, control, width)
-  }
-
-  expect not tab.overflows_horizontally(css("html"))
-  for name in ["Mushroom C", "Mushroom E"] {
-    expect not tab.overflows_horizontally(css(".name", text: name))
-  }
-}
-
 // The longest names and the widest figures, with a tag and a knob at the picture's right edge.
 fn widest_scene() -> Scene {
   var scene = Scene {
@@ -64,27 +36,53 @@ fn widest_scene() -> Scene {
   scene
 }
 
+// Parade as it begins, and then rotating, with its eleven sprites and with sixteen.
+fn usual_scenes() -> List<Scene> {
+  parade = example(:meadow).scene
+  rotating = Scene { ..parade, priority: Priority { method: :rotate } }
+  var full = copy rotating
+  for _ in 0..5 { _ = full.add(:mushroom, 58) }
+
+  [parade, rotating, full]
+}
+
+// Phones either way up, tablets and laptops.
+const usual_windows: List<(Int, Int)> = [
+  (360, 740), (360, 800), (760, 800), (932, 430), (1000, 800), (1024, 768), (1250, 800),
+  (1280, 800),
+]
+
 // Each layout is tightest just where it begins.
-test "at any width, by mouse or touch, every control is in the window and every name is whole" {
-  set_time_limit(120s)
-  device = each(Device.all)
-  tab = open_on(device, 360, 800)
-  tab.store(:local, "scene", json.encode(widest_scene()))
-  tab.click("Select Mushroom A")
+fn many_windows() -> List<(Int, Int)> {
   edges = [619, 620, 719, 720, 919, 920, 1249, 1250, 1920]
+  (edges[..] + List.filled_by(36, step => 360 + 30 * step)).map(width => (width, 800))
+}
+
+// All that overflows or is cut off, in a window of each of these sizes.
+fn misfits(tab: BrowserTab, windows: [(Int, Int)]) -> List<Text> {
   var faults = List<Text>()
-  for width in edges[..] + List.filled_by(36, step => 360 + 30 * step) {
-    tab.resize(width, 800)
+  for (width, height) in windows {
+    tab.resize(width, height)
     for part in ["html", ".losses", "[role=tablist]", ".sprite-row", ".name"] {
       if tab.overflows_horizontally(css(part)) { faults.push("{part} overflows at {width}") }
     }
 
-    if not is_within(tab, css("button, select, input"), width) {
+    controls = tab.bounding_boxes(css("button, select, input, [role=tab]"))
+    if controls.any(box => box.x < 0.0 or box.x + box.width > F64(width)) {
       faults.push("a control is cut off at {width}")
     }
   }
 
-  expect faults == []
+  faults
+}
+
+test "at any width, by mouse or touch, every control is in the window and every name is whole" {
+  set_time_limit(120s)
+  scene = each(usual_scenes() + [widest_scene()])
+  is_widest = scene == widest_scene()
+  tab = open_on(each(Device.all), 360, 800, scene: scene)
+  if is_widest { tab.click("Select Mushroom A") }
+  expect misfits(tab, if is_widest { many_windows() } else { usual_windows }) == []
 
   // This is what a scroll bar leaves of 360.
   tab.resize(345, 800)
@@ -99,34 +97,26 @@ test "a name that hasn't room for one line is still whole" {
 
 // A scroll bar takes 15 pixels of the width.
 test "the picture and its play buttons fit 1366 by 768 without scrolling" {
-  tab = open_tab("/")
-  tab.resize(each(1366, 1351), 768)
-  top = tab.bounding_box(css(".masthead")).y
+  tab = open_on(:mouse, each(1366, 1351), 768)
   tab.click(css(".segmented button", text: each("Parade", "Dragon", "Invaders", "Haunted hall")))
   tab.focus(css("#sprite-3"))
   tab.click("32 frames")
   for look in ["What the eye sees", "Whole frame"] {
     tab.click(look)
-    buttons = tab.bounding_box(css(".steppers"))
-    expect buttons.y + buttons.height <= 768.0
-    expect tab.bounding_box(css(".masthead")).y == top
+    expect_play_buttons_to_fit(tab)
   }
 }
 
 // Mushroom is the longest name, and it's in both the tip and the sentence about the trip.
 test "they still fit after a swap, wherever the path is" {
-  tab = open_tab("/")
-  tab.resize(each(1366, 1351), 768)
-  top = tab.bounding_box(css(".masthead")).y
+  tab = open_on(:mouse, each(1366, 1351), 768)
   for button in ["Haunted hall", "Rotate", "Select Ghost G"] { tab.click(button) }
 
   choose_picture(tab, "Mushroom")
   for _ in 0..4 { tab.press_in(css("#sprite-6"), "shift+right") }
 
   expect tab.is_visible("Mushroom G goes from 110, 38 to 110, 22 and back.")
-  buttons = tab.bounding_box(css(".steppers"))
-  expect buttons.y + buttons.height <= 768.0
-  expect tab.bounding_box(css(".masthead")).y == top
+  expect_play_buttons_to_fit(tab)
 }
 
 test "the longest cycle can be stepped round, played, dragged in and read" {
@@ -167,11 +157,7 @@ test "the longest cycle can be stepped round, played, dragged in and read" {
 
   // This makes the figures as wide as they get.
   tab.click("1 slot")
-  for width in [360, 620, 720, 1250] {
-    tab.resize(width, 800)
-    expect not tab.overflows_horizontally(css("html"))
-    expect not tab.overflows_horizontally(css(".losses"))
-  }
+  expect misfits(tab, [360, 620, 720, 1250].map(width => (width, 800))) == []
 }
 
 test "the page survives someone who presses things at random" {

@@ -27,6 +27,13 @@ pub fn open_on(device: Device, width: Int, height: Int, scene: Scene? = none) ->
   tab
 }
 
+// In a window that's 768 pixels high, with the page not scrolled and its title at the top.
+pub fn expect_play_buttons_to_fit(tab: BrowserTab) {
+  expect tab.bounding_box(css("html")).y == 0.0 and tab.bounding_box(css(".masthead")).y == 8.0
+  buttons = tab.bounding_box(css(".steppers"))
+  expect buttons.y + buttons.height <= 768.0
+}
+
 // An example in which one sprite has been given a trip.
 pub fn with_trip(setting: Setting, id: SpriteId, trip: Trip) -> Scene {
   var scene = example(setting).scene
@@ -110,13 +117,19 @@ pub type Change =
   | other_tab_chooses
 
 // Those that this tab can make with no sprite selected.
-pub const own_changes =
-  Change.all.filter(change => change is not :arrow | :delete | :other_tab_edits | :other_tab_chooses)
+pub const own_changes = Change.all.filter(
+  change => change is not :arrow | :delete | :other_tab_edits | :other_tab_chooses
+)
 
 // What can happen while the pointer or the keys are busy with any kind of drag. After open_dragon,
 // an Undo and a Redo leave the scene just as it was, and two Undos go back to Parade.
 pub const interruptions: List<List<Change>> = [
-  [:undo], [:redo], [:undo, :redo], [:undo, :undo], [:other_tab_edits], [:other_tab_chooses],
+  [:undo],
+  [:redo],
+  [:undo, :redo],
+  [:undo, :undo],
+  [:other_tab_edits],
+  [:other_tab_chooses],
 ]
 
 // Opens the Dragon scene with a step to undo and one to redo, so that every Change does something.

@@ -1,6 +1,6 @@
 import json
 import random
-import test_tabs { BrowserTab, css, open_blank_tab, open_tab, role }
+import test_tabs { BrowserTab, css, open_tab }
 import ./helpers { lost_rows, make, open_dragon, open_saved, own_changes }
 import ./rules/examples { example }
 import ./rules/scene { Setting }
@@ -259,13 +259,6 @@ test "no change overwrites a missed save, whichever scene it's in and however sm
   }
 }
 
-test "a damaged save gives the first scene" {
-  tab = open_blank_tab()
-  tab.store(:local, "scene", `{"setting":"meadow","limit":99}`)
-  tab.visit("/")
-  expect lost_rows(tab) == 18
-}
-
 test "the scene can still be changed when it can't be saved" {
   tab = open_tab("/")
   tab.click("3 slots")
@@ -278,17 +271,6 @@ test "the scene can still be changed when it can't be saved" {
   expect lost_rows(tab) == 0
   tab.click("Undo")
   expect lost_rows(tab) == 4
-}
-
-test "Haunted hall's ghost floats out of the crowd and back" {
-  tab = open_tab("/")
-  tab.click("Haunted hall")
-  expect tab.has_text(css(".tip"), "Ghost G") and tab.is_visible("Frame 1 of 16")
-  expect tab.is_visible(role(:img, "Ghost G loses 6, 4, 2, 0, 0, 0, 0, 0, 0, 0, 0, 0, 0, 0, 2, 4"))
-  expect tab.texts(css("tr:has([aria-label^='Ghost G ']) :is(.gap, .never)")) == ["5", "0 rows"]
-  for setting in [Setting.meadow, :cave, :space] {
-    expect example(setting).scene.sprites.all(sprite => sprite.path is none)
-  }
 }
 
 // This is what the page saved before sprites had paths, after a click on Haunted hall.

@@ -1,5 +1,9 @@
 import ./motion { Trip }
 
+test "nothing moves in any example but Haunted hall" {
+  expect example(each(Setting.meadow, :cave, :space)).scene.sprites.all(it => it.path is none)
+}
+
 // What can be done to sprite G, or to the sprites round it.
 type Edit =
   | swap(Kind)

@@ -99,6 +99,14 @@ test "a diving bat's figures go by its own rows" {
   expect figures(open_scene(dive()), "Bat K") == ["8 of 16", "39", "5", "0 rows"]
 }
 
+test "Haunted hall's ghost floats out of the crowd and back" {
+  tab = open_tab("/")
+  tab.click("Haunted hall")
+  expect tab.has_text(css(".tip"), "Ghost G") and tab.is_visible("Frame 1 of 16")
+  expect tab.is_visible(role(:img, "Ghost G loses 6, 4, 2, 0, 0, 0, 0, 0, 0, 0, 0, 0, 0, 0, 2, 4"))
+  expect figures(tab, "Ghost G") == ["5 of 16", "18", "5", "0 rows"]
+}
+
 test "Haunted hall's ghost is whole at the top of the list, and the tip still follows it" {
   tab = open_tab("/")
   tab.click("Haunted hall")

@@ -1,7 +1,10 @@
 import json
 import random
 import test_tabs { BrowserTab, css, open_tab, role, wait }
-import ../helpers { Device, click_pixel, interruptions, lost_rows, make, open_on, open_scene }
+import ../helpers {
+  Device, click_pixel, expect_play_buttons_to_fit, interruptions, lost_rows, make, open_on,
+  open_scene,
+}
 import ../rules/examples { example }
 import ../rules/scene { Scene }
 
@@ -473,8 +476,7 @@ test "two clicks on the spot where Add Rocket is add two rockets, and the pictur
   }
 
   expect names(tab)[11..] == ["Rocket L", "Rocket M"]
-  buttons = tab.bounding_box(css(".steppers"))
-  expect tab.bounding_box(css("html")).y == 0.0 and buttons.y + buttons.height <= 768.0
+  expect_play_buttons_to_fit(tab)
 }
 
 // An add changes more than the list. It takes away the hint of an empty one, and rewrites the

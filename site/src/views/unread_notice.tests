@@ -105,7 +105,13 @@ test "damage to any scene is reported, and a good save isn't" {
 
   (open, rest) = good.cut_text(`"others"`)
   others = rest else panic("an album has other scenes")
-  var texts: List<Text> = ["", "null", "\{}", good.first_bytes(good.size - 1)]
+  var texts: List<Text> = [
+    "",
+    "null",
+    "\{}",
+    `{"setting":"meadow","limit":99}`,
+    good.first_bytes(good.size - 1),
+  ]
   for (right, wrong) in damages {
     texts.push(open.replace(right, wrong) + `"others"` + others)
     texts.push(open + `"others"` + others.replace(right, wrong))
