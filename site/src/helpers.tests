@@ -83,6 +83,11 @@ pub fn frame_shown(tab: BrowserTab) -> Int {
   readings(tab)[2].words().list()[1].to_int() else panic("the frame isn't a number")
 }
 
+// The names in the list, from its top.
+pub fn names(tab: BrowserTab) -> List<Text> { tab.texts(css(".sprite-row .name")) }
+
+pub fn verdicts(tab: BrowserTab) -> List<Text> { tab.texts(css(".verdict")) }
+
 // The sprite's frames with a loss, rows lost, longest gap and rows never drawn, in the chart.
 pub fn figures(tab: BrowserTab, name: Str) -> List<Text> {
   tab.texts(css("tr:has([aria-label^='{name} ']) :is(.often, .total, .gap, .never)"))

@@ -1,21 +1,20 @@
 // The list of sprites, which shows the search as it goes and can be put in another order.
 import browser
 import icons { Icon }
-import page
 import extra/sortable
 import widgets/shortcuts
 import ../playback
-import ../rules/cast { Kind }
-import ../rules/console { max_sprites }
 import ../rules/scanline { Verdict }
 import ../rules/sprite { Sprite }
 import ../workbench
+import ./add_buttons { AddButtons }
 import ./portrait { Portrait }
 
 pub view SpriteList() {
   <section id="search" class="panel search" aria-label="Search the list" tabindex="-1">
     <h2><span class="number-badge">"1"</span>"Search the list"</h2>
-    <CastPicker/>
+    // These come before the rows, so that a new row doesn't move them.
+    <AddButtons/>
     <p class="hint">
       "The rows are in frame 1's order, which dragging changes. The numbers are this frame's order."
     </p>
@@ -143,46 +142,5 @@ view Row(sprite: Sprite) {
     >
       <Icon name={icons.x}/>
     </button>
-  </div>
-}
-
-// What's above the buttons may take more or fewer lines after an add. The page scrolls by as much,
-// so that the button is still under the pointer.
-action add_in_place(kind: Kind) {
-  overlap if running
-
-  before = top_of_buttons()
-  workbench.add(kind, playback.beam.line)
-  await next_draw()
-  window.scroll_by(top: top_of_buttons() - before, behavior: :instant)
-}
-
-fn top_of_buttons() -> F64 {
-  page.rect(".cast button")?.y else panic("they're always on the page")
-}
-
-// It comes before the rows, so that a new row doesn't move it.
-view CastPicker() {
-  live is_full = workbench.scene.sprites.size == max_sprites
-
-  <div class="cast" role="group" aria-label="Add a sprite">
-    <span class="caption">
-      if @is_full {
-        "The list is full, at {max_sprites}"
-      } else {
-        "Add a sprite on line {playback.beam.line}"
-      }
-    </span>
-    for kind in Kind.all {
-      <button
-        class="plain"
-        aria-label="Add {kind.label}"
-        data-tip={kind.label}
-        disabled={@is_full}
-        on.click={add_in_place(kind)}
-      >
-        <Portrait kind={kind}/>
-      </button>
-    }
   </div>
 }
