@@ -86,6 +86,10 @@ pub fn frame_shown(tab: BrowserTab) -> Int {
 // The names in the list, from its top.
 pub fn names(tab: BrowserTab) -> List<Text> { tab.texts(css(".sprite-row .name")) }
 
+pub fn focused_row(tab: BrowserTab) -> List<Text> {
+  tab.texts(css(".sprite-list > li:focus-within .name"))
+}
+
 pub fn verdicts(tab: BrowserTab) -> List<Text> { tab.texts(css(".verdict")) }
 
 // The sprite's frames with a loss, rows lost, longest gap and rows never drawn, in the chart.

@@ -9,6 +9,7 @@ import ../rules/sprite { Sprite }
 import ../workbench
 import ./add_buttons { AddButtons }
 import ./portrait { Portrait }
+import ./row_focus { focused_sprite, remove_focused_row }
 
 pub view SpriteList() {
   <section id="search" class="panel search" aria-label="Search the list" tabindex="-1">
@@ -34,8 +35,7 @@ fn end_drag() {
   @is_letting_go = true
 
   // The row itself takes the focus. On its handle, the Space that's meant to let go would lift it.
-  [(row, _)] = Window.find(".sprite-list > li:focus-within .sprite-row", "id") else return
-  Window.focus(row)
+  if focused_sprite() is some(id) { Window.focus("row-{id}") }
 }
 
 // A finger that hasn't moved makes a tap as it lets go, on whatever is under it by then. The clicks
@@ -75,33 +75,6 @@ view Rows(on.stale) {
   </sortable.Column>
 }
 
-// The focus goes on to the same part of a neighboring row.
-fn remove_focused_row(event: KeyEvent) {
-  // The page's own Delete would remove the selected sprite too.
-  event.stop_propagation()
-
-  // A key that's held down would follow the focus, and empty the list.
-  if event.repeat { return }
-
-  // The Column draws each row's handle outside Row, so only the <li> has all of its parts.
-  row = ".sprite-list > li:focus-within"
-  parts = ":is(button, .sprite-row)"
-  [(name, _)] = Window.find("{row} .name", "") else return
-  part = Window.find("{row} {parts}", "").find_where(((_, is_focused)) => is_focused) else return
-  at = workbench.scene.sprites.find_where(sprite => sprite.name() == name) else return
-  id = workbench.scene.sprites[at].id
-  workbench.remove(id)
-
-  // The row is still there if the tab had missed a save, and only caught up.
-  if workbench.scene.sprite(id) is not none { return }
-  left = workbench.scene.sprites.size
-  if left == 0 {
-    Window.focus("search")
-  } else {
-    Window.focus_match(".sprite-list > li:nth-child({min(at + 1, left)}) {parts}", part)
-  }
-}
-
 view Row(sprite: Sprite) {
   rank = playback.frame.order.find_where(other => other.id == sprite.id) else return
   priority = workbench.scene.priority
@@ -109,6 +82,7 @@ view Row(sprite: Sprite) {
 
   <div
     id="row-{sprite.id}"
+    data-sprite={sprite.id}
     class="sprite-row"
     class.checking={playback.being_checked == sprite.id}
     class.selected={workbench.selected == sprite.id}
