@@ -4,6 +4,7 @@ import test_tabs { BrowserTab, css, open_tab, role, wait }
 import ../helpers { focused_row, lost_rows, names, open_scene }
 import ../rules/examples { example }
 import ../rules/scene { Scene }
+import ../rules/sprite { Sprite }
 
 with test_tabs
 
@@ -57,7 +58,7 @@ test "Delete on any part of any row removes just its sprite, whatever is selecte
   set_time_limit(120s)
   var rng = random.new(each(0..3))
   dragon = example(:cave).scene
-  var sprites: List<sprite.Sprite> = copy dragon.sprites
+  var sprites: List<Sprite> = copy dragon.sprites
   rng.shuffle(edit sprites)
   tab = open_scene(Scene { ..dragon, sprites })
   tab.click("Go to frame 4")
