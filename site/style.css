@@ -91,14 +91,6 @@ main {
   font-size: 0.8rem;
 }
 
-.sprite-list { gap: 0 }
-.sprite-list > li { gap: 0; padding: 0; border: 0; background: var(--panel); box-shadow: none }
-.losses, .losses th, .losses td { background: var(--panel) }
-.losses td { padding-block: 3px }
-.losses :is(th, td) { padding-inline: 0.5rem }
-.losses th, .losses th * { white-space: normal }
-.losses th button { height: auto }
-
 .console { grid-area: console; display: grid; gap: 0.6rem; align-content: start; min-width: 0 }
 .console [role="tablist"] { flex-wrap: wrap; row-gap: 0 }
 .console [role="tabpanel"] { margin: 0; padding: 0 }
@@ -118,11 +110,6 @@ main {
 @media (width < 720px) {
   .bench { grid-template: "console" "search" "inspector" / minmax(0, 1fr) }
   .inspector { grid-template-columns: minmax(0, 1fr) }
-  .losses :is(th, td) { padding-inline: 3px; font-size: 0.75rem }
-  .losses th button { flex-direction: column; gap: 0; margin-inline: 0; padding-inline: 0 }
-
-  /* There's little room between the last columns, and a 2 beside "0 rows" would read as "20 rows". */
-  .losses :is(th, td):nth-last-child(-n + 3) { border-inline-start: 1px solid #5a5290; text-align: center }
 }
 
 /* In a touch screen's larger text, the scenes and the tabs would each take two lines. */

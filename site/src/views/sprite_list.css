@@ -1,3 +1,7 @@
+/* extra/sortable draws the items, so this sheet reaches them by :global. */
+.sprite-list { gap: 0 }
+.sprite-list > :global(li) { gap: 0; padding: 0; border: 0; background: var(--panel); box-shadow: none }
+
 .sprite-row {
   flex: 1;
   display: flex;
