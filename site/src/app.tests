@@ -32,7 +32,7 @@ fn widest_scene() -> Scene {
     priority: Priority { method: :rotate, pinned: 1 },
   }
 
-  scene.set_trip(0, 32)
+  scene.edit_sprite(0, sprite => sprite.with_trip(32))
   scene
 }
 

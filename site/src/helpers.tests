@@ -37,14 +37,14 @@ pub fn expect_play_buttons_to_fit(tab: BrowserTab) {
 // An example in which one sprite has been given a trip.
 pub fn with_trip(setting: Setting, id: SpriteId, trip: Trip) -> Scene {
   var scene = example(setting).scene
-  scene.set_trip(id, trip)
+  scene.edit_sprite(id, sprite => sprite.with_trip(trip))
   scene
 }
 
 // Parade, with Bat K diving from 104, 22 to 91, 61.
 pub fn dive() -> Scene {
   var scene = with_trip(:meadow, 10, 16)
-  scene.move_far_end(10, 91, 61)
+  scene.edit_sprite(10, sprite => sprite.with_far_end(91, 61))
   scene
 }
 

@@ -192,7 +192,7 @@ test "the pictures, the outlines and the chart follow the model, before and afte
   moved = scene.sprites[rng.below(scene.sprites.size)]
   (key, down) = if moved.y < 40 { ("shift+down", 8) } else { ("shift+up", -8) }
   tab.press_in(css("#sprite-{moved.id}"), key)
-  scene.move(moved.id, moved.x, moved.y + down)
+  scene.edit_sprite(moved.id, sprite => sprite.moved_to(moved.x, moved.y + down))
   expect_film(tab, model_film(scene), edit rng)
 }
 

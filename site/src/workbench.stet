@@ -52,8 +52,8 @@ fn with_carried(take base: Scene) -> Scene {
 
 fn place(edit arranged: Scene, held: Carried) {
   match held.end {
-    :home => arranged.move(held.id, held.x, held.y)
-    :far => arranged.move_far_end(held.id, held.x, held.y)
+    :home => arranged.edit_sprite(held.id, sprite => sprite.moved_to(held.x, held.y))
+    :far => arranged.edit_sprite(held.id, sprite => sprite.with_far_end(held.x, held.y))
   }
 }
 
@@ -62,25 +62,31 @@ pub fn place_of(sprite: Sprite, end: End) -> (Int, Int) {
   if end == :far and sprite.path is some(path) { (path.x, path.y) } else { (sprite.x, sprite.y) }
 }
 
-fn change(make_change: fn(edit Scene)) {
-  change_album(album => {
+// A change goes in by the narrowest of these three that fits, and each calls the next.
+fn change_sprite(id: SpriteId, edited: fn(Sprite) -> Sprite) {
+  change_open_scene(it => it.edit_sprite(id, edited))
+}
+
+fn change_open_scene(make_change: fn(edit Scene)) {
+  change_whole_album(album => {
     var next = copy album.open.value
     make_change(edit next)
     album.put(next)
   })
 }
 
-fn change_album(make_change: fn(edit Album)) {
-  revise(next => @history.change(edit next, make_change))
+// This makes the change one step to undo.
+fn change_whole_album(make_change: fn(edit Album)) {
+  save_unless_stale(next => @history.change(edit next, make_change))
 }
 
-pub fn undo_change() { revise(next => _ = @history.undo(edit next)) }
+pub fn undo_change() { save_unless_stale(next => _ = @history.undo(edit next)) }
 
-pub fn redo_change() { revise(next => _ = @history.redo(edit next)) }
+pub fn redo_change() { save_unless_stale(next => _ = @history.redo(edit next)) }
 
 // Every save goes through here. A frozen tab isn't told of other tabs' saves, so this looks first.
 // If it has missed one, the change was meant for a scene that's gone, and the page just catches up.
-fn revise(make_change: fn(edit Album)) {
+fn save_unless_stale(make_change: fn(edit Album)) {
   put_back()
   seen = copy @saved.value
   was_standing_in = @is_standing_in
@@ -96,35 +102,39 @@ fn revise(make_change: fn(edit Album)) {
 }
 
 pub fn open(setting: Setting) {
-  change_album(album => album.turn_to(setting))
+  change_whole_album(album => album.turn_to(setting))
   @selected = none
 }
 
 pub fn start_over() {
-  change(it => it = example(it.setting).scene)
+  change_open_scene(it => it = example(it.setting).scene)
   @selected = none
 }
 
-pub fn set_limit(limit: Limit) { change(it => it.limit = limit) }
+pub fn set_limit(limit: Limit) { change_open_scene(it => it.limit = limit) }
 
-pub fn set_method(method: Method) { change(it => it.priority.method = method) }
+pub fn set_method(method: Method) { change_open_scene(it => it.priority.method = method) }
 
-pub fn set_stride(stride: Stride) { change(it => it.priority.stride = stride) }
+pub fn set_stride(stride: Stride) { change_open_scene(it => it.priority.stride = stride) }
 
-pub fn set_pinned(pinned: Pinned) { change(it => it.priority.pinned = pinned) }
+pub fn set_pinned(pinned: Pinned) { change_open_scene(it => it.priority.pinned = pinned) }
 
-pub fn set_trip(id: SpriteId, trip: Trip?) { change(it => it.set_trip(id, trip)) }
+pub fn set_trip(id: SpriteId, trip: Trip?) {
+  change_sprite(id, sprite => sprite.with_trip(trip))
+}
 
-pub fn set_kind(id: SpriteId, kind: Kind) { change(it => it.set_kind(id, kind)) }
+pub fn set_kind(id: SpriteId, kind: Kind) {
+  change_sprite(id, sprite => sprite.with_kind(kind))
+}
 
 pub fn add(kind: Kind, line: Int) {
   var added: SpriteId? = none
-  change(it => added = it.add(kind, line))
+  change_open_scene(it => added = it.add(kind, line))
   @selected = added
 }
 
 pub fn remove(id: SpriteId) {
-  change(it => it.remove(id))
+  change_open_scene(it => it.remove(id))
   if @selected == id { @selected = none }
 }
 
@@ -133,13 +143,13 @@ pub fn reorder(drop: sortable.Move<SpriteId>) {
   drop.apply(edit sprites, sprite => sprite.id)
 
   // allow(slow-guard): There are at most sixteen sprites to check.
-  change(it => it.sprites = sprites)
+  change_open_scene(it => it.sprites = sprites)
 }
 
 pub fn select(id: SpriteId?) { @selected = id }
 
 pub fn nudge(id: SpriteId, end: End, across: Int, down: Int) {
-  change(it => {
+  change_open_scene(it => {
     (x, y) = place_of(it.sprite(id) else return, end)
     place(edit it, Carried { id, end, x: x + across, y: y + down })
   })
@@ -157,7 +167,7 @@ pub fn carry_to(x: Int, y: Int) { @carried = @carried.map(held => Carried { ..he
 
 pub fn put_down() {
   held = @carried else return
-  change(it => place(edit it, held))
+  change_open_scene(it => place(edit it, held))
 }
 
 pub fn put_back() { @carried = none }

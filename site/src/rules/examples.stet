@@ -33,7 +33,7 @@ pub fn tip_for(scene: Scene) -> Text {
 // The most that a setting's tip can come to. No picture has a longer name than the mushroom.
 pub fn longest_tip(setting: Setting) -> Text {
   var scene = example(setting).scene
-  scene.set_kind(floater, :mushroom)
+  scene.edit_sprite(floater, sprite => sprite.with_kind(:mushroom))
   tip_for(scene)
 }
 
@@ -88,8 +88,8 @@ fn haunted_hall() -> Example {
     (:coin, 102, 44), (:ghost, 78, 36),
   ])
   var scene = Scene { setting: :hall, sprites, limit: 4, priority: Priority {} }
-  scene.set_trip(floater, 16)
-  scene.move_far_end(floater, 78, 20)
+  scene.edit_sprite(floater, sprite => sprite.with_trip(16))
+  scene.edit_sprite(floater, sprite => sprite.with_far_end(78, 20))
   Example { scene, line: 49, x: 21, tip: "A bubble hides almost nothing, yet takes a whole slot." }
 }
 

@@ -20,11 +20,13 @@ const letter_g = 6
 
 fn apply(edit scene: Scene, step: Edit) {
   match step {
-    :swap(kind) => scene.set_kind(letter_g, kind)
-    :trip(trip) => scene.set_trip(letter_g, trip)
-    :move(x, y) => scene.move(letter_g, x, y)
-    :far_end(x, y) => scene.move_far_end(letter_g, x, y)
-    :level(x) => if scene.sprite(letter_g) is some(it) { scene.move_far_end(letter_g, x, it.y) }
+    :swap(kind) => scene.edit_sprite(letter_g, sprite => sprite.with_kind(kind))
+    :trip(trip) => scene.edit_sprite(letter_g, sprite => sprite.with_trip(trip))
+    :move(x, y) => scene.edit_sprite(letter_g, sprite => sprite.moved_to(x, y))
+    :far_end(x, y) => scene.edit_sprite(letter_g, sprite => sprite.with_far_end(x, y))
+    :level(x) => if scene.sprite(letter_g) is some(it) {
+      scene.edit_sprite(letter_g, sprite => sprite.with_far_end(x, it.y))
+    }
     :remove => scene.remove(letter_g)
     :remove_first => if scene.sprites.first()?.id is some(id) { scene.remove(id) }
     :add(kind) => _ = scene.add(kind, 40)

@@ -51,8 +51,8 @@ test "the order decides who loses rows, but not how many are lost" (
 
 test "the cycle is the least common multiple of the order's cycle and every trip" {
   var scene = example(:cave).scene
-  scene.set_trip(0, 16)
-  scene.set_trip(1, 8)
+  scene.edit_sprite(0, sprite => sprite.with_trip(16))
+  scene.edit_sprite(1, sprite => sprite.with_trip(8))
   expect Film(scene).size() == 144
   scene.priority.pinned = 4
   expect Film(scene).size() == 48

@@ -3,7 +3,6 @@ import json { Json }
 import ./backdrops
 import ./cast { Kind }
 import ./console { Limit, Picture, max_sprites, screen_height, screen_width }
-import ./motion { Trip }
 import ./priority { Priority, the_cycle_repeats }
 import ./sprite { Sprite, SpriteId, have_distinct_ids }
 
@@ -125,49 +124,16 @@ pub proof fn a_still_scene_stays_put(scene: Scene, frame: Size) {
   claim scene.sprites_in(frame) == scene.sprites
 }
 
-// Moving a sprite's home changes nothing but where its path is, not even its place in the list.
-pub fn Scene.move(edit self, id: SpriteId, x: Int, y: Int) {
+// Editing a sprite changes nothing else in the scene, not even its place in the list.
+pub fn Scene.edit_sprite(edit self, id: SpriteId, edited: fn(Sprite) -> Sprite) {
   claim @setting == old @setting and @limit == old @limit and @priority == old @priority
   claim @sprites.size == old @sprites.size
   claim every at, sprite in old @sprites {
-    @sprites[at] == if sprite.id == id { sprite.moved_to(x, y) } else { sprite }
+    @sprites[at] == if sprite.id == id { edited(sprite) } else { sprite }
   }
 
   at = @sprites.find_where(sprite => sprite.id == id) else return
-  @sprites[at] = @sprites[at].moved_to(x, y)
-}
-
-pub fn Scene.move_far_end(edit self, id: SpriteId, x: Int, y: Int) {
-  claim @setting == old @setting and @limit == old @limit and @priority == old @priority
-  claim @sprites.size == old @sprites.size
-  claim every at, sprite in old @sprites {
-    @sprites[at] == if sprite.id == id { sprite.with_far_end(x, y) } else { sprite }
-  }
-
-  at = @sprites.find_where(sprite => sprite.id == id) else return
-  @sprites[at] = @sprites[at].with_far_end(x, y)
-}
-
-pub fn Scene.set_trip(edit self, id: SpriteId, trip: Trip?) {
-  claim @setting == old @setting and @limit == old @limit and @priority == old @priority
-  claim @sprites.size == old @sprites.size
-  claim every at, sprite in old @sprites {
-    @sprites[at] == if sprite.id == id { sprite.with_trip(trip) } else { sprite }
-  }
-
-  at = @sprites.find_where(sprite => sprite.id == id) else return
-  @sprites[at] = @sprites[at].with_trip(trip)
-}
-
-pub fn Scene.set_kind(edit self, id: SpriteId, kind: Kind) {
-  claim @setting == old @setting and @limit == old @limit and @priority == old @priority
-  claim @sprites.size == old @sprites.size
-  claim every at, sprite in old @sprites {
-    @sprites[at] == if sprite.id == id { sprite.with_kind(kind) } else { sprite }
-  }
-
-  at = @sprites.find_where(sprite => sprite.id == id) else return
-  @sprites[at] = @sprites[at].with_kind(kind)
+  @sprites[at] = edited(@sprites[at])
 }
 
 // Adds a sprite at the end of the list, across `line`, where there's most room. Returns none if the

@@ -34,10 +34,10 @@ test "the list holds sixteen, and a removed sprite's letter is used again" {
 
 test "changing or removing a sprite that has gone changes nothing" {
   var scene = example(:space).scene
-  scene.move(15, 1, 1)
-  scene.move_far_end(15, 1, 1)
-  scene.set_trip(15, 8)
-  scene.set_kind(15, :coin)
+  scene.edit_sprite(15, sprite => sprite.moved_to(1, 1))
+  scene.edit_sprite(15, sprite => sprite.with_far_end(1, 1))
+  scene.edit_sprite(15, sprite => sprite.with_trip(8))
+  scene.edit_sprite(15, sprite => sprite.with_kind(:coin))
   scene.remove(15)
   expect scene == example(:space).scene
 }
@@ -47,7 +47,7 @@ test "a swap goes by the sprite's letter, and keeps its place in the list" {
   scene.sprites = scene.sprites.reversed()
   var expected = copy scene
   expected.sprites[9] = Sprite(0, :bubble, 8, 50)
-  scene.set_kind(0, :bubble)
+  scene.edit_sprite(0, sprite => sprite.with_kind(:bubble))
   expect scene == expected
 }
 
@@ -66,8 +66,8 @@ test "a saved scene that breaks the console's rules is refused" {
 
 test "a path reads back as it was saved, and is refused if it breaks the rules" {
   var scene = example(:space).scene
-  scene.set_trip(0, 8)
-  scene.move_far_end(0, 500, 500)
+  scene.edit_sprite(0, sprite => sprite.with_trip(8))
+  scene.edit_sprite(0, sprite => sprite.with_far_end(500, 500))
   saved = json.encode(scene)
   good = `{"trip":8,"x":117,"y":70}`
   expect saved.contains(good) and json.try_decode<Scene>(saved) == scene
