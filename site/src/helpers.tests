@@ -44,7 +44,7 @@ pub fn with_trip(setting: Setting, id: SpriteId, trip: Trip) -> Scene {
 // Parade, with Bat K diving from 104, 22 to 91, 61.
 pub fn dive() -> Scene {
   var scene = with_trip(:meadow, 10, 16)
-  scene.edit_sprite(10, sprite => sprite.with_far_end(91, 61))
+  scene.edit_sprite(10, sprite => sprite.moved_to(:far, 91, 61))
   scene
 }
 

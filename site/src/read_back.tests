@@ -43,7 +43,8 @@ fn crowded_scene(plan: Int, edit rng: random.Rng) -> Scene {
   })
 
   for at, trip in trips {
-    sprites[at] = sprites[at].with_trip(trip).with_far_end(rng.below(128), top + rng.below(40) - 10)
+    sprites[at] =
+      sprites[at].with_trip(trip).moved_to(:far, rng.below(128), top + rng.below(40) - 10)
   }
 
   Scene {
@@ -192,7 +193,7 @@ test "the pictures, the outlines and the chart follow the model, before and afte
   moved = scene.sprites[rng.below(scene.sprites.size)]
   (key, down) = if moved.y < 40 { ("shift+down", 8) } else { ("shift+up", -8) }
   tab.press_in(css("#sprite-{moved.id}"), key)
-  scene.edit_sprite(moved.id, sprite => sprite.moved_to(moved.x, moved.y + down))
+  scene.edit_sprite(moved.id, sprite => sprite.moved_to(:home, moved.x, moved.y + down))
   expect_film(tab, model_film(scene), edit rng)
 }
 

@@ -7,13 +7,10 @@ import ./rules/cast { Kind }
 import ./rules/console { Limit }
 import ./rules/examples { example }
 import ./rules/film { Film }
-import ./rules/motion { Trip }
+import ./rules/motion { End, Trip }
 import ./rules/priority { Method, Pinned, Stride }
 import ./rules/scene { Scene, Setting }
 import ./rules/sprite { Sprite, SpriteId }
-
-// Moving a sprite's home takes its whole path along.
-pub type End = home | far
 
 data Carried { id: SpriteId, end: End, x: Int, y: Int }
 
@@ -46,20 +43,11 @@ fn follow_other_tab() {
 }
 
 fn with_carried(take base: Scene) -> Scene {
-  if @carried is some(held) { place(edit base, held) }
-  base
-}
-
-fn place(edit arranged: Scene, held: Carried) {
-  match held.end {
-    :home => arranged.edit_sprite(held.id, sprite => sprite.moved_to(held.x, held.y))
-    :far => arranged.edit_sprite(held.id, sprite => sprite.with_far_end(held.x, held.y))
+  if @carried is some(held) {
+    base.edit_sprite(held.id, sprite => sprite.moved_to(held.end, held.x, held.y))
   }
-}
 
-// A sprite that's still has only its home.
-pub fn place_of(sprite: Sprite, end: End) -> (Int, Int) {
-  if end == :far and sprite.path is some(path) { (path.x, path.y) } else { (sprite.x, sprite.y) }
+  base
 }
 
 // A change goes in by the narrowest of these three that fits, and each calls the next.
@@ -119,13 +107,9 @@ pub fn set_stride(stride: Stride) { change_open_scene(it => it.priority.stride =
 
 pub fn set_pinned(pinned: Pinned) { change_open_scene(it => it.priority.pinned = pinned) }
 
-pub fn set_trip(id: SpriteId, trip: Trip?) {
-  change_sprite(id, sprite => sprite.with_trip(trip))
-}
+pub fn set_trip(id: SpriteId, trip: Trip?) { change_sprite(id, sprite => sprite.with_trip(trip)) }
 
-pub fn set_kind(id: SpriteId, kind: Kind) {
-  change_sprite(id, sprite => sprite.with_kind(kind))
-}
+pub fn set_kind(id: SpriteId, kind: Kind) { change_sprite(id, sprite => sprite.with_kind(kind)) }
 
 pub fn add(kind: Kind, line: Int) {
   var added: SpriteId? = none
@@ -149,16 +133,16 @@ pub fn reorder(drop: sortable.Move<SpriteId>) {
 pub fn select(id: SpriteId?) { @selected = id }
 
 pub fn nudge(id: SpriteId, end: End, across: Int, down: Int) {
-  change_open_scene(it => {
-    (x, y) = place_of(it.sprite(id) else return, end)
-    place(edit it, Carried { id, end, x: x + across, y: y + down })
+  change_sprite(id, sprite => {
+    (x, y) = sprite.place_of(end)
+    sprite.moved_to(end, x + across, y + down)
   })
 
   @selected = id
 }
 
 pub fn pick_up(sprite: Sprite, end: End) {
-  (x, y) = place_of(sprite, end)
+  (x, y) = sprite.place_of(end)
   @carried = Carried { id: sprite.id, end, x, y }
 }
 
@@ -167,7 +151,7 @@ pub fn carry_to(x: Int, y: Int) { @carried = @carried.map(held => Carried { ..he
 
 pub fn put_down() {
   held = @carried else return
-  change_open_scene(it => place(edit it, held))
+  change_sprite(held.id, sprite => sprite.moved_to(held.end, held.x, held.y))
 }
 
 pub fn put_back() { @carried = none }

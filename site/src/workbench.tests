@@ -98,7 +98,7 @@ fn open_worked_album() -> BrowserTab {
   var album = Album()
   for setting in [Setting.meadow, :space, :hall, :cave] {
     var edited = example(setting).scene
-    edited.edit_sprite(1, sprite => sprite.moved_to(50, 5))
+    edited.edit_sprite(1, sprite => sprite.moved_to(:home, 50, 5))
     edited.limit = 7
     edited.priority.stride = 4
     album.put(edited)
@@ -178,7 +178,7 @@ test "two tabs share the scene, and neither can undo the other's work" {
 test "a tab that slept through another's save doesn't overwrite it" {
   tab = open_tab("/")
   var newer = example(:meadow).scene
-  newer.edit_sprite(0, sprite => sprite.moved_to(50, 5))
+  newer.edit_sprite(0, sprite => sprite.moved_to(:home, 50, 5))
   tab.store(:local, "scene", json.encode(newer), is_heard: false)
   tab.click("6 slots")
   tab.reload()
@@ -190,7 +190,7 @@ test "no change is made to a scene that the person hasn't seen" {
   change = each(own_changes)
   tab = open_dragon()
   var newer = example(:cave).scene
-  newer.edit_sprite(9, sprite => sprite.moved_to(50, 5))
+  newer.edit_sprite(9, sprite => sprite.moved_to(:home, 50, 5))
   tab.store(:local, "scene", json.encode(newer), is_heard: false)
   make(change, tab)
   expect tab.stored(:local, "scene") == json.encode(newer)
@@ -220,7 +220,7 @@ type Difference = place | trip | picture | order | count | limit | method | stri
 
 fn differ(edit arranged: Scene, difference: Difference) {
   match difference {
-    :place => arranged.edit_sprite(1, sprite => sprite.moved_to(51, 5))
+    :place => arranged.edit_sprite(1, sprite => sprite.moved_to(:home, 51, 5))
     :trip => arranged.edit_sprite(1, sprite => sprite.with_trip(16))
     :picture => arranged.edit_sprite(1, sprite => sprite.with_kind(:rocket))
     :order => arranged.sprites = arranged.sprites.reversed()

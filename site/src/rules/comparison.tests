@@ -25,8 +25,7 @@ test "a row that's lost in both frames neither comes back nor vanishes" {
 // The bat loses its third to sixth rows in frame 1, and its first two in frame 2.
 test "a moving sprite's rows are counted from its own top" {
   var scene = example(:meadow).scene
-  scene.edit_sprite(10, sprite => sprite.with_trip(16))
-  scene.edit_sprite(10, sprite => sprite.with_far_end(91, 61))
+  scene.edit_sprite(10, sprite => sprite.with_trip(16).moved_to(:far, 91, 61))
   expect compare(Film(scene), 0, 1) == Comparison {
     came_back: [Change { sprite: scene.sprites[10], rows: 4 }],
     vanished: [Change { sprite: scene.sprites[10], rows: 2 }],

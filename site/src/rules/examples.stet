@@ -88,8 +88,7 @@ fn haunted_hall() -> Example {
     (:coin, 102, 44), (:ghost, 78, 36),
   ])
   var scene = Scene { setting: :hall, sprites, limit: 4, priority: Priority {} }
-  scene.edit_sprite(floater, sprite => sprite.with_trip(16))
-  scene.edit_sprite(floater, sprite => sprite.with_far_end(78, 20))
+  scene.edit_sprite(floater, sprite => sprite.with_trip(16).moved_to(:far, 78, 20))
   Example { scene, line: 49, x: 21, tip: "A bubble hides almost nothing, yet takes a whole slot." }
 }
 

@@ -22,10 +22,10 @@ fn apply(edit scene: Scene, step: Edit) {
   match step {
     :swap(kind) => scene.edit_sprite(letter_g, sprite => sprite.with_kind(kind))
     :trip(trip) => scene.edit_sprite(letter_g, sprite => sprite.with_trip(trip))
-    :move(x, y) => scene.edit_sprite(letter_g, sprite => sprite.moved_to(x, y))
-    :far_end(x, y) => scene.edit_sprite(letter_g, sprite => sprite.with_far_end(x, y))
+    :move(x, y) => scene.edit_sprite(letter_g, sprite => sprite.moved_to(:home, x, y))
+    :far_end(x, y) => scene.edit_sprite(letter_g, sprite => sprite.moved_to(:far, x, y))
     :level(x) => if scene.sprite(letter_g) is some(it) {
-      scene.edit_sprite(letter_g, sprite => sprite.with_far_end(x, it.y))
+      scene.edit_sprite(letter_g, sprite => sprite.moved_to(:far, x, it.y))
     }
     :remove => scene.remove(letter_g)
     :remove_first => if scene.sprites.first()?.id is some(id) { scene.remove(id) }

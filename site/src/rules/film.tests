@@ -78,7 +78,7 @@ test "a moving scene's frames and figures agree with the model" (
   for at, (kind, y, pace, far_x, far_y) in crowd {
     sprite = Sprite(15 - 2 * at, kind, 20 * at, y)
     trip = [none, some(8), some(16), some(32)][pace]
-    sprites.push(sprite.with_trip(trip).with_far_end(far_x, far_y))
+    sprites.push(sprite.with_trip(trip).moved_to(:far, far_x, far_y))
   }
 
   limit = 1 + spare_slots

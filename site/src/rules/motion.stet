@@ -12,6 +12,9 @@ pub data SpritePath { trip: Trip, x: Column, y: Line }
 
 pub SpritePath is Json
 
+// The two ends of a path.
+pub type End = home | far
+
 // How many frames the sprite is from home, on its way out or back. Frames are numbered from 0.
 pub fn frames_from_home(trip: Trip, frame: Size) -> Int {
   claim 0 <= result <= trip / 2

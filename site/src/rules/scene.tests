@@ -34,10 +34,8 @@ test "the list holds sixteen, and a removed sprite's letter is used again" {
 
 test "changing or removing a sprite that has gone changes nothing" {
   var scene = example(:space).scene
-  scene.edit_sprite(15, sprite => sprite.moved_to(1, 1))
-  scene.edit_sprite(15, sprite => sprite.with_far_end(1, 1))
-  scene.edit_sprite(15, sprite => sprite.with_trip(8))
-  scene.edit_sprite(15, sprite => sprite.with_kind(:coin))
+  scene.edit_sprite(15, sprite => sprite.moved_to(:home, 1, 1).moved_to(:far, 1, 1))
+  scene.edit_sprite(15, sprite => sprite.with_trip(8).with_kind(:coin))
   scene.remove(15)
   expect scene == example(:space).scene
 }
@@ -66,8 +64,7 @@ test "a saved scene that breaks the console's rules is refused" {
 
 test "a path reads back as it was saved, and is refused if it breaks the rules" {
   var scene = example(:space).scene
-  scene.edit_sprite(0, sprite => sprite.with_trip(8))
-  scene.edit_sprite(0, sprite => sprite.with_far_end(500, 500))
+  scene.edit_sprite(0, sprite => sprite.with_trip(8).moved_to(:far, 500, 500))
   saved = json.encode(scene)
   good = `{"trip":8,"x":117,"y":70}`
   expect saved.contains(good) and json.try_decode<Scene>(saved) == scene

@@ -2,7 +2,7 @@
 import json { Json }
 import ./cast { Kind }
 import ./console { Color, Column, Line, max_sprites, screen_height, screen_width }
-import ./motion { SpritePath, Trip, along }
+import ./motion { End, SpritePath, Trip, along }
 
 pub type SpriteId = Int where 0 <= it < max_sprites
 
@@ -71,19 +71,33 @@ pub fn Sprite.goes_up(self) -> Bool {
   @path is some(far) and far.y < @y
 }
 
-// Shifts the whole path, to put its home as near to (x, y) as both ends allow.
-pub fn Sprite.moved_to(self, x: Int, y: Int) -> Sprite {
-  claim result.id == @id and result.kind == @kind
-  claim if @path is some(far) {
+// The top left corner at one end. A sprite that's still has only its home.
+pub fn Sprite.place_of(self, end: End) -> (Int, Int) {
+  if end == :far and @path is some(far) { (far.x, far.y) } else { (@x, @y) }
+}
+
+// Puts one end as near to (x, y) as it can be while both ends are all on the screen. Home takes the
+// whole path along, and the far end moves alone.
+pub fn Sprite.moved_to(self, end: End, x: Int, y: Int) -> Sprite {
+  claim result.id == @id and result.kind == @kind and result.path?.trip == @path?.trip
+  claim if end == :home and @path is none { result == Sprite(@id, @kind, x, y) }
+  claim if end == :home and @path is some(far) {
     result.path is some(moved)
-      and moved.trip == far.trip
       and is_shifted(@x, far.x, x, screen_width - @width(), result.x, moved.x)
       and is_shifted(@y, far.y, y, screen_height - @height(), result.y, moved.y)
-  } else {
-    result == Sprite(@id, @kind, x, y)
   }
 
-  far = @path else return Sprite(@id, @kind, x, y)
+  claim if end == :far { result == Sprite { ..self, path: result.path } }
+  claim if end == :far and result.path is some(far) {
+    far.x == x.clamp(0, screen_width - @width()) and far.y == y.clamp(0, screen_height - @height())
+  }
+
+  place = Sprite(@id, @kind, x, y)
+  far = @path else return if end == :home { place } else { self }
+  if end == :far {
+    return Sprite { ..self, path: SpritePath { ..far, x: place.x, y: place.y } }
+  }
+
   across = shift(@x, far.x, x, screen_width - @width())
   down = shift(@y, far.y, y, screen_height - @height())
   Sprite {
@@ -114,19 +128,6 @@ spec fn is_shifted(
     and (new_home == wanted
       or (wanted < new_home and min(new_home, new_far) == 0)
       or (wanted > new_home and max(new_home, new_far) == last))
-}
-
-// Puts the far end as near to (x, y) as it can be while it's all on the screen.
-pub fn Sprite.with_far_end(self, x: Int, y: Int) -> Sprite {
-  claim result == Sprite { ..self, path: result.path }
-  claim result.path?.trip == @path?.trip
-  claim if result.path is some(far) {
-    far.x == x.clamp(0, screen_width - @width()) and far.y == y.clamp(0, screen_height - @height())
-  }
-
-  far = @path else return self
-  place = Sprite(@id, @kind, x, y)
-  Sprite { ..self, path: SpritePath { ..far, x: place.x, y: place.y } }
 }
 
 // With no trip, the sprite stays at home.

@@ -26,7 +26,7 @@ fn places(sprite: Sprite, count: Int) -> List<(Int, Int)> {
   List.filled_by(count, frame => (sprite.in_frame(frame).x, sprite.in_frame(frame).y))
 }
 
-const bat = Sprite(10, :bat, 104, 22).with_trip(16).with_far_end(91, 61)
+const bat = Sprite(10, :bat, 104, 22).with_trip(16).moved_to(:far, 91, 61)
 
 test "a new path goes 16 pixels up and back, or down if there's no room" {
   knight = Sprite(0, :knight, 10, 52).with_trip(8)
@@ -55,37 +55,43 @@ test "a path that's shifted stops in each direction when either end meets an edg
     (-500, -500, (13, 0), (0, 39)),
     (50, 500, (50, 33), (37, 72)),
   ] {
-    moved = places(bat.moved_to(x, y), 9)
+    moved = places(bat.moved_to(:home, x, y), 9)
     expect moved[0] == home and moved[8] == far
   }
 }
 
 test "a far end stops at the edges, and can be at home" {
-  expect bat.with_far_end(500, -5).path == SpritePath { trip: 16, x: 114, y: 0 }
-  expect bat.with_far_end(-5, 500).path == SpritePath { trip: 16, x: 0, y: 72 }
-  expect places(bat.with_far_end(104, 22), 16) == List.filled(16, (104, 22))
+  expect bat.moved_to(:far, 500, -5).path == SpritePath { trip: 16, x: 114, y: 0 }
+  expect bat.moved_to(:far, -5, 500).path == SpritePath { trip: 16, x: 0, y: 72 }
+  expect places(bat.moved_to(:far, 104, 22), 16) == List.filled(16, (104, 22))
+}
+
+test "each end has its own place, and a sprite that's still has no far end to move" {
+  expect bat.place_of(:home) == (104, 22) and bat.place_of(:far) == (91, 61)
+  still = bat.with_trip(none)
+  expect still.place_of(:far) == (104, 22) and still.moved_to(:far, 5, 5) == still
 }
 
 test "a new picture has the old one's bottom left corner, at both ends" {
   expect Sprite(0, :knight, 10, 52).with_kind(:coin) == Sprite(0, :coin, 10, 58)
   expect Sprite(0, :coin, 0, 72).with_kind(:bubble) == Sprite(0, :bubble, 0, 64)
-  expect bat.with_kind(:ghost) == Sprite(10, :ghost, 104, 16).with_trip(16).with_far_end(91, 55)
+  expect bat.with_kind(:ghost) == Sprite(10, :ghost, 104, 16).with_trip(16).moved_to(:far, 91, 55)
 }
 
 test "an end where a new picture doesn't fit moves in just far enough, and the other stays" {
   for (x, y, new_x, new_y) in [
     (111, 9, 111, 1), (113, 9, 112, 1), (111, 7, 111, 0), (120, 0, 112, 0),
   ] {
-    expect Sprite(0, :coin, x, y).with_trip(8).with_far_end(30, 40).with_kind(:bubble)
-      == Sprite(0, :bubble, new_x, new_y).with_trip(8).with_far_end(30, 32)
-    expect Sprite(0, :coin, 30, 40).with_trip(8).with_far_end(x, y).with_kind(:bubble)
-      == Sprite(0, :bubble, 30, 32).with_trip(8).with_far_end(new_x, new_y)
+    expect Sprite(0, :coin, x, y).with_trip(8).moved_to(:far, 30, 40).with_kind(:bubble)
+      == Sprite(0, :bubble, new_x, new_y).with_trip(8).moved_to(:far, 30, 32)
+    expect Sprite(0, :coin, 30, 40).with_trip(8).moved_to(:far, x, y).with_kind(:bubble)
+      == Sprite(0, :bubble, 30, 32).with_trip(8).moved_to(:far, new_x, new_y)
   }
 }
 
 test "a path from corner to corner still has room for a bigger picture" {
-  coin = Sprite(0, :coin, 0, 72).with_trip(32).with_far_end(120, 0)
-  expect coin.with_kind(:bubble) == Sprite(0, :bubble, 0, 64).with_trip(32).with_far_end(112, 0)
+  coin = Sprite(0, :coin, 0, 72).with_trip(32).moved_to(:far, 120, 0)
+  expect coin.with_kind(:bubble) == Sprite(0, :bubble, 0, 64).with_trip(32).moved_to(:far, 112, 0)
 }
 
 test "each swap matches the model's, in the middle, at the edges and near them" {
@@ -94,7 +100,7 @@ test "each swap matches the model's, in the middle, at the edges and near them" 
     for at, (x, y) in places {
       (far_x, far_y) = places[(at * 7 + Int(from)) % places.size]
       still = Sprite(3, from, x, y)
-      for sprite in [still, still.with_trip(16).with_far_end(far_x, far_y)] {
+      for sprite in [still, still.with_trip(16).moved_to(:far, far_x, far_y)] {
         expect Kind.all.all(kind => sprite.with_kind(kind) == model_swap(sprite, kind))
       }
     }

@@ -5,9 +5,9 @@ import icons { Icon }
 import page
 import ../playback
 import ../rules/console { screen_height, screen_width }
-import ../rules/motion { SpritePath }
+import ../rules/motion { End, SpritePath }
 import ../rules/sprite { Sprite }
-import ../workbench { End }
+import ../workbench
 import ./path_mark { PathMark }
 
 // `across` and `down` say how far the pointer is from the corner of the end that it holds.
@@ -57,7 +57,7 @@ fn begin(event: PointerEvent) {
     return focus_in_place("handles")
   }
 
-  (left, top) = workbench.place_of(sprite, end)
+  (left, top) = sprite.place_of(end)
   @press = Press { pointer: event.id, grip: Grip { across: x - left, down: line - top } }
   workbench.pick_up(sprite, end)
   workbench.select(sprite.id)

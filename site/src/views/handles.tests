@@ -256,9 +256,7 @@ test "on a phone, a sprite and a far end that's right on top of it can each be d
   set_time_limit(120s)
   var scene = example(:meadow).scene
   (x, y, across, down) = each((42, 20, 12, 9), (0, 0, 12, 9), (120, 72, -12, -9))
-  scene.edit_sprite(7, sprite => sprite.moved_to(x, y))
-  scene.edit_sprite(7, sprite => sprite.with_trip(8))
-  scene.edit_sprite(7, sprite => sprite.with_far_end(x, y))
+  scene.edit_sprite(7, sprite => sprite.moved_to(:home, x, y).with_trip(8).moved_to(:far, x, y))
   tab = open_on(:touch, 360, 900, scene: scene)
   tab.tap(css("#sprite-7"))
   swipe(tab, "#sprite-7", across, down)

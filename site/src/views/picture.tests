@@ -120,7 +120,7 @@ test "choosing the picture that a sprite has adds no step, and leaves Redo alone
 
 test "a picture that's too big for a corner moves in, and Undo puts the sprite back exactly" {
   var scene = with_trip(:meadow, 6, 32)
-  scene.edit_sprite(6, sprite => sprite.with_far_end(120, 0))
+  scene.edit_sprite(6, sprite => sprite.moved_to(:far, 120, 0))
   tab = open_scene(scene)
   swap(tab, "Coin G", "Bubble")
   expect tab.is_visible("Bubble G goes from 30, 16 to 112, 0 and back.")
