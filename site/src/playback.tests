@@ -104,11 +104,11 @@ test "at speed only the picture plays, and the panels catch up at the pause" {
   tab.type("Frame rate", "10 a second")
   tab.click("Play frames")
   wait(160ms)
-  expect pixel(tab, 114, 17) == (155, 224, 90) and tab.count(css(".glass .ghost-rows")) == 0
+  expect pixel(tab, 114, 17) == (155, 224, 90) and tab.count(css(".glass .outlined-rows")) == 0
   expect tab.texts(css(".rank"))[0] == "1"
   expect tab.is_visible("Only the picture is playing. The panels stay on frame 1 until you pause.")
   tab.click("Pause frames")
-  expect tab.texts(css(".rank"))[0] == "8" and tab.count(css(".glass .ghost-rows")) == 4
+  expect tab.texts(css(".rank"))[0] == "8" and tab.count(css(".glass .outlined-rows")) == 4
 }
 
 test "playing a fixed order says why nothing happens" {

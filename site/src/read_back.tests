@@ -295,7 +295,7 @@ fn expect_pixels(tab: BrowserTab, label: Str, frames: [ModelFrame], pixels: [(In
 
 fn expect_outlines(tab: BrowserTab, place: Str, frame: ModelFrame) {
   losers = frame.order.filter(sprite => not frame.lost(sprite).is_empty())
-  expect tab.count(css("{place} .ghost-rows")) == losers.size
+  expect tab.count(css("{place} .outlined-rows")) == losers.size
   for sprite in losers {
     var squares = ""
     for line in frame.lost(sprite) {

@@ -1,12 +1,12 @@
 // The backgrounds. Each is a rule for a pixel's color, which is run when the page is built.
-import ./console { Color, Picture, screen_height, screen_width }
+import ./console { Color, ScreenPixels, screen_height, screen_width }
 
 pub const meadow = paint(meadow_at)
 pub const cave = paint(cave_at)
 pub const space = paint(space_at)
 pub const hall = paint(hall_at)
 
-fn paint(color_at: fn(Int, Int) -> Color) -> Picture {
+fn paint(color_at: fn(Int, Int) -> Color) -> ScreenPixels {
   List.filled_by(screen_height, y => List.filled_by(screen_width, x => color_at(x, y)))
 }
 

@@ -20,9 +20,9 @@ spec fn shows_average(bytes: [u8], x: Int, line: Int, frames: [Frame]) -> Bool {
     bytes,
     x,
     line,
-    frames.sum(frame => Int(frame.picture[line][x].r)) / frames.size,
-    frames.sum(frame => Int(frame.picture[line][x].g)) / frames.size,
-    frames.sum(frame => Int(frame.picture[line][x].b)) / frames.size,
+    frames.sum(frame => Int(frame.pixels[line][x].r)) / frames.size,
+    frames.sum(frame => Int(frame.pixels[line][x].g)) / frames.size,
+    frames.sum(frame => Int(frame.pixels[line][x].b)) / frames.size,
   )
 }
 
@@ -37,7 +37,7 @@ pub fn blend(frames: [Frame]) -> List<u8> {
 
   // A single frame comes out as its own picture.
   claim if frames.size == 1 {
-    every line, row in frames[0].picture {
+    every line, row in frames[0].pixels {
       every x, color in row { shows(result, x, line, color.r, color.g, color.b) }
     }
   }
@@ -51,11 +51,11 @@ pub fn blend(frames: [Frame]) -> List<u8> {
 
       var red = 0, green = 0, blue = 0
       for added, frame in frames {
-        invariant red == frames[..added].sum(each => Int(each.picture[line][x].r))
-        invariant green == frames[..added].sum(each => Int(each.picture[line][x].g))
-        invariant blue == frames[..added].sum(each => Int(each.picture[line][x].b))
+        invariant red == frames[..added].sum(each => Int(each.pixels[line][x].r))
+        invariant green == frames[..added].sum(each => Int(each.pixels[line][x].g))
+        invariant blue == frames[..added].sum(each => Int(each.pixels[line][x].b))
 
-        color = frame.picture[line][x]
+        color = frame.pixels[line][x]
         red += color.r
         green += color.g
         blue += color.b

@@ -2,6 +2,7 @@
 import json { Json }
 import ./art { Art }
 
+// Which drawing a sprite has. The page calls this its Picture.
 pub table Kind | label: Str {
   knight       | "Knight"
   slime        | "Slime"

@@ -32,5 +32,5 @@ pub table Color | letter: u8 | r: u8 | g: u8 | b: u8 {
 }
 
 // A color for each pixel of the screen, line by line.
-pub type Picture = List<List<Color>>
+pub type ScreenPixels = List<List<Color>>
   where it.size == screen_height and it.all(row => row.size == screen_width)

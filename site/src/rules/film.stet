@@ -77,7 +77,7 @@ pub fn Film.frame(self, number: Size) -> Frame {
   claim never panics
   claim result.order == @scene.priority.order(@scene.sprites_in(number), number)
   claim result.limit == @scene.limit
-  claim result.picture == Frame.draw(result.order, result.limit, @scene.setting.backdrop()).picture
+  claim result.pixels == Frame.draw(result.order, result.limit, @scene.setting.backdrop()).pixels
 
   // How many rows a frame loses depends on where the sprites are, and not on the priority.
   claim result.lost_rows() == total_excess(@scene.sprites_in(number), @scene.limit)

@@ -1,5 +1,5 @@
 // One whole picture, and a record of what was left out of it.
-import ./console { Color, Column, Limit, Line, Picture, screen_height, screen_width }
+import ./console { Color, Column, Limit, Line, ScreenPixels, screen_height, screen_width }
 import ./scanline {
   Search, color_of, excess, first_eligible, is_left_out, search, slots_agree_with_the_list,
 }
@@ -10,7 +10,7 @@ pub type Frame {
   pub readonly order: List<Sprite>,
   pub readonly limit: Limit,
   pub readonly searches: List<Search>,
-  pub readonly picture: Picture,
+  pub readonly pixels: ScreenPixels,
 }
   claim @searches.size == screen_height
   claim every found in @searches { found.slots.size <= @limit }
@@ -23,21 +23,21 @@ pub type Frame {
     }
   }
 
-pub fn Frame.draw(order: [Sprite], limit: Limit, backdrop: Picture) -> Frame {
+pub fn Frame.draw(order: [Sprite], limit: Limit, backdrop: ScreenPixels) -> Frame {
   require have_distinct_ids(order)
   claim result.order == order and result.limit == limit
 
   // Nothing reaches the picture but the backdrop and the sprites that have slots.
   claim every line in 0..screen_height {
     every x in 0..screen_width {
-      result.picture[line][x] == color_of(result.searches[line].slots, x, line, backdrop[line][x])
+      result.pixels[line][x] == color_of(result.searches[line].slots, x, line, backdrop[line][x])
     }
   }
 
   searches = List.filled_by(screen_height, line => search(order, line, limit))
-  picture =
+  pixels =
     List.filled_by(screen_height, line => draw_line(searches[line].slots, line, backdrop[line]))
-  Frame { order, limit, searches, picture }
+  Frame { order, limit, searches, pixels }
 }
 
 fn draw_line(slots: [Sprite], line: Int, backdrop: [Color]) -> List<Color> {
@@ -102,14 +102,14 @@ pub proof fn order_never_changes_the_total(frame: Frame, sprites: [Sprite]) {
 pub proof fn only_lost_rows_are_missing(
   order: [Sprite],
   limit: Limit,
-  backdrop: Picture,
+  backdrop: ScreenPixels,
   x: Column,
   line: Line,
 ) {
   require have_distinct_ids(order)
 
   spec frame = Frame.draw(order, limit, backdrop)
-  claim frame.picture[line][x] == color_of(order, x, line, backdrop[line][x])
+  claim frame.pixels[line][x] == color_of(order, x, line, backdrop[line][x])
     or any sprite in order {
       frame.lost_lines(sprite).has(line) and sprite.color_at(x, line) is not none
     }

@@ -1,14 +1,14 @@
 import ./cast { Kind }
 
-const plain: Picture = List.filled(screen_height, List.filled(screen_width, Color.navy))
+const plain: ScreenPixels = List.filled(screen_height, List.filled(screen_width, Color.navy))
 
 test "a sprite loses just the rows that it shares with too many others" {
   order = [Sprite(0, :coin, 0, 10), Sprite(1, :coin, 20, 13), Sprite(2, :slime, 40, 12)]
   frame = Frame.draw(order, 2, plain)
   expect frame.lost_lines(order[0]) == [] and frame.lost_lines(order[1]) == []
   expect frame.lost_lines(order[2]) == [13, 14, 15, 16, 17] and frame.lost_rows() == 5
-  expect frame.picture[12][45] == :pine and frame.picture[13][45] == :navy
-  expect frame.picture[18][45] == :lime
+  expect frame.pixels[12][45] == :pine and frame.pixels[13][45] == :navy
+  expect frame.pixels[18][45] == :lime
 }
 
 test "a row that has a slot isn't lost, even if another sprite covers it" {
@@ -18,7 +18,7 @@ test "a row that has a slot isn't lost, even if another sprite covers it" {
 
 test "with no sprites, the picture is the backdrop" {
   frame = Frame.draw([], 1, plain)
-  expect frame.picture == plain and frame.lost_rows() == 0
+  expect frame.pixels == plain and frame.lost_rows() == 0
 }
 
 test "pointing picks what can be seen, and a hidden sprite if it's preferred" {
@@ -61,5 +61,5 @@ test "a frame agrees with a painter" (crowd: Crowd, limit: Limit, is_at_far_corn
     total += lost.size
   }
 
-  expect frame.picture == canvas and frame.lost_rows() == total
+  expect frame.pixels == canvas and frame.lost_rows() == total
 }

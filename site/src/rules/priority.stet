@@ -64,12 +64,12 @@ pub fn Priority.cycle(self, sprite_count: Size) -> Int {
   claim 1 <= result <= max(sprite_count, 1)
   claim if @method == :rotate and @stride == 1 { result == max(sprite_count - @pinned, 1) }
 
-  moving = sprite_count - @pinned
-  if moving < 2 { return 1 }
+  unpinned = sprite_count - @pinned
+  if unpinned < 2 { return 1 }
   match @method {
     :fixed => 1
     :flip => 2
-    :rotate => moving / moving.gcd(@stride)
+    :rotate => unpinned / unpinned.gcd(@stride)
   }
 }
 

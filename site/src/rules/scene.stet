@@ -2,7 +2,7 @@
 import json { Json }
 import ./backdrops
 import ./cast { Kind }
-import ./console { Limit, Picture, max_sprites, screen_height, screen_width }
+import ./console { Limit, ScreenPixels, max_sprites, screen_height, screen_width }
 import ./priority { Priority, the_cycle_repeats }
 import ./sprite { Sprite, SpriteId, have_distinct_ids }
 
@@ -15,7 +15,7 @@ pub table Setting | label: Str {
 
 pub Setting is Json
 
-pub fn Setting.backdrop(self) -> read Picture {
+pub fn Setting.backdrop(self) -> read ScreenPixels {
   match self {
     :meadow => backdrops.meadow
     :cave => backdrops.cave

@@ -38,7 +38,7 @@ pub view CloseUp() {
         is_winner={@winning_layer == playback.frame.limit}
       />
       <div class="result">
-        <Layer name="On screen" pixels={known(playback.frame.picture[@line], @left, @drawn)}/>
+        <Layer name="On screen" pixels={known(playback.frame.pixels[@line], @left, @drawn)}/>
       </div>
       if @drawn > 0 { <div class="cursor"></div> }
     </div>

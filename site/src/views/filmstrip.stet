@@ -7,7 +7,7 @@ import ../rules/frame { Frame }
 import ../rules/scene { Scene }
 import ../workbench
 import ./bitmap { Bitmap }
-import ./ghosts { Ghosts }
+import ./outlines { Outlines }
 import ./pager { Pager }
 import ./portrait { Portrait }
 
@@ -121,7 +121,7 @@ view Still(frame: Frame, label: Str) {
   <div class="still">
     <Bitmap frames={[frame]} label={label}/>
     <svg viewBox="0 0 {screen_width} {screen_height}" aria-hidden="true">
-      <Ghosts frame={frame}/>
+      <Outlines frame={frame}/>
     </svg>
   </div>
 }

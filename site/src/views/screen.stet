@@ -7,13 +7,13 @@ import ../rules/stretches { ending_at }
 import ../workbench
 import ./bitmap { Bitmap }
 import ./demand { Demand }
-import ./ghosts { Ghosts }
 import ./handles { Handles }
+import ./outlines { Outlines }
 import ./picture { PictureControl }
 import ./trip { TripControl }
 
 pub view Screen() {
-  var shows_ghosts = true
+  var shows_outlines = true
   live seen = ending_at(playback.now.frame, workbench.scene.order_cycle(), playback.extent.frames)
 
   // They're sorted so that a blend of the whole cycle isn't made again for each frame.
@@ -43,8 +43,8 @@ pub view Screen() {
           label="The console's picture"
         />
         <svg class="overlay" viewBox="0 0 {screen_width} {screen_height}">
-          if @shows_ghosts and playback.look != :eye and not playback.is_racing {
-            <Ghosts frame={playback.frame}/>
+          if @shows_outlines and playback.look != :eye and not playback.is_racing {
+            <Outlines frame={playback.frame}/>
           }
           if playback.look == :beam { <Veil beam={playback.beam}/> }
           if not playback.is_racing { <BeamMark beam={playback.beam}/> }
@@ -63,7 +63,7 @@ pub view Screen() {
           <span>"This is the picture as a player would see it."</span>
         } else {
           <label>
-            <input type="checkbox" role="switch" checked={edit @shows_ghosts}/>
+            <input type="checkbox" role="switch" checked={edit @shows_outlines}/>
             "Outline the lost rows"
           </label>
         }

@@ -48,7 +48,7 @@ test "the eye sees a sprite that's drawn every other frame at half strength" {
   expect pixel(tab, 63, 17) == black
 
   // An outline belongs to one frame, so there are none over a blend.
-  expect tab.count(css(".glass .ghost-rows")) == 0
+  expect tab.count(css(".glass .outlined-rows")) == 0
 }
 
 // Rotating draws Alien A in frames 1, 6, 7 and 8, Alien D in frames 2 to 4, and Alien G in 5 to 7.
@@ -111,24 +111,24 @@ test "at speed, the count of lost rows and the bars are still those of the pictu
 
 test "the outlines cover the lost rows, and can be turned off" {
   tab = open_tab("/")
-  expect tab.count(css(".glass .ghost-rows")) == 3
+  expect tab.count(css(".glass .outlined-rows")) == 3
 
   // Mushroom E loses lines 56 to 59. Its row on line 56 is 10 pixels wide, and the others are 12.
-  path = tab.attribute(css(`.glass .ghost-rows[data-sprite="4"] .inside`), "d") else ""
+  path = tab.attribute(css(`.glass .outlined-rows[data-sprite="4"] .inside`), "d") else ""
   expect path.starts_with("M84 56h") and path.ends_with("M94 59h1v1h-1z")
   expect path.bytes.count(byte => byte == 'M') == 46
 
   // Those rows are 10, 12, 12 and 12 wide, so their edge runs for 12 + 4 + 12 + 4 pixels.
-  edge = tab.attribute(css(`.glass .ghost-rows[data-sprite="4"] .edge`), "d") else ""
+  edge = tab.attribute(css(`.glass .outlined-rows[data-sprite="4"] .edge`), "d") else ""
   expect edge.bytes.count(byte => byte == 'M') == 32
   tab.click("Outline the lost rows")
-  expect tab.count(css(".glass .ghost-rows")) == 0
+  expect tab.count(css(".glass .outlined-rows")) == 0
 }
 
 // The ids of the sprites that have an outline on the screen.
 fn outlined(tab: BrowserTab) -> List<Int> {
   ids = List.filled_by(8, id => id)
-  ids.filter(id => tab.count(css(".glass .ghost-rows[data-sprite='{id}']")) == 1)
+  ids.filter(id => tab.count(css(".glass .outlined-rows[data-sprite='{id}']")) == 1)
 }
 
 test "in a later frame the outlines move to the sprites that its picture leaves out" {

@@ -2,12 +2,12 @@
 import ../rules/frame { Frame }
 import ../rules/sprite { Sprite }
 
-pub view Ghosts(frame: Frame) {
+pub view Outlines(frame: Frame) {
   for sprite in frame.order {
     lost = frame.lost_lines(sprite)
     if not lost.is_empty() {
       pixels = missing_pixels(sprite, lost)
-      <g class="ghost-rows" data-sprite={sprite.id}>
+      <g class="outlined-rows" data-sprite={sprite.id}>
         <path class="inside" d={area(pixels)}/>
         <path class="edge" d={outline(pixels)}/>
       </g>
