@@ -26,7 +26,7 @@ test "rotating Parade loses as many rows, but none of them for good" {
 // The longest names and the widest figures, with a tag and a knob at the picture's right edge.
 fn widest_scene() -> Scene {
   var scene = Scene {
-    setting: :hall,
+    id: :hall,
     sprites: List.filled_by(16, id => Sprite(id, :mushroom, 128 - 7 * id, 44)),
     limit: 1,
     priority: Priority { method: :rotate, pinned: 1 },

@@ -2,7 +2,7 @@ import json
 import test_tabs { BrowserTab, css, open_blank_tab, open_tab, role }
 import ./rules/examples { example }
 import ./rules/motion { Trip }
-import ./rules/scene { Scene, Setting }
+import ./rules/scene { Scene, SceneId }
 import ./rules/sprite { SpriteId }
 
 pub fn open_saved(text: Str) -> BrowserTab {
@@ -35,8 +35,8 @@ pub fn expect_play_buttons_to_fit(tab: BrowserTab) {
 }
 
 // An example in which one sprite has been given a trip.
-pub fn with_trip(setting: Setting, id: SpriteId, trip: Trip) -> Scene {
-  var scene = example(setting).scene
+pub fn with_trip(scene_id: SceneId, id: SpriteId, trip: Trip) -> Scene {
+  var scene = example(scene_id).scene
   scene.edit_sprite(id, sprite => sprite.with_trip(trip))
   scene
 }

@@ -151,7 +151,7 @@ pub fn model_gap(film: [ModelFrame], sprite: Sprite) -> Int? {
 
 // Paints the slots over the backdrop, from the back to the front.
 pub fn ModelFrame.color(self, x: Int, line: Int) -> Color {
-  var color = @scene.setting.backdrop()[line][x]
+  var color = @scene.backdrop()[line][x]
   for sprite in @kept(line).reversed() { color = drawing_at(sprite, x, line) else color }
 
   color

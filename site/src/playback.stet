@@ -3,7 +3,7 @@ import ./rules/beam { Beam, Extent, Stage, line_end, line_start }
 import ./rules/console { screen_height, screen_width }
 import ./rules/examples { example }
 import ./rules/scanline { search }
-import ./rules/scene { Setting }
+import ./rules/scene { SceneId }
 import ./rules/sprite { SpriteId }
 import ./rules/stretches { page_of }
 import ./workbench
@@ -24,7 +24,7 @@ pub table Look | label: Str {
   eye          | "What the eye sees"
 }
 
-var position = opening(workbench.scene.setting)
+var position = opening(workbench.scene.id)
 var held_frame: Size = 0
 pub var playing: Unit? = none
 pub var speed = Speed.slow
@@ -55,13 +55,13 @@ pub live being_checked: SpriteId? = match @beam.stage {
   else => none
 }
 
-fn opening(setting: Setting) -> Beam {
-  start = example(setting)
+fn opening(scene_id: SceneId) -> Beam {
+  start = example(scene_id)
   Beam { frame: 0, line: start.line, stage: :drawing(start.x) }
 }
 
-pub fn open(setting: Setting) {
-  workbench.open(setting)
+pub fn open(scene_id: SceneId) {
+  workbench.open(scene_id)
   go_to_opening()
 }
 
@@ -71,7 +71,7 @@ pub fn start_over() {
 }
 
 fn go_to_opening() {
-  stop_at(opening(workbench.scene.setting))
+  stop_at(opening(workbench.scene.id))
   @look = :whole
 }
 

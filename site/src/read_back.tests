@@ -12,7 +12,7 @@ import ./rules/frame { Frame }
 import ./rules/motion { Trip }
 import ./rules/narration { names, narrate }
 import ./rules/priority { Priority }
-import ./rules/scene { Scene, Setting }
+import ./rules/scene { Scene, SceneId }
 import ./rules/sprite { Sprite }
 
 with test_tabs
@@ -48,7 +48,7 @@ fn crowded_scene(plan: Int, edit rng: random.Rng) -> Scene {
   }
 
   Scene {
-    setting: Setting.all[rng.below(Setting.all.size)],
+    id: SceneId.all[rng.below(SceneId.all.size)],
     sprites,
     limit: 1 + rng.below(sprites.size / 2),
     priority,
@@ -155,7 +155,7 @@ fn expect_close_up(tab: BrowserTab, frame: ModelFrame, x: Int, line: Int) {
     expect_strip(tab, ".layers > .layer:nth-child({slot + 1})", pixels)
   }
 
-  backdrop = columns.map(column => some(frame.scene.setting.backdrop()[line][column]))
+  backdrop = columns.map(column => some(frame.scene.backdrop()[line][column]))
   expect_strip(tab, ".layers > .layer:nth-child({frame.scene.limit + 1})", backdrop)
   drawn = columns.filter(column => column <= x).map(column => some(frame.color(column, line)))
   expect_strip(tab, ".result", drawn)
@@ -176,7 +176,7 @@ fn expect_strip(tab: BrowserTab, place: Str, pixels: [Color?]) {
 
 // narration.tests checks the words. This checks which frame and step they're about.
 fn expect_narration(tab: BrowserTab, frame: ModelFrame, beam: Beam) {
-  drawn = Frame.draw(frame.order, frame.scene.limit, frame.scene.setting.backdrop())
+  drawn = Frame.draw(frame.order, frame.scene.limit, frame.scene.backdrop())
   expect tab.texts(css(".narration")) == [narrate(drawn, beam)]
 }
 
@@ -390,13 +390,13 @@ fn lost_only_in(frame: ModelFrame, other: ModelFrame) -> List<Text> {
 }
 
 // Two sprites overlap in each corner, and the two frames differ in all four.
-fn cornered_scene(setting: Setting) -> Scene {
+fn cornered_scene(scene_id: SceneId) -> Scene {
   var sprites = List<Sprite>()
   for (x, y) in [(0, 0), (127, 0), (0, 79), (127, 79)] {
     for kind in [Kind.bat, :slime] { sprites.push(Sprite(sprites.size, kind, x, y)) }
   }
 
-  Scene { setting, sprites, limit: 3, priority: Priority { method: :flip } }
+  Scene { id: scene_id, sprites, limit: 3, priority: Priority { method: :flip } }
 }
 
 fn all_pixels() -> List<(Int, Int)> { List.filled_by(128 * 80, at => (at % 128, at / 128)) }
@@ -421,7 +421,7 @@ test "the console's picture has every pixel of a frame, and of a blend" {
 
 test "each picture has every pixel of its four edges, on each backdrop" {
   set_time_limit(120s)
-  scene = cornered_scene(each(Setting.all))
+  scene = cornered_scene(each(SceneId.all))
   film = model_film(scene)
   edges = all_pixels().filter(((x, line)) => x is 0 | 127 or line is 0 | 79)
   tab = open_scene(scene)

@@ -9,7 +9,7 @@ import ./rules/examples { example }
 import ./rules/film { Film }
 import ./rules/motion { End, Trip }
 import ./rules/priority { Method, Pinned, Stride }
-import ./rules/scene { Scene, Setting }
+import ./rules/scene { Scene, SceneId }
 import ./rules/sprite { Sprite, SpriteId }
 
 data Carried { id: SpriteId, end: End, x: Int, y: Int }
@@ -29,7 +29,7 @@ pub live film = Film(@scene)
 pub live selected_sprite = if @selected is some(id) { @scene.sprite(id) } else { none }
 pub live can_undo = @history.can_undo()
 pub live can_redo = @history.can_redo()
-pub live can_start_over = @scene != example(@scene.setting).scene
+pub live can_start_over = @scene != example(@scene.id).scene
 pub live is_carrying = @carried is not none
 
 // Whether the examples stand in for scenes that couldn't be read. A change ends that, even if its
@@ -89,13 +89,13 @@ fn save_unless_stale(make_change: fn(edit Album)) {
   if next != seen { @saved.set(next) }
 }
 
-pub fn open(setting: Setting) {
-  change_whole_album(album => album.turn_to(setting))
+pub fn open(scene_id: SceneId) {
+  change_whole_album(album => album.turn_to(scene_id))
   @selected = none
 }
 
 pub fn start_over() {
-  change_open_scene(it => it = example(it.setting).scene)
+  change_open_scene(it => it = example(it.id).scene)
   @selected = none
 }
 

@@ -3,7 +3,7 @@ import random
 import test_tabs { BrowserTab, css, open_tab }
 import ./helpers { lost_rows, make, open_dragon, open_saved, own_changes }
 import ./rules/examples { example }
-import ./rules/scene { Setting }
+import ./rules/scene { SceneId }
 
 with test_tabs
 
@@ -56,7 +56,7 @@ test "each scene is as it was left, through any choices, reloads and tabs" {
   set_time_limit(120s)
   var rng = random.new(each(0..2))
   tabs = [open_tab("/"), open_tab("/")]
-  var open = Setting.meadow, moves = Map<Setting, Int>()
+  var open = SceneId.meadow, moves = Map<SceneId, Int>()
   for _ in 0..24 {
     tab = tabs[rng.below(2)]
     match rng.below(6) {
@@ -67,7 +67,7 @@ test "each scene is as it was left, through any choices, reloads and tabs" {
       }
 
       else => {
-        open = Setting.all[rng.below(Setting.all.size)]
+        open = SceneId.all[rng.below(SceneId.all.size)]
         tab.click(css(".segmented button", text: open.label))
       }
     }
@@ -96,8 +96,8 @@ fn has_slots(tab: BrowserTab, count: Int) -> Bool {
 // Opens Dragon, in an album where no scene has its example's sprites, limit or priority.
 fn open_worked_album() -> BrowserTab {
   var album = Album()
-  for setting in [Setting.meadow, :space, :hall, :cave] {
-    var edited = example(setting).scene
+  for scene_id in [SceneId.meadow, :space, :hall, :cave] {
+    var edited = example(scene_id).scene
     edited.edit_sprite(1, sprite => sprite.moved_to(:home, 50, 5))
     edited.limit = 7
     edited.priority.stride = 4
@@ -111,9 +111,9 @@ fn saved_album(tab: BrowserTab) -> Album {
   json.decode<Album>(tab.stored(:local, "scene") else panic("nothing has been saved"))
 }
 
-fn scenes_apart_from(setting: Setting, album: Album) -> List<Scene> {
+fn scenes_apart_from(scene_id: SceneId, album: Album) -> List<Scene> {
   scenes = [album.open.value] + album.others
-  scenes.filter(other => other.setting != setting).sorted_by(other => Int(other.setting))
+  scenes.filter(other => other.id != scene_id).sorted_by(other => Int(other.id))
 }
 
 test "no change touches another scene, and Undo and Redo change just what it did" {
@@ -143,11 +143,11 @@ test "Undo and Redo retrace any run of changes, across all the scenes" {
         0 => tab.press_in(css("#sprite-0"), "up")
         1 => tab.click("{2 + rng.below(7)} slots")
         else =>
-          tab.click(css(".segmented button", text: Setting.all[rng.below(Setting.all.size)].label))
+          tab.click(css(".segmented button", text: SceneId.all[rng.below(SceneId.all.size)].label))
       }
 
       (before, after) = (copy versions[at], saved_album(tab))
-      edited = before.open.value.setting
+      edited = before.open.value.id
       expect scenes_apart_from(edited, after) == scenes_apart_from(edited, before)
       if after != before {
         at += 1
@@ -238,7 +238,7 @@ fn differ(edit arranged: Scene, difference: Difference) {
 
 test "no change overwrites a missed save, whichever scene it's in and however small it is" {
   set_time_limit(120s)
-  setting = each(Setting.all)
+  scene_id = each(SceneId.all)
   tab = open_worked_album()
   start = tab.stored(:local, "scene")
   for number, change in own_changes {
@@ -247,8 +247,8 @@ test "no change overwrites a missed save, whichever scene it's in and however sm
     if change == :redo { make(:undo, tab) }
 
     var newer = saved_album(tab)
-    difference = Difference.all[(number + Int(setting)) % Difference.all.size]
-    match newer.others.find_where(other => other.setting == setting) {
+    difference = Difference.all[(number + Int(scene_id)) % Difference.all.size]
+    match newer.others.find_where(other => other.id == scene_id) {
       some(at) => differ(edit newer.others[at], difference)
       none => differ(edit newer.open.value, difference)
     }

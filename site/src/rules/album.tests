@@ -1,18 +1,18 @@
 import json
 
-fn with_one_slot(setting: Setting) -> Scene { Scene { ..example(setting).scene, limit: 1 } }
+fn with_one_slot(scene_id: SceneId) -> Scene { Scene { ..example(scene_id).scene, limit: 1 } }
 
-test "an album keeps one scene for each setting, and reads back" (visits: List<Setting>) {
+test "an album keeps one of each scene, and reads back" (visits: List<SceneId>) {
   var album = Album()
-  for setting in visits { album.put(with_one_slot(setting)) }
+  for scene_id in visits { album.put(with_one_slot(scene_id)) }
 
-  for setting in Setting.all {
-    album.turn_to(setting)
+  for scene_id in SceneId.all {
+    album.turn_to(scene_id)
     expect album.open.value
-      == if visits.has(setting) { with_one_slot(setting) } else { example(setting).scene }
+      == if visits.has(scene_id) { with_one_slot(scene_id) } else { example(scene_id).scene }
   }
 
-  expect album.others.size == Setting.all.size - 1
+  expect album.others.size == SceneId.all.size - 1
   expect json.try_decode<Album>(json.encode(album)) == album
 }
 

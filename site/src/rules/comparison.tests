@@ -2,7 +2,7 @@ import ./examples { example }
 import ./priority { Priority }
 
 fn flipped_through_one_slot(sprites: [Sprite]) -> Film {
-  Film(Scene { setting: :space, sprites, limit: 1, priority: Priority { method: :flip } })
+  Film(Scene { id: :space, sprites, limit: 1, priority: Priority { method: :flip } })
 }
 
 // With one slot, the middle coin loses its top half to the first, or its bottom half to the last.

@@ -1,15 +1,15 @@
-// The scene that each setting starts with. Each was arranged to show one thing.
+// What each of the four scenes starts as. Each was arranged to show one thing.
 import ./cast { Kind }
 import ./console { Column, Line }
 import ./priority { Priority }
-import ./scene { Scene, Setting }
+import ./scene { Scene, SceneId }
 import ./sprite { Sprite, SpriteId }
 
 // `line` and `x` are a pixel that's worth a close look, and the beam starts there.
 pub data Example { scene: Scene, line: Line, x: Column, tip: Text }
 
-pub fn example(setting: Setting) -> Example {
-  match setting {
+pub fn example(scene_id: SceneId) -> Example {
+  match scene_id {
     :meadow => parade()
     :cave => dragon()
     :space => invaders()
@@ -22,17 +22,17 @@ const floater: SpriteId = 6
 
 // The example's tip. Haunted hall's goes on to say that G floats up, for as long as it does.
 pub fn tip_for(scene: Scene) -> Text {
-  tip = example(scene.setting).tip
-  if scene.setting == :hall and scene.sprite(floater) is some(sprite) and sprite.goes_up() {
+  tip = example(scene.id).tip
+  if scene.id == :hall and scene.sprite(floater) is some(sprite) and sprite.goes_up() {
     return "{tip} Play the frames, and {sprite.name()} floats up."
   }
 
   tip
 }
 
-// The most that a setting's tip can come to. No picture has a longer name than the mushroom.
-pub fn longest_tip(setting: Setting) -> Text {
-  var scene = example(setting).scene
+// The most that a scene's tip can come to. No picture has a longer name than the mushroom.
+pub fn longest_tip(scene_id: SceneId) -> Text {
+  var scene = example(scene_id).scene
   scene.edit_sprite(floater, sprite => sprite.with_kind(:mushroom))
   tip_for(scene)
 }
@@ -44,7 +44,7 @@ fn parade() -> Example {
     (:bat, 72, 20), (:bat, 104, 22),
   ])
   Example {
-    scene: Scene { setting: :meadow, sprites, limit: 4, priority: Priority {} },
+    scene: Scene { id: :meadow, sprites, limit: 4, priority: Priority {} },
     line: 58,
     x: 21,
     tip: "Drag a sprite out of the crowd to see who comes back. Or choose Rotate, and play the frames.",
@@ -58,7 +58,7 @@ fn dragon() -> Example {
   ])
   Example {
     scene: Scene {
-      setting: :cave,
+      id: :cave,
       sprites,
       limit: 4,
       priority: Priority { method: :rotate, pinned: 1 },
@@ -75,7 +75,7 @@ fn invaders() -> Example {
     (:alien, 92, 14), (:alien, 109, 14), (:rocket, 58, 54),
   ])
   Example {
-    scene: Scene { setting: :space, sprites, limit: 3, priority: Priority { method: :flip } },
+    scene: Scene { id: :space, sprites, limit: 3, priority: Priority { method: :flip } },
     line: 19,
     x: 44,
     tip: "Flipping the list is cheap, but it never helps the middle. Can Rotate do better?",
@@ -87,7 +87,7 @@ fn haunted_hall() -> Example {
     (:bubble, 14, 42), (:coin, 18, 46), (:ghost, 53, 44), (:knight, 60, 52), (:bubble, 98, 40),
     (:coin, 102, 44), (:ghost, 78, 36),
   ])
-  var scene = Scene { setting: :hall, sprites, limit: 4, priority: Priority {} }
+  var scene = Scene { id: :hall, sprites, limit: 4, priority: Priority {} }
   scene.edit_sprite(floater, sprite => sprite.with_trip(16).moved_to(:far, 78, 20))
   Example { scene, line: 49, x: 21, tip: "A bubble hides almost nothing, yet takes a whole slot." }
 }

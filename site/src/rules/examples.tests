@@ -1,7 +1,7 @@
 import ./motion { Trip }
 
 test "nothing moves in any example but Haunted hall" {
-  expect example(each(Setting.meadow, :cave, :space)).scene.sprites.all(it => it.path is none)
+  expect example(each(SceneId.meadow, :cave, :space)).scene.sprites.all(it => it.path is none)
 }
 
 // What can be done to sprite G, or to the sprites round it.
@@ -57,7 +57,7 @@ test "Haunted hall's tip says that G floats up just when the frames show it" (st
 }
 
 test "the other tips never change" (steps: List<Edit>) {
-  start = example(each(Setting.meadow, :cave, :space))
+  start = example(each(SceneId.meadow, :cave, :space))
   var scene = start.scene
   for step in steps {
     apply(edit scene, step)
@@ -66,9 +66,9 @@ test "the other tips never change" (steps: List<Edit>) {
 }
 
 test "no tip is longer than the one that room is kept for" (steps: List<Edit>) {
-  var scene = example(each(Setting.all)).scene
+  var scene = example(each(SceneId.all)).scene
   for step in steps {
     apply(edit scene, step)
-    expect tip_for(scene).size <= longest_tip(scene.setting).size
+    expect tip_for(scene).size <= longest_tip(scene.id).size
   }
 }

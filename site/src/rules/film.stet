@@ -77,7 +77,7 @@ pub fn Film.frame(self, number: Size) -> Frame {
   claim never panics
   claim result.order == @scene.priority.order(@scene.sprites_in(number), number)
   claim result.limit == @scene.limit
-  claim result.pixels == Frame.draw(result.order, result.limit, @scene.setting.backdrop()).pixels
+  claim result.pixels == Frame.draw(result.order, result.limit, @scene.backdrop()).pixels
 
   // How many rows a frame loses depends on where the sprites are, and not on the priority.
   claim result.lost_rows() == total_excess(@scene.sprites_in(number), @scene.limit)
@@ -90,7 +90,7 @@ pub fn Film.frame(self, number: Size) -> Frame {
     }
   }
 
-  frame = Frame.draw(@scene.order(number), @scene.limit, @scene.setting.backdrop())
+  frame = Frame.draw(@scene.order(number), @scene.limit, @scene.backdrop())
   proof order_never_changes_the_total(frame, @scene.sprites_in(number))
   frame
 }

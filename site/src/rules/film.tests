@@ -4,7 +4,7 @@ import ./comparison { compare }
 import ./examples { example }
 import ./losses { chart }
 import ./priority { Priority }
-import ./scene { Setting }
+import ./scene { SceneId }
 
 test "a fixed order has one frame, and what it loses is never drawn" {
   scene = example(:meadow).scene
@@ -29,20 +29,20 @@ test "flipping seven aliens through three slots starves the middle one" {
 
 test "a sprite that loses different rows in each frame isn't starved" {
   sprites = [Sprite(0, :coin, 0, 4), Sprite(1, :coin, 20, 8), Sprite(2, :coin, 40, 12)]
-  film = Film(Scene { setting: :space, sprites, limit: 1, priority: Priority { method: :flip } })
+  film = Film(Scene { id: :space, sprites, limit: 1, priority: Priority { method: :flip } })
   expect film.rows_lost_by(sprites[1]) == [4, 4] and film.rows_never_drawn(sprites[1]) == 0
 }
 
-test "rotating by one draws every row in some frame" (setting: Setting) {
-  scene = Scene { ..example(setting).scene, limit: 1, priority: Priority { method: :rotate } }
+test "rotating by one draws every row in some frame" (scene_id: SceneId) {
+  scene = Scene { ..example(scene_id).scene, limit: 1, priority: Priority { method: :rotate } }
   expect Film(scene).summary().starved == 0
 }
 
 test "the order decides who loses rows, but not how many are lost" (
-  setting: Setting,
+  scene_id: SceneId,
   priority: Priority,
 ) {
-  scene = example(setting).scene
+  scene = example(scene_id).scene
   (before, after) = (Film(scene), Film(Scene { ..scene, priority }))
   for number in 0..after.size() {
     expect after.frame(number).lost_rows() == before.frame(number).lost_rows()
@@ -82,7 +82,7 @@ test "a moving scene's frames and figures agree with the model" (
   }
 
   limit = 1 + spare_slots
-  scene = Scene { setting: :space, sprites, limit, priority: Priority { ..priority, pinned } }
+  scene = Scene { id: :space, sprites, limit, priority: Priority { ..priority, pinned } }
   (film, model) = (Film(scene), model_film(scene))
   expect film.size() == model.size
   for number, frame in model { expect scene.order(number) == frame.order }

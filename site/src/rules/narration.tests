@@ -42,7 +42,7 @@ test "each pixel's narration names the sprites that the model says took part" (
   var order = List<Sprite>()
   for id, (kind, x, y) in pile { order.push(Sprite(id, kind, x, y)) }
 
-  scene = Scene { setting: :space, sprites: order, limit, priority: Priority {} }
+  scene = Scene { id: :space, sprites: order, limit, priority: Priority {} }
   frame = Frame.draw(order, limit, backdrops.space)
   model = ModelFrame { scene, order }
   for x in 0..26 {

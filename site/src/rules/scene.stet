@@ -6,29 +6,31 @@ import ./console { Limit, ScreenPixels, max_sprites, screen_height, screen_width
 import ./priority { Priority, the_cycle_repeats }
 import ./sprite { Sprite, SpriteId, have_distinct_ids }
 
-pub table Setting | label: Str {
+// Which of the four scenes this is.
+pub table SceneId | label: Str {
   meadow          | "Parade"
   cave            | "Dragon"
   space           | "Invaders"
   hall            | "Haunted hall"
 }
 
-pub Setting is Json
+pub SceneId is Json
 
-pub fn Setting.backdrop(self) -> read ScreenPixels {
-  match self {
+pub type SpriteList = List<Sprite> where it.size <= max_sprites and have_distinct_ids(it)
+
+pub data Scene { id: SceneId, sprites: SpriteList, limit: Limit, priority: Priority }
+
+// Saves have always called the id "setting".
+pub Scene is Json { id as "setting" }
+
+pub fn Scene.backdrop(self) -> read ScreenPixels {
+  match @id {
     :meadow => backdrops.meadow
     :cave => backdrops.cave
     :space => backdrops.space
     :hall => backdrops.hall
   }
 }
-
-pub type SpriteList = List<Sprite> where it.size <= max_sprites and have_distinct_ids(it)
-
-pub data Scene { setting: Setting, sprites: SpriteList, limit: Limit, priority: Priority }
-
-pub Scene is Json
 
 pub fn Scene.sprite(self, id: SpriteId) -> Sprite? {
   @sprites.first_where(sprite => sprite.id == id)
@@ -126,7 +128,7 @@ pub proof fn a_still_scene_stays_put(scene: Scene, frame: Size) {
 
 // Editing a sprite changes nothing else in the scene, not even its place in the list.
 pub fn Scene.edit_sprite(edit self, id: SpriteId, edited: fn(Sprite) -> Sprite) {
-  claim @setting == old @setting and @limit == old @limit and @priority == old @priority
+  claim self == Scene { ..old self, sprites: @sprites }
   claim @sprites.size == old @sprites.size
   claim every at, sprite in old @sprites {
     @sprites[at] == if sprite.id == id { edited(sprite) } else { sprite }

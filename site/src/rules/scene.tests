@@ -2,7 +2,7 @@ import json
 import ./examples { example }
 
 fn empty_scene() -> Scene {
-  Scene { setting: :meadow, sprites: [], limit: 4, priority: Priority {} }
+  Scene { id: :meadow, sprites: [], limit: 4, priority: Priority {} }
 }
 
 test "a new sprite goes last, across the line, and clear of the others" (kind: Kind) {
@@ -49,9 +49,9 @@ test "a swap goes by the sprite's letter, and keeps its place in the list" {
   expect scene == expected
 }
 
-test "each example reads back as it was saved" (setting: Setting) {
-  scene = example(setting).scene
-  expect scene.setting == setting
+test "each example reads back as it was saved" (scene_id: SceneId) {
+  scene = example(scene_id).scene
+  expect scene.id == scene_id
   expect json.try_decode<Scene>(json.encode(scene)) == scene
 }
 

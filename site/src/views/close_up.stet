@@ -34,7 +34,7 @@ pub view CloseUp() {
       }
       <Layer
         name="Background"
-        pixels={known(workbench.scene.setting.backdrop()[@line], @left, screen_width)}
+        pixels={known(workbench.scene.backdrop()[@line], @left, screen_width)}
         is_winner={@winning_layer == playback.frame.limit}
       />
       <div class="result">

@@ -4,7 +4,7 @@ import ../helpers {
   point_at_pixel, readings, with_trip,
 }
 import ../rules/examples { example }
-import ../rules/scene { Setting }
+import ../rules/scene { SceneId }
 
 with test_tabs
 
@@ -313,8 +313,8 @@ test "a drag of the far end that's interrupted leaves no trace" {
 }
 
 test "a sprite's tag doesn't cover a new path" {
-  (setting, name) = each((Setting.meadow, "Knight A"), (Setting.space, "Alien A"))
-  tab = open_scene(with_trip(setting, 0, 8))
+  (scene_id, name) = each((SceneId.meadow, "Knight A"), (SceneId.space, "Alien A"))
+  tab = open_scene(with_trip(scene_id, 0, 8))
   tab.click("Select {name}")
   expect not tab.bounding_box(css(".selected .tag")).overlaps(tab.bounding_box(css("#far-end")))
 }

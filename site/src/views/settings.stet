@@ -4,7 +4,7 @@ import ../playback
 import ../rules/console { Limit, max_slots }
 import ../rules/examples { longest_tip, tip_for }
 import ../rules/priority { Method, Priority }
-import ../rules/scene { Setting }
+import ../rules/scene { SceneId }
 import ../workbench
 
 pub view Settings() {
@@ -12,9 +12,9 @@ pub view Settings() {
 
   <div class="settings">
     <Choice label="Scene">
-      for setting in Setting.all {
-        <button aria-pressed={@scene.setting == setting} on.click={playback.open(setting)}>
-          {setting.label}
+      for scene_id in SceneId.all {
+        <button aria-pressed={@scene.id == scene_id} on.click={playback.open(scene_id)}>
+          {scene_id.label}
         </button>
       }
     </Choice>
@@ -42,7 +42,7 @@ pub view Settings() {
     <Tuning priority={@scene.priority} sprite_count={@scene.sprites.size}/>
     <p class="tip">
       <Icon name={icons.lightbulb}/>
-      <span class="room" data-longest={longest_tip(@scene.setting)}>
+      <span class="room" data-longest={longest_tip(@scene.id)}>
         <span>{tip_for(@scene)}</span>
       </span>
     </p>
