@@ -1,4 +1,7 @@
 // Where the beam is, and how it's moved by hand or by the clock.
+//
+// A panel reads `beam`, `frame_number` and `frame`. The picture, and whatever has to keep up with
+// it, reads `shown_frame_number` and `shown_frame`. The two only differ while frames are racing.
 import ./rules/beam { Beam, Extent, Stage, line_end, line_start }
 import ./rules/console { screen_height, screen_width }
 import ./rules/examples { example }
@@ -24,7 +27,9 @@ pub table Look | label: Str {
   eye          | "What the eye sees"
 }
 
-var position = opening(workbench.scene.id)
+// A change to the scene can leave this beyond the end of the list or the cycle, so only
+// `true_beam` reads it.
+var last_placed = opening(workbench.scene.id)
 var held_frame: Size = 0
 pub var playing: Unit? = none
 pub var speed = Speed.slow
@@ -32,12 +37,19 @@ pub var look = Look.whole
 
 pub live extent = Extent { sprites: workbench.scene.sprites.size, frames: workbench.film.size() }
 
-pub live now = @position.within(@extent)
+// Where the beam really is, in the scene as it is now. Every move starts from here.
+live true_beam = @last_placed.within(@extent)
 
 // While frames are racing, only the picture follows them. Everything else stays at the frame where
 // the race began, since nobody could read it, and the whole page would strobe.
 pub live is_racing = @playing == :frame and @speed != :slow
-pub live beam = if @is_racing { Beam { ..@now, frame: @held_frame }.within(@extent) } else { @now }
+
+pub live beam = if @is_racing {
+  Beam { ..@true_beam, frame: @held_frame }.within(@extent)
+} else {
+  @true_beam
+}
+
 pub live frame_number = @beam.frame
 pub live frame = workbench.film.frame(@frame_number)
 
@@ -45,7 +57,8 @@ pub live frame = workbench.film.frame(@frame_number)
 pub live page = page_of(@frame_number, @extent.frames)
 
 // The frame that the picture shows, which is another only during a race.
-pub live shown_frame = if @is_racing { workbench.film.frame(@now.frame) } else { @frame }
+pub live shown_frame_number = @true_beam.frame
+pub live shown_frame = if @is_racing { workbench.film.frame(@shown_frame_number) } else { @frame }
 
 // The console's own search, run on just the sprites that the beam has got to.
 pub live search_so_far = search(@frame.order[..@beam.checked(@extent)], @beam.line, @frame.limit)
@@ -76,7 +89,7 @@ fn go_to_opening() {
 }
 
 pub fn set_speed(chosen: Speed) {
-  @held_frame = @now.frame
+  @held_frame = @true_beam.frame
   @speed = chosen
 }
 
@@ -89,26 +102,26 @@ pub fn forward(unit: Unit) {
 
 pub fn back(unit: Unit) {
   stop_at(match unit {
-    :step => @now.previous_step(@extent)
-    :line => @now.previous_line(@extent)
-    :frame => @now.previous_frame(@extent)
+    :step => @true_beam.previous_step(@extent)
+    :line => @true_beam.previous_line(@extent)
+    :frame => @true_beam.previous_frame(@extent)
   })
 
   show(unit)
 }
 
 pub fn rewind() {
-  stop_at(Beam { ..@now, line: 0, stage: line_start })
+  stop_at(Beam { ..@true_beam, line: 0, stage: line_start })
   show(:line)
 }
 
 pub fn go_to_frame(frame: Size) {
-  stop_at(Beam { ..@now, frame })
+  stop_at(Beam { ..@true_beam, frame })
   show(:frame)
 }
 
 pub fn scrub(step: Int) {
-  stop_at(@now.at_step(step.clamp(0, @extent.steps_in_line()), @extent))
+  stop_at(@true_beam.at_step(step.clamp(0, @extent.steps_in_line()), @extent))
   show(:step)
 }
 
@@ -116,7 +129,7 @@ pub fn scrub(step: Int) {
 // it flickers.
 pub fn aim(x: Int, line: Int) {
   stage = Stage.drawing(x.clamp(0, screen_width - 1))
-  @position = Beam { ..@now, line: line.clamp(0, screen_height - 1), stage }
+  @last_placed = Beam { ..@true_beam, line: line.clamp(0, screen_height - 1), stage }
   if @playing != :frame { @playing = none }
 }
 
@@ -126,19 +139,22 @@ pub fn play_or_pause(unit: Unit) {
     return
   }
 
-  if unit == :step and @now.stage == line_end { @position = Beam { ..@now, stage: line_start } }
-  @held_frame = @now.frame
+  if unit == :step and @true_beam.stage == line_end {
+    @last_placed = Beam { ..@true_beam, stage: line_start }
+  }
+
+  @held_frame = @true_beam.frame
   @playing = unit
   show(unit)
 }
 
 pub fn watch_line() {
-  stop_at(Beam { ..@now, stage: line_start })
+  stop_at(Beam { ..@true_beam, stage: line_start })
   play_or_pause(:step)
 }
 
 fn stop_at(place: Beam) {
-  @position = place
+  @last_placed = place
   @playing = none
 }
 
@@ -149,9 +165,9 @@ fn show(unit: Unit) {
 
 fn after(unit: Unit) -> Beam {
   match unit {
-    :step => @now.next_step(@extent)
-    :line => @now.next_line(@extent)
-    :frame => @now.next_frame(@extent)
+    :step => @true_beam.next_step(@extent)
+    :line => @true_beam.next_line(@extent)
+    :frame => @true_beam.next_frame(@extent)
   }
 }
 
@@ -159,9 +175,9 @@ fn after(unit: Unit) -> Beam {
 task play_steps {
   run while @playing == :step
 
-  while @now.stage != line_end {
+  while @true_beam.stage != line_end {
     await sleep(pause_after_step())
-    @position = after(:step)
+    @last_placed = after(:step)
   }
 
   @playing = none
@@ -169,9 +185,9 @@ task play_steps {
 
 // The beam hurries over the pixels where there's only the background to choose.
 fn pause_after_step() -> Duration {
-  :drawing(x) = @now.stage else return 500ms
-  slots = @frame.searches[@now.line].slots
-  if slots.any(sprite => sprite.contains(x, @now.line)) { 120ms } else { 20ms }
+  :drawing(x) = @true_beam.stage else return 500ms
+  slots = @frame.searches[@true_beam.line].slots
+  if slots.any(sprite => sprite.contains(x, @true_beam.line)) { 120ms } else { 20ms }
 }
 
 task play_lines {
@@ -179,7 +195,7 @@ task play_lines {
 
   loop {
     await sleep(80ms)
-    @position = after(:line)
+    @last_placed = after(:line)
   }
 }
 
@@ -194,6 +210,6 @@ task play_frames {
     time = await Window.next_frame()
     if time - shown_at < 1000.0 / F64(@speed.frames_a_second) - slack_ms { continue }
     shown_at = time
-    @position = after(:frame)
+    @last_placed = after(:frame)
   }
 }

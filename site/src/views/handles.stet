@@ -128,7 +128,7 @@ pub view Handles() {
     on.mousedown={event.prevent_default()}
   >
     for sprite in workbench.scene.sprites {
-      <Handle sprite={sprite.in_frame(playback.now.frame)} rises={sprite.goes_up()}/>
+      <Handle sprite={sprite.in_frame(playback.shown_frame_number)} rises={sprite.goes_up()}/>
       if workbench.selected == sprite.id and sprite.path is some(path) {
         <PathMark sprite={sprite} path={path}/>
         <FarEnd sprite={sprite} path={path}/>

@@ -14,7 +14,8 @@ import ./trip { TripControl }
 
 pub view Screen() {
   var shows_outlines = true
-  live seen = ending_at(playback.now.frame, workbench.scene.order_cycle(), playback.extent.frames)
+  live seen =
+    ending_at(playback.shown_frame_number, workbench.scene.order_cycle(), playback.extent.frames)
 
   // They're sorted so that a blend of the whole cycle isn't made again for each frame.
   live blended = @seen.sorted()

@@ -37,7 +37,10 @@ pub view Transport() {
   <div class="steppers">
     <Stepper unit={:step} reading="Step {@step} of {@steps}"/>
     <Stepper unit={:line} reading="Line {@beam.line}"/>
-    <Stepper unit={:frame} reading="Frame {playback.now.frame + 1} of {playback.extent.frames}"/>
+    <Stepper
+      unit={:frame}
+      reading="Frame {playback.shown_frame_number + 1} of {playback.extent.frames}"
+    />
     <label class="speed" data-tip="The faster rates make the picture flash">
       <span class="caption">"Frame rate"</span>
       <select value={playback.speed} on.change={playback.set_speed(value)}>
