@@ -1,4 +1,5 @@
-// What each of the four scenes starts as. Each was arranged to show one thing.
+// What each of the four scenes starts as. Each was arranged to show one thing, which tips.stet
+// points out.
 import ./cast { Kind }
 import ./console { Column, Line }
 import ./priority { Priority }
@@ -6,7 +7,7 @@ import ./scene { Scene, SceneId }
 import ./sprite { Sprite, SpriteId }
 
 // `line` and `x` are a pixel that's worth a close look, and the beam starts there.
-pub data Example { scene: Scene, line: Line, x: Column, tip: Text }
+pub data Example { scene: Scene, line: Line, x: Column }
 
 pub fn example(scene_id: SceneId) -> Example {
   match scene_id {
@@ -18,24 +19,7 @@ pub fn example(scene_id: SceneId) -> Example {
 }
 
 // Haunted hall's Ghost G, and any sprite that later has its letter.
-const floater: SpriteId = 6
-
-// The example's tip. Haunted hall's goes on to say that G floats up, for as long as it does.
-pub fn tip_for(scene: Scene) -> Text {
-  tip = example(scene.id).tip
-  if scene.id == :hall and scene.sprite(floater) is some(sprite) and sprite.goes_up() {
-    return "{tip} Play the frames, and {sprite.name()} floats up."
-  }
-
-  tip
-}
-
-// The most that a scene's tip can come to. No picture has a longer name than the mushroom.
-pub fn longest_tip(scene_id: SceneId) -> Text {
-  var scene = example(scene_id).scene
-  scene.edit_sprite(floater, sprite => sprite.with_kind(:mushroom))
-  tip_for(scene)
-}
+pub const floater: SpriteId = 6
 
 fn parade() -> Example {
   sprites = line_up([
@@ -47,7 +31,6 @@ fn parade() -> Example {
     scene: Scene { id: :meadow, sprites, limit: 4, priority: Priority {} },
     line: 58,
     x: 21,
-    tip: "Drag a sprite out of the crowd to see who comes back. Or choose Rotate, and play the frames.",
   }
 }
 
@@ -65,7 +48,6 @@ fn dragon() -> Example {
     },
     line: 45,
     x: 76,
-    tip: "A big boss is many small sprites. Pin the first two, and its head stays whole.",
   }
 }
 
@@ -78,7 +60,6 @@ fn invaders() -> Example {
     scene: Scene { id: :space, sprites, limit: 3, priority: Priority { method: :flip } },
     line: 19,
     x: 44,
-    tip: "Flipping the list is cheap, but it never helps the middle. Can Rotate do better?",
   }
 }
 
@@ -89,7 +70,7 @@ fn haunted_hall() -> Example {
   ])
   var scene = Scene { id: :hall, sprites, limit: 4, priority: Priority {} }
   scene.edit_sprite(floater, sprite => sprite.with_trip(16).moved_to(:far, 78, 20))
-  Example { scene, line: 49, x: 21, tip: "A bubble hides almost nothing, yet takes a whole slot." }
+  Example { scene, line: 49, x: 21 }
 }
 
 fn line_up(places: [(Kind, Int, Int)]) -> List<Sprite> {

@@ -2,9 +2,9 @@
 import icons { Icon }
 import ../playback
 import ../rules/console { Limit, max_slots }
-import ../rules/examples { longest_tip, tip_for }
 import ../rules/priority { Method, Priority }
 import ../rules/scene { SceneId }
+import ../rules/tips { longest_tip, tip_for }
 import ../workbench
 
 pub view Settings() {
