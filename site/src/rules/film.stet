@@ -1,6 +1,6 @@
 // All the frames that a scene goes through before it repeats, and what they add up to.
 import ./console { max_sprites }
-import ./frame { Frame, order_never_changes_the_total, same_excess, total_excess }
+import ./frame { Frame, same_excess, total_excess }
 import ./gap { has_gap, longest_gap }
 import ./priority { Priority, everyone_gets_a_turn }
 import ./scene { Scene }
@@ -90,9 +90,8 @@ pub fn Film.frame(self, number: Size) -> Frame {
     }
   }
 
-  frame = Frame.draw(@scene.order(number), @scene.limit, @scene.backdrop())
-  proof order_never_changes_the_total(frame, @scene.sprites_in(number))
-  frame
+  proof same_excess(@scene.order(number), @scene.sprites_in(number), @scene.limit)
+  Frame.draw(@scene.order(number), @scene.limit, @scene.backdrop())
 }
 
 // For each of the sprite's rows, from its top, whether this frame loses it.

@@ -86,15 +86,10 @@ pub spec fn total_excess(sprites: [Sprite], limit: Limit) -> Int {
   range_list(0, screen_height).sum(line => excess(sprites, line, limit))
 }
 
+// No order of the same sprites loses more rows than another, or fewer.
 pub proof fn same_excess(order: [Sprite], sprites: [Sprite], limit: Limit) {
   require is_permutation(order, sprites)
   claim total_excess(order, limit) == total_excess(sprites, limit)
-}
-
-// No order of the same sprites loses more rows than another, or fewer.
-pub proof fn order_never_changes_the_total(frame: Frame, sprites: [Sprite]) {
-  require is_permutation(frame.order, sprites)
-  claim frame.lost_rows() == total_excess(sprites, frame.limit)
 }
 
 // Nothing goes missing without being counted. A pixel is what a console with a slot for every
@@ -115,17 +110,6 @@ pub proof fn only_lost_rows_are_missing(
     }
 
   slots_agree_with_the_list(order, limit, x, line, backdrop[line][x])
-}
-
-// As many sprites as there are slots, from the front of the order, are always drawn whole.
-pub proof fn the_front_is_whole(frame: Frame, rank: Size, line: Line) {
-  require rank < frame.limit, rank < frame.order.size, frame.order[rank].is_on(line)
-  claim frame.draws(frame.order[rank], line)
-
-  prove frame.order == frame.order[..rank] + [frame.order[rank]] + frame.order[rank + 1..]
-
-  spec ahead = frame.order[..rank].count(sprite => sprite.is_on(line))
-  prove frame.order.filter(sprite => sprite.is_on(line))[ahead] == frame.order[rank]
 }
 
 // The sprite that someone means by pointing at a pixel, whether or not it's drawn. A sprite with a

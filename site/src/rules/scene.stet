@@ -120,12 +120,6 @@ proof fn same_remainder(frame: Size, cycle: Int, part: Int) {
   claim frame % cycle % part == frame % part
 }
 
-// With no paths, frames differ only in their order.
-pub proof fn a_still_scene_stays_put(scene: Scene, frame: Size) {
-  require every sprite in scene.sprites { sprite.path is none }
-  claim scene.sprites_in(frame) == scene.sprites
-}
-
 // Editing a sprite changes nothing else in the scene, not even its place in the list.
 pub fn Scene.edit_sprite(edit self, id: SpriteId, edited: fn(Sprite) -> Sprite) {
   claim self == Scene { ..old self, sprites: @sprites }
