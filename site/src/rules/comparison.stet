@@ -1,5 +1,6 @@
 // What changes from one frame to another.
-import ./film { Film, loses }
+import ./film { Film }
+import ./film_spec { loses }
 import ./scene { Scene }
 import ./sprite { Sprite }
 

@@ -1,16 +1,15 @@
-// All the frames that a scene goes through before it repeats, and what they add up to.
+// All the frames that a scene goes through before it repeats, and the figures that they add up to.
+// film_spec.stet says what each figure means.
 import ./console { max_sprites }
+import ./film_spec {
+  ever_loses, flickers, history, loses, loses_a_row_for, never_draws, rows_missing, starves,
+  starves_if_a_row_is_never_drawn,
+}
 import ./frame { Frame, same_excess, total_excess }
 import ./gap { has_gap, longest_gap }
-import ./priority { Priority, everyone_gets_a_turn }
 import ./scene { Scene }
 import ./sprite { Sprite }
-import ./tally { Tally, counting_is_enough, misses_a_slot }
-
-// Whether a frame leaves out one of the sprite's own rows, whichever line that's on by then.
-pub spec fn loses(scene: Scene, sprite: Sprite, row: Int, number: Size) -> Bool {
-  misses_a_slot(scene.order(number), scene.limit, sprite.in_frame(number), row)
-}
+import ./tally { Tally }
 
 spec fn is_tally_of(tally: Tally, scene: Scene, number: Size) -> Bool {
   tally.total == total_excess(scene.sprites_in(number), scene.limit)
@@ -26,29 +25,6 @@ spec fn is_tally_of(tally: Tally, scene: Scene, number: Size) -> Bool {
 pub type Film { pub readonly scene: Scene, tallies: List<Tally> }
   claim @tallies.size == @scene.cycle()
   claim every number, tally in @tallies { is_tally_of(tally, @scene, number) }
-
-// Whether some frame leaves out this row of the sprite.
-pub spec fn Film.ever_loses(self, sprite: Sprite, row: Int) -> Bool {
-  any number in 0..@size() { loses(@scene, sprite, row, number) }
-}
-
-// Whether no frame draws this row of the sprite.
-pub spec fn Film.never_draws(self, sprite: Sprite, row: Int) -> Bool {
-  every number in 0..@size() { loses(@scene, sprite, row, number) }
-}
-
-pub spec fn Film.starves(self, sprite: Sprite) -> Bool {
-  any row in 0..sprite.height() { @never_draws(sprite, row) }
-}
-
-pub spec fn Film.flickers(self, sprite: Sprite) -> Bool {
-  not @starves(sprite) and any row in 0..sprite.height() { @ever_loses(sprite, row) }
-}
-
-// How many rows the sprite loses in a frame.
-pub spec fn Film.rows_missing(self, sprite: Sprite, number: Size) -> Int {
-  range_list(0, sprite.height()).count(row => loses(@scene, sprite, row, number))
-}
 
 pub fn Film.new(scene: Scene) -> Film {
   claim never panics
@@ -82,14 +58,6 @@ pub fn Film.frame(self, number: Size) -> Frame {
   // How many rows a frame loses depends on where the sprites are, and not on the priority.
   claim result.lost_rows() == total_excess(@scene.sprites_in(number), @scene.limit)
 
-  // The rows that the figures count as lost are just those that the picture leaves out.
-  claim every sprite in @scene.sprites {
-    every row in 0..sprite.height() {
-      loses(@scene, sprite, row, number)
-        != result.draws(sprite.in_frame(number), sprite.in_frame(number).y + row)
-    }
-  }
-
   proof same_excess(@scene.order(number), @scene.sprites_in(number), @scene.limit)
   Frame.draw(@scene.order(number), @scene.limit, @scene.backdrop())
 }
@@ -107,7 +75,7 @@ pub fn Film.lost_in(self, sprite: Sprite, number: Size) -> [Bool] {
 pub fn Film.rows_lost_by(self, sprite: Sprite) -> List<Int> {
   require @scene.sprites.has(sprite)
   claim result.size == @size()
-  claim every number, rows in result { rows == @rows_missing(sprite, number) }
+  claim every number, rows in result { rows == rows_missing(@scene, sprite, number) }
 
   List.filled_by(@size(), number => @lost_in(sprite, number).count(is_lost => is_lost))
 }
@@ -115,11 +83,11 @@ pub fn Film.rows_lost_by(self, sprite: Sprite) -> List<Int> {
 // How many of the sprite's rows are lost in every frame. Those don't flicker: they're just gone.
 pub fn Film.rows_never_drawn(self, sprite: Sprite) -> Int {
   require @scene.sprites.has(sprite)
-  claim result == range_list(0, sprite.height()).count(row => @never_draws(sprite, row))
+  claim result == range_list(0, sprite.height()).count(row => never_draws(@scene, sprite, row))
 
   var count = 0
   for row in 0..sprite.height() {
-    invariant count == range_list(0, row).count(above => @never_draws(sprite, above))
+    invariant count == range_list(0, row).count(above => never_draws(@scene, sprite, above))
 
     if @tallies.all(tally => tally.lost[sprite.id][row]) { count += 1 }
   }
@@ -127,22 +95,12 @@ pub fn Film.rows_never_drawn(self, sprite: Sprite) -> Int {
   count
 }
 
-// Whether each frame of the cycle loses this row of the sprite.
-pub spec fn Film.history(self, sprite: Sprite, row: Int) -> [Bool] {
-  range_list(0, @size()).map(number => loses(@scene, sprite, row, number))
-}
-
-// Whether one of the sprite's rows is lost in this many frames running, round the cycle.
-pub spec fn Film.has_gap(self, sprite: Sprite, length: Int) -> Bool {
-  any row in 0..sprite.height() { has_gap(@history(sprite, row), length) }
-}
-
 // The most frames running in which one of the sprite's rows is lost, up to a whole cycle.
 pub fn Film.longest_gap_of(self, sprite: Sprite) -> Int {
   require @scene.sprites.has(sprite)
-  claim 0 <= result <= @size() and @has_gap(sprite, result)
-  claim result == @size() or not @has_gap(sprite, result + 1)
-  claim (result == @size()) == @starves(sprite)
+  claim 0 <= result <= @size() and loses_a_row_for(@scene, sprite, result)
+  claim result == @size() or not loses_a_row_for(@scene, sprite, result + 1)
+  claim (result == @size()) == starves(@scene, sprite)
 
   gaps = List.filled_by(sprite.height(), row => @longest_gap_in(sprite, row))
   gaps.max() else never
@@ -151,11 +109,14 @@ pub fn Film.longest_gap_of(self, sprite: Sprite) -> Int {
 fn Film.longest_gap_in(self, sprite: Sprite, row: Int) -> Int {
   proved require @scene.sprites.has(sprite), 0 <= row < sprite.height()
   claim 0 <= result <= @size()
-  claim every length in 0..=@size() { has_gap(@history(sprite, row), length) == (length <= result) }
-  claim (result == @size()) == @never_draws(sprite, row)
+  claim every length in 0..=@size() {
+    has_gap(history(@scene, sprite, row), length) == (length <= result)
+  }
+
+  claim (result == @size()) == never_draws(@scene, sprite, row)
 
   lost = @tallies.map(tally => tally.lost[sprite.id][row])
-  prove lost == @history(sprite, row)
+  prove lost == history(@scene, sprite, row)
 
   longest_gap(lost)
 }
@@ -183,20 +144,22 @@ pub fn Film.worst(self) -> Worst? {
 pub data Summary { flickering: Int, starved: Int }
 
 pub fn Film.summary(self) -> Summary {
-  claim result.starved == @scene.sprites.count(sprite => @starves(sprite))
-  claim result.flickering == @scene.sprites.count(sprite => @flickers(sprite))
+  claim result.starved == @scene.sprites.count(sprite => starves(@scene, sprite))
+  claim result.flickering == @scene.sprites.count(sprite => flickers(@scene, sprite))
 
   // The page never says that all is well while a row is missing from some frame.
   claim (result.starved == 0 and result.flickering == 0) == every sprite in @scene.sprites {
-    every row in 0..sprite.height() { not @ever_loses(sprite, row) }
-  }
-
-  prove every sprite in @scene.sprites { (@rows_never_drawn(sprite) > 0) == @starves(sprite) } by {
-    starves_if_a_row_is_never_drawn(self, sprite)
+    every row in 0..sprite.height() { not ever_loses(@scene, sprite, row) }
   }
 
   prove every sprite in @scene.sprites {
-    @takes_rows_from(sprite) == (@starves(sprite) or @flickers(sprite))
+    (@rows_never_drawn(sprite) > 0) == starves(@scene, sprite)
+  } by {
+    starves_if_a_row_is_never_drawn(@scene, sprite)
+  }
+
+  prove every sprite in @scene.sprites {
+    @takes_rows_from(sprite) == (starves(@scene, sprite) or flickers(@scene, sprite))
   }
 
   losers = @scene.sprites.filter(sprite => @takes_rows_from(sprite))
@@ -204,52 +167,9 @@ pub fn Film.summary(self) -> Summary {
   Summary { flickering: losers.size - starved, starved }
 }
 
-proof fn starves_if_a_row_is_never_drawn(film: Film, sprite: Sprite) {
-  claim film.starves(sprite)
-    == (range_list(0, sprite.height()).count(row => film.never_draws(sprite, row)) > 0)
-}
-
 fn Film.takes_rows_from(self, sprite: Sprite) -> Bool {
   require @scene.sprites.has(sprite)
-  claim result == any row in 0..sprite.height() { @ever_loses(sprite, row) }
+  claim result == any row in 0..sprite.height() { ever_loses(@scene, sprite, row) }
 
   @tallies.any(tally => tally.lost[sprite.id].has(true))
-}
-
-// Rotating by one place with nothing pinned draws every row in some frame, even with a single slot.
-pub proof fn rotating_starves_nobody(scene: Scene, turn: Size, row: Size) {
-  require scene.priority == Priority { method: :rotate, stride: 1, pinned: 0 }
-  require turn < scene.sprites.size, row < scene.sprites[turn].height()
-  claim not Film(scene).never_draws(scene.sprites[turn], row)
-
-  // The sprite is searched first in the frame that's its turn, wherever it is by then.
-  everyone_gets_a_turn(scene.sprites_in(turn), turn)
-  prove scene.order(turn)[0] == scene.sprites[turn].in_frame(turn)
-
-  counting_is_enough(scene.order(turn), scene.limit, 0, row)
-}
-
-// A pinned sprite is whole in every frame, unless it's further down the list than there are slots.
-pub proof fn pinning_keeps_a_sprite_whole(scene: Scene, at: Size, row: Size) {
-  require at < scene.priority.pinned, at < scene.limit, at < scene.sprites.size
-  require row < scene.sprites[at].height()
-  claim not Film(scene).ever_loses(scene.sprites[at], row)
-
-  prove every number in 0..scene.cycle() { not loses(scene, scene.sprites[at], row, number) } by {
-    prove scene.order(number)[at] == scene.sprites[at].in_frame(number)
-    counting_is_enough(scene.order(number), scene.limit, at, row)
-  }
-}
-
-// Moving costs a row nothing. Wherever it has got to, it's drawn if that line has a slot for each
-// of its sprites.
-pub proof fn only_a_crowd_loses_rows(scene: Scene, at: Size, row: Size, number: Size) {
-  require at < scene.sprites.size, row < scene.sprites[at].height()
-
-  spec line = scene.sprites[at].in_frame(number).y + row
-  claim if scene.sprites_in(number).count(sprite => sprite.is_on(line)) <= scene.limit {
-    not loses(scene, scene.sprites[at], row, number)
-  }
-
-  prove scene.order(number).has(scene.sprites[at].in_frame(number))
 }

@@ -2,6 +2,7 @@
 import fields
 import ./cast { Kind }
 import ./film { Film }
+import ./film_spec { loses_a_row_for, never_draws, rows_missing, starves }
 import ./sprite { Sprite }
 
 // `frames` counts the frames in which it loses anything, and `rows` adds up all that it loses.
@@ -32,14 +33,14 @@ spec fn is_row_of(row: Losses, sprite: Sprite, film: Film) -> Bool {
     and row.kind == sprite.kind
     and row.height == sprite.kind.art().rows.size
     and row.by_frame.size == film.size()
-    and (every number, rows in row.by_frame { rows == film.rows_missing(sprite, number) })
+    and (every number, rows in row.by_frame { rows == rows_missing(film.scene, sprite, number) })
     and row.frames == row.by_frame.count(rows => rows > 0)
     and row.rows == row.by_frame.sum()
-    and film.has_gap(sprite, row.gap)
-    and (row.gap == film.size() or not film.has_gap(sprite, row.gap + 1))
-    and (row.gap == film.size()) == film.starves(sprite)
+    and loses_a_row_for(film.scene, sprite, row.gap)
+    and (row.gap == film.size() or not loses_a_row_for(film.scene, sprite, row.gap + 1))
+    and (row.gap == film.size()) == starves(film.scene, sprite)
     and row.never_drawn
-      == range_list(0, sprite.height()).count(own => film.never_draws(sprite, own))
+      == range_list(0, sprite.height()).count(own => never_draws(film.scene, sprite, own))
 }
 
 fn losses_of(sprite: Sprite, film: Film) -> Losses {
