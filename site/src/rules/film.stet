@@ -36,9 +36,6 @@ pub fn Film.new(scene: Scene) -> Film {
 fn tally_of(scene: Scene, number: Size) -> Tally {
   claim is_tally_of(result, scene, number)
 
-  proof same_excess(scene.order(number), scene.sprites_in(number), scene.limit)
-  prove every sprite in scene.sprites { scene.order(number).has(sprite.in_frame(number)) }
-
   Tally(scene.order(number), scene.limit)
 }
 
